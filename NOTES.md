@@ -1,0 +1,39 @@
+# Notes
+
+## Open questions for the owner
+- **Who signs when the usual signer wrote the request?** Nobody approves their own, and a release counts as an approval. So a manager's own request waits for a second manager, even with every approval current, and a reviewer's for a second reviewer. If a book's editor asks to change its words, that waits until a manager gives the book another editor. Should there be a stand-in?
+- **Is punctuation a word?** Here it is, and so are capitals, footnote marks and the order of the words, since each can change the sense. So a table that becomes a list and gains a colon goes to the editor too.
+- **May a converter withdraw a request?** Here she may, until it's released. A withdrawn request can't be released, whatever approvals it had.
+- **Should freelancers see every book's title and editor?** They do, so that they can choose one.
+
+## Rules that always hold
+1. The server chooses the route. Changed words go to the book's editor, a changed kind goes to an accessibility reviewer, and a production manager always signs last.
+2. Only the book's editor signs for the words, only an accessibility reviewer for the kind, and only a production manager releases. Each signs in their own name, and for the revision that they saw.
+3. Nobody approves or releases their own request.
+4. Revising the words cancels the editor's approval, revising the kind cancels the accessibility approval, and each leaves the other standing.
+5. The manager can release a request exactly when every approval that it needs is current.
+6. A released or withdrawn request is frozen, and so is its history.
+7. Freelance converters see only their own requests.
+8. A request is made in its author's own name, and only they can revise or withdraw it. It stays with its book, and is never deleted.
+9. What's in a request's history is never changed or removed.
+10. Only a production manager adds a book or chooses its editor.
+
+| Who | Sees | Does, besides making requests and adding notes |
+|-|-|-|
+| Freelance converter | Their own requests | |
+| In-house converter | Every request | |
+| Editor | Every request | Approves or sends back the words, for their own books |
+| Accessibility reviewer | Every request | Approves or sends back a change of kind |
+| Production manager | Every request, and the accounts | Releases or sends back. Manages books and people |
+
+## Other rules
+- Spaces, line breaks, the bar between cells (`|`) and bullets are layout, and not words. A bullet is `•`, or a lone `-` that opens a line which has words and no cells.
+- A request that changes neither words nor kind goes straight to the manager. That includes moving a word to the next cell, if the order stays.
+- Correcting the original counts as a revision, just as changing the replacement does.
+- A cancelled approval stays cancelled, even if a later revision puts the old words or kind back.
+- Revising only the title, the page, the reason or the layout cancels nothing. Saving with no change makes no revision.
+- The editor and the accessibility reviewer may sign in either order.
+- Sending a request back takes a note. Any revision puts it before that reviewer again, and the note stays in the history.
+- Until the release, a reviewer can change their mind either way. A manager's own sending back doesn't stop a release.
+- An approval stands if its signer later leaves, changes role or hands over the book.
+- A passage has up to 10,000 characters. No two books have the same title.
