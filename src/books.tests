@@ -1,0 +1,48 @@
+import server/scenarios
+import ./account { signed_in }
+import ./main { play }
+import ./people { invited }
+
+with scenarios
+
+test "a manager adds books, and everyone gets them in order of title" {
+  play(() => {
+    (manager, (_, editor_id), (fay, _)) =
+      (signed_in("admin"), invited("ed", :editor), invited("fay"))
+    for title in ["Knots", "bread", "Tides"] {
+      _ = manager.send(Server.books.add(BookDetails { title, editor_id }))
+    }
+
+    listed = fay.send(Server.books.list()).map(book => "{book.details.title}: {book.editor_name}")
+    expect listed == ["bread: ed", "Knots: ed", "Tides: ed"]
+  })
+}
+
+test "a book needs a title of its own, and an editor who is still here" {
+  play(() => {
+    (manager, (_, editor_id), (_, fay_id)) =
+      (signed_in("admin"), invited("ed", :editor), invited("fay"))
+    _ = manager.send(Server.books.add(BookDetails { title: "Knots", editor_id }))
+    expect manager.send(Server.books.add(BookDetails { title: " KNOTS", editor_id })) fails e
+      and e.message == "There's already a book with that title."
+
+    manager.send(Server.people.set_disabled(editor_id, true))
+    for id in [editor_id, fay_id, "nobody"] {
+      expect manager.send(Server.books.add(BookDetails { title: "Tides", editor_id: id })) fails e
+        and e.message == "Choose someone who is an editor."
+    }
+  })
+}
+
+test "an editor can't add a book, or take over another's" {
+  play(() => {
+    ((_, ed_id), (eve, eve_id)) = (invited("ed", :editor), invited("eve", :editor))
+    (his, hers) = (
+      BookDetails { title: "Knots", editor_id: ed_id },
+      BookDetails { title: "Tides", editor_id: eve_id },
+    )
+    id = signed_in("admin").send(Server.books.add(his))
+    expect eve.send(Server.books.add(hers)) fails e and e.kind is :forbidden
+    expect eve.send(Server.books.update(id, Edit.of(his, hers))) fails e and e.kind is :forbidden
+  })
+}
