@@ -1,72 +1,128 @@
-// The staff's list of accounts. For anyone else the query is refused, and they get the error page.
-import ../../src/people { Person }
+// The managers' list of accounts. For anyone else the query is refused, and they get the error
+// page.
+import avatar { Avatar }
+import fields
+import icons { Icon }
+import extra/data_table { DataTable, column }
+import widgets/dialog
+import widgets/menus
+import widgets/toasts
 import ../../share/roles { Role }
+import ../../src/people { Person }
 import ./layout { Field, Shell }
+
+data PersonRow { name: Text, email: Text, role: Text, status: Text, id: Text }
+
+PersonRow is fields.Fields
+
+fn PersonRow.new(person: Person) -> PersonRow {
+  status = if person.is_disabled {
+    "Disabled"
+  } else if person.is_invited {
+    "Invited"
+  } else {
+    "Active"
+  }
+
+  PersonRow {
+    name: person.name,
+    email: person.email,
+    role: person.role.label,
+    status,
+    id: person.id,
+  }
+}
 
 view PeopleScreen() at "/people" in Shell {
   live everyone = await Server.people.list()
+  live columns = [
+    column("name", "Name"),
+    column("email", "Email"),
+    column("role", "Role", filter: true),
+    column("status", "Status"),
+    data_table.actions_column("Change"),
+  ]
+  live table = data_table.table(
+    @everyone.map(person => PersonRow(person)),
+    row => row.id,
+    @columns,
+    default_sort: "name",
+  )
+  var is_inviting = false
 
   <title>"People"</title>
-  <h1>"People"</h1>
-  <ul class="list">
-    for person in @everyone { <PersonRow person={person}/> }
-  </ul>
-  <h2>"Invite someone"</h2>
-  <form
-    class="card"
-    on.submit={
-      await Server.people.invite(form)
-      form.reset()
-    }
-  >
-    <Field label="Their name" name="name" required autocomplete="off"/>
-    <Field label="Their email" name="email" type="email" required autocomplete="off"/>
-    <label>
-      "Their role"
-      <select name="role">
-        for role in Role.all key role {
-          <option value={role}>{role.label}</option>
+  <header>
+    <hgroup>
+      <h1>"People"</h1>
+      <p>"Everyone joins by invitation. Freelance converters see only their own requests."</p>
+    </hgroup>
+    <button class="primary" on.click={@is_inviting = true}>
+      <Icon name={icons.plus}/>"Invite someone"
+    </button>
+  </header>
+  <DataTable table={@table} label="People">
+    view cell(row, field) {
+      match field {
+        "name" => <span class="person"><Avatar name={row.name}/>{row.name}</span>
+        "status" => <span class="status" class.success={row.status == "Active"}>{row.status}</span>
+        "actions" => {
+          if @everyone.first_where(it => it.id == row.id) is some(person) and person.may_change {
+            <PersonMenu person={person}/>
+          }
         }
-      </select>
-    </label>
-    <p class="muted">"A manager can demote or disable any other manager, including you."</p>
-    <button class="primary">"Invite"</button>
-  </form>
+        else => "{@table.cell_text(row, field)}"
+      }
+    }
+  </DataTable>
+  if @is_inviting { <InviteDialog on.close={@is_inviting = false}/> }
 }
 
-view PersonRow(person: Person) {
-  <li tabindex="-1">
-    <div>
-      "{person.name} ({person.email})"
-      <small>
-        {person.role.name}
-        if person.is_invited { ", invited" }
-      </small>
-    </div>
-    if person.may_change {
-      for role in Role.all.filter(it => it != person.role) key role {
-        <button
-          aria-label="Make {person.email} {role.name}"
-          on.click={await Server.people.set_role(person.id, role)}
-        >
-          "Make {role.name}"
-        </button>
-      }
-      verb = if person.is_disabled { "Enable" } else { "Disable" }
-      <button
-        aria-label="{verb} {person.email}"
-        on.click={await Server.people.set_disabled(person.id, not person.is_disabled)}
+view PersonMenu(person: Person) {
+  <menus.Menu class="ghost icon small" aria-label="Change {person.email}">
+    view label() { <Icon name={icons.ellipsis}/> }
+    for role in Role.all {
+      <menus.RadioItem
+        checked={role == person.role}
+        on.click={await Server.people.set_role(person.id, role)}
       >
-        {verb}
-      </button>
-      if person.is_invited {
-        <button
-          aria-label="Delete {person.email}"
-          on.click={await Server.people.withdraw(person.id)}
-        >
-          "Delete"
-        </button>
-      }
+        {role.label}
+      </menus.RadioItem>
     }
-  </li>
+    <hr/>
+    <menus.MenuItem on.click={await Server.people.set_disabled(person.id, not person.is_disabled)}>
+      if person.is_disabled { "Enable account" } else { "Disable account" }
+    </menus.MenuItem>
+    if person.is_invited {
+      <menus.MenuItem on.click={await Server.people.withdraw(person.id)}>
+        "Withdraw invitation"
+      </menus.MenuItem>
+    }
+  </menus.Menu>
+}
+
+view InviteDialog(on.close) {
+  <dialog.Dialog aria-label="Invite someone" on.close={on.close()}>
+    <form
+      on.submit={
+        await Server.people.invite(form)
+        toasts.show("The invitation is on its way.", kind: :success)
+        await on.close()
+      }
+    >
+      <h2>"Invite someone"</h2>
+      <Field label="Their name" name="name" required autocomplete="off"/>
+      <Field label="Their email" name="email" type="email" required autocomplete="off"/>
+      <label>
+        "Their role"
+        <select name="role">
+          for role in Role.all { <option value={role}>{role.label}</option> }
+        </select>
+      </label>
+      <p class="muted">"A manager can demote or disable any other manager, including you."</p>
+      <footer>
+        <button type="button" on.click={on.close()}>"Cancel"</button>
+        <button class="primary">"Invite"</button>
+      </footer>
+    </form>
+  </dialog.Dialog>
 }
