@@ -1,3 +1,4 @@
+import test_tabs { css }
 import server/scenarios
 import ./account { signed_in }
 import ./main { play }
@@ -44,5 +45,26 @@ test "an editor can't add a book, or take over another's" {
     id = signed_in("admin").send(Server.books.add(his))
     expect eve.send(Server.books.add(hers)) fails e and e.kind is :forbidden
     expect eve.send(Server.books.update(id, Edit.of(his, hers))) fails e and e.kind is :forbidden
+  })
+}
+
+test "a manager adds a book, and hands it over when its editor leaves" with test_tabs {
+  play(() => {
+    (manager, (_, ed_id), _) = (signed_in("admin"), invited("ed", :editor), invited("eve", :editor))
+    tab = manager.open_tab("/books")
+    expect tab.is_visible("There are no books yet.")
+    tab.click("Add a book")
+    tab.type("Book title", "Knots")
+    tab.type("Its editor", "ed")
+    tab.click("Save")
+    expect tab.texts(css("tbody cite, tbody .person")) == ["Knots", "ed"]
+
+    manager.send(Server.people.set_disabled(ed_id, true))
+    tab.reload()
+    expect tab.is_visible("No longer an editor")
+    tab.click("Edit Knots")
+    tab.type("Its editor", "eve")
+    tab.click("Save")
+    expect tab.texts(css("tbody cite, tbody .person")) == ["Knots", "eve"]
   })
 }

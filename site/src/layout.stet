@@ -39,8 +39,11 @@ pub view Shell(children: view()) in Layout {
     <header>
       <a class="brand" href="/"><Icon name={icons.book_open_check}/>"Print Departures"</a>
       <nav>
+        <a href="/" aria-current={if @section is "" | "requests" { "page" }}>
+          <Icon name={icons.inbox}/>"Requests"
+        </a>
         if @me.role is :manager {
-          <a href="/" aria-current={if @section == "" { "page" }}>
+          <a href="/books" aria-current={if @section == "books" { "page" }}>
             <Icon name={icons.library}/>"Books"
           </a>
           <a href="/people" aria-current={if @section == "people" { "page" }}>
