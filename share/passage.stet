@@ -1,0 +1,98 @@
+// A passage, and how its text divides into words and layout. The words never depend on the kind, so
+// changing only the kind can't change them.
+
+pub table Kind  | label: Str {
+  table         | "Table"
+  list          | "List"
+  numbered_list | "Numbered list"
+  paragraph     | "Paragraph"
+  sidebar       | "Sidebar"
+  footnote      | "Footnote"
+  caption       | "Caption"
+}
+
+pub type PassageText = Text
+  where not it.is_blank() and it.char_count() <= 10_000,
+    "Enter a passage of up to 10,000 characters."
+
+pub data Passage { kind: Kind, text: PassageText }
+
+// What was printed, and what the ebook would have in its place.
+pub data Departure { original: Passage, replacement: Passage }
+
+pub type TokenKind = word | bar | bullet | line_break
+pub data Token { kind: TokenKind, text: Text, follows_space: Bool }
+
+// What the editor signs for.
+pub fn words(text: Str) -> List<Text> {
+  tokens(text).filter(token => token.kind is :word).map(token => token.text)
+}
+
+// Everything in the text but its spaces.
+pub fn tokens(text: Str) -> List<Token> {
+  var found = List<Token>()
+  for index, line in text.lines() {
+    if index > 0 {
+      found.push(Token { kind: :line_break, text: "", follows_space: false })
+    }
+
+    found.append(line_tokens(line))
+  }
+
+  found
+}
+
+fn line_tokens(line: Str) -> List<Token> {
+  var found = List<Token>(), word = "", follows_space = false
+  for c in line.chars {
+    if not (c.is_space() or c is '|' | '•') {
+      word.push_char(c)
+      continue
+    }
+
+    if not word.is_empty() {
+      found.append(word_tokens(word, follows_space))
+      word.clear()
+      follows_space = false
+    }
+
+    if not c.is_space() {
+      found.push(Token { kind: if c == '|' { :bar } else { :bullet }, text: "{c}", follows_space })
+    }
+
+    follows_space = c.is_space()
+  }
+
+  found.append(word_tokens(word, follows_space))
+  if opens_with_hyphen_bullet(found) { found[0].kind = :bullet }
+  found
+}
+
+// In a table's row, a lone hyphen means "none", so it stays a word. An asterisk always does, since
+// it may open a footnote.
+fn opens_with_hyphen_bullet(line: [Token]) -> Bool {
+  line.size > 1 and line[0].text == "-" and line.all(token => token.kind is not :bar)
+}
+
+// Each mark at a word's end is a word of its own, so that a lost dagger gets its own callout.
+fn word_tokens(word: Str, follows_space: Bool) -> List<Token> {
+  var stem = "", marks = List<Text>()
+  for c in word.chars {
+    if c is ',' | ';' | ':' | '.' | '!' | '?' or is_footnote_mark(c) {
+      marks.push("{c}")
+    } else {
+      stem += "{marks.join("")}{c}"
+      marks.clear()
+    }
+  }
+
+  var found = List<Token>()
+  if not stem.is_empty() { found.push(Token { kind: :word, text: stem, follows_space }) }
+  for text in marks {
+    found.push(Token { kind: :word, text, follows_space: follows_space and found.is_empty() })
+  }
+
+  found
+}
+
+pub fn is_footnote_mark(c: Char) -> Bool { c is '*' | '†' | '‡' }

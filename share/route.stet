@@ -1,0 +1,44 @@
+// Who has to sign a request. The server chooses, and the form uses the same code to say what the
+// server will choose.
+import ./passage { Departure, words }
+
+pub table Desk  | label: Str {
+  editor        | "Editor"
+  accessibility | "Accessibility"
+  production    | "Production"
+}
+
+pub data Route { has_changed_words: Bool, has_changed_kind: Bool }
+
+pub fn route_for(departure: Departure) -> Route {
+  claim result.needs(:editor)
+    == (words(departure.original.text) != words(departure.replacement.text))
+  claim result.needs(:accessibility) == (departure.original.kind != departure.replacement.kind)
+  claim result.needs(:production)
+
+  Departure { original, replacement } = departure
+  Route {
+    has_changed_words: words(original.text) != words(replacement.text),
+    has_changed_kind: original.kind != replacement.kind,
+  }
+}
+
+pub fn Route.needs(self, desk: Desk) -> Bool {
+  match desk {
+    :editor => @has_changed_words
+    :accessibility => @has_changed_kind
+    :production => true
+  }
+}
+
+// Whether a revision alters what this desk signs for. An approval is of the step from one passage
+// to the other, so correcting the original counts too.
+pub fn is_revised_for(desk: Desk, before: Departure, after: Departure) -> Bool {
+  match desk {
+    :editor => words(before.original.text) != words(after.original.text)
+      or words(before.replacement.text) != words(after.replacement.text)
+    :accessibility => before.original.kind != after.original.kind
+      or before.replacement.kind != after.replacement.kind
+    :production => false
+  }
+}

@@ -1,0 +1,35 @@
+import ./passage { Kind, Passage, PassageText }
+
+fn from_table(kind: Kind, text: PassageText) -> Departure {
+  Departure {
+    original: Passage { kind: :table, text: "Rye | 300 g*" },
+    replacement: Passage { kind, text },
+  }
+}
+
+fn desks(kind: Kind, text: PassageText) -> List<Desk> {
+  Desk.all.filter(desk => route_for(from_table(kind, text)).needs(desk))
+}
+
+test "the route follows what changed" {
+  expect desks(:table, "Rye\n300 g*") == [:production]
+  expect desks(:table, "Rye | 300 g") == [:editor, :production]
+  expect desks(:list, "- Rye 300 g*") == [:accessibility, :production]
+  expect desks(:list, "- Rye: 300 g*") == [:editor, :accessibility, :production]
+}
+
+test "a revision of either passage concerns just the desk whose part it alters" {
+  before = from_table(:list, "Rye 300 g")
+  var new_words = copy before, new_kind = copy before
+  if each(true, false) {
+    new_words.original.text = "Rye | 350 g*"
+    new_kind.original.kind = :sidebar
+  } else {
+    new_words.replacement.text = "Rye 350 g"
+    new_kind.replacement.kind = :sidebar
+  }
+
+  expect Desk.all.filter(desk => is_revised_for(desk, before, new_words)) == [:editor]
+  expect Desk.all.filter(desk => is_revised_for(desk, before, new_kind)) == [:accessibility]
+  expect not Desk.all.any(desk => is_revised_for(desk, before, from_table(:list, "Rye\n300 g")))
+}
