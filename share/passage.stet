@@ -20,7 +20,7 @@ pub data Passage { kind: Kind, text: PassageText }
 // What was printed, and what the ebook would have in its place.
 pub data Departure { original: Passage, replacement: Passage }
 
-pub type TokenKind = word | bar | bullet | line_break
+pub type TokenKind = word | bar | tab | bullet | line_break
 pub data Token { kind: TokenKind, text: Text, follows_space: Bool }
 
 // What the editor signs for.
@@ -56,22 +56,28 @@ fn line_tokens(line: Str) -> List<Token> {
       follows_space = false
     }
 
-    if not c.is_space() {
-      found.push(Token { kind: if c == '|' { :bar } else { :bullet }, text: "{c}", follows_space })
+    match c {
+      '•' => found.push(Token { kind: :bullet, text: "•", follows_space })
+      '|' => found.push(Token { kind: :bar, text: "|", follows_space })
+      '\t' => found.push(Token { kind: :tab, text: "", follows_space })
+      else => {}
     }
 
     follows_space = c.is_space()
   }
 
   found.append(word_tokens(word, follows_space))
-  if opens_with_hyphen_bullet(found) { found[0].kind = :bullet }
+  if hyphen_bullet(found) is some(at) { found[at].kind = :bullet }
   found
 }
 
-// In a table's row, a lone hyphen means "none", so it stays a word. An asterisk always does, since
-// it may open a footnote.
-fn opens_with_hyphen_bullet(line: [Token]) -> Bool {
-  line.size > 1 and line[0].text == "-" and line.all(token => token.kind is not :bar)
+// Finds a lone hyphen that opens the line. In a table's row that means "none", so it stays a word.
+// An asterisk always does, since it may open a footnote.
+fn hyphen_bullet(line: [Token]) -> Size? {
+  start = try line.find_where(token => token.kind is not :tab)
+  rest = line[start + 1..]
+  is_row = rest.any(token => token.kind is :bar | :tab)
+  if line[start].text == "-" and not rest.is_empty() and not is_row { start } else { none }
 }
 
 // Each mark at a word's end is a word of its own, so that a lost dagger gets its own callout.

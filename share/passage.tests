@@ -2,6 +2,7 @@ test "a table, a list and a paragraph can have the same words" {
   expected: List<Text> = ["Rye", "300", "g", "Salt", "9", "g"]
   expect words("Rye | 300 g\nSalt|9 g") == expected
   expect words("- Rye 300 g\r\n  • Salt 9 g\n") == expected
+  expect words("\t- Rye 300 g\n•\tSalt 9 g") == expected
   expect words("  Rye\t300\u{a0}g   Salt 9 g") == expected
 }
 
@@ -17,6 +18,7 @@ test "a change that could alter the sense changes the words" {
     ("-5 °C", "5 °C"),
     ("10 - 5", "10 5"),
     ("- | 5", "| 5"),
+    ("-\t5", "\t5"),
     ("10²", "10"),
     ("Polish", "polish"),
     ("dog bites man", "man bites dog"),

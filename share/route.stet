@@ -14,7 +14,6 @@ pub fn route_for(departure: Departure) -> Route {
   claim result.needs(:editor)
     == (words(departure.original.text) != words(departure.replacement.text))
   claim result.needs(:accessibility) == (departure.original.kind != departure.replacement.kind)
-  claim result.needs(:production)
 
   Departure { original, replacement } = departure
   Route {
@@ -24,6 +23,8 @@ pub fn route_for(departure: Departure) -> Route {
 }
 
 pub fn Route.needs(self, desk: Desk) -> Bool {
+  claim if desk is :production { result }
+
   match desk {
     :editor => @has_changed_words
     :accessibility => @has_changed_kind
