@@ -1,0 +1,73 @@
+import ../share/passage { Kind, Passage, PassageText }
+
+// Proposes a replacement for a small table, whose words are "Rye 300 g* Salt 9 g".
+pub fn proposing(kind: Kind, text: PassageText) -> Proposal {
+  original = Passage { kind: :table, text: "Rye | 300 g*\nSalt | 9 g" }
+  departure = Departure { original, replacement: Passage { kind, text } }
+  Proposal { title: "Rye table", page: "42", reason: "Too wide.", departure }
+}
+
+pub const same_words: PassageText = "Rye 300 g*\nSalt 9 g"
+pub const fewer_words: PassageText = "Rye 300 g\nSalt 9 g"
+pub const other_words: PassageText = "Rye 350 g\nSalt 9 g"
+
+const now = Moment.epoch()
+
+fn fully_approved() -> Request {
+  var request = Request("bread", proposing(:list, fewer_words), now)
+  request.approve(:editor, "ed", now)
+  request.approve(:accessibility, "ada", now)
+  request
+}
+
+fn approvals(request: Request) -> List<Desk> {
+  Desk.all.filter(desk => request.verdict(desk) is :approved(_))
+}
+
+fn approvals_after(revisions: [Proposal]) -> List<Desk> {
+  var request = fully_approved()
+  for proposal in revisions { request.revise(proposal, now) }
+  approvals(request)
+}
+
+test "a revision cancels just the approvals of what it alters" {
+  expect approvals_after([proposing(:list, other_words)]) == [:accessibility]
+  expect approvals_after([proposing(:paragraph, fewer_words)]) == [:editor]
+  expect approvals_after([proposing(:paragraph, other_words)]) == []
+  expect approvals_after([proposing(:list, "- Rye 300 g\n- Salt 9 g")]) == [:editor, :accessibility]
+}
+
+test "putting the old words or kind back doesn't bring an approval back" {
+  expect approvals_after([proposing(:paragraph, other_words), proposing(:list, fewer_words)]) == []
+}
+
+test "a revision can take a desk off the route, or put one on it" {
+  var request = fully_approved()
+  request.revise(proposing(:list, same_words), now)
+  expect request.has_its_approvals()
+  expect request.approve(:editor, "ed", now) fails Obstacle.off_route
+
+  request.revise(proposing(:list, other_words), now)
+  expect request.approve(:production, "max", now) fails Obstacle.approvals_missing
+}
+
+test "sending back takes an approval away, and any revision asks for it again" {
+  var request = fully_approved()
+  request.send_back(:editor, "ed", now, "Where's the footnote?")
+  expect request.approve(:production, "max", now) fails Obstacle.approvals_missing
+  request.revise(Proposal { ..request.proposal, reason: "The footnote is in the endnotes." }, now)
+  expect request.editor is :pending and approvals(request) == [:accessibility]
+}
+
+test "nothing happens to a request once it's released or withdrawn" {
+  var request = fully_approved()
+  why = each(Obstacle.released, Obstacle.withdrawn)
+  if why is :released { request.approve(:production, "max", now) } else { request.withdraw() }
+
+  expect request.revise(proposing(:list, other_words), now) fails e and e == why
+  expect request.withdraw() fails e and e == why
+  for desk in Desk.all {
+    expect request.approve(desk, "max", now) fails e and e == why
+    expect request.send_back(desk, "max", now, "Wait.") fails e and e == why
+  }
+}
