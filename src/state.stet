@@ -1,9 +1,12 @@
 // What the server saves, and the rules that it follows. Rows are held in memory, and each change is
 // synced to a log on disk before the reply is sent.
 import server/members
+import server/private_rows { Private }
 import server/saved_state
 import server/store
 import ../share/roles { Role }
+import ./request { Request }
+import ./request_rules { Change, is_frozen }
 
 // A form shows the message that follows each `where`.
 pub type UserName = Text
@@ -18,6 +21,9 @@ pub type State {
   // By user id. Show these to others, and not email addresses.
   pub names: store.Table<Text, UserName> = store.Table(),
   pub books: store.Table<Text, Book> = store.Table(),  // by id
+
+  // By id. Each row's owner is the request's author, and access.stet says who may look inside.
+  pub requests: store.Table<Text, Private<Request>> = store.Table(),
 }
 
 pub State is store.Tables
@@ -41,7 +47,7 @@ pub State is saved_state.Stored {
   // This runs after every change, whichever mutation, job or sign-up made it. If a rule is broken,
   // nothing is saved. state.tests breaks each one on purpose.
   fn rules(before: State, after: State, edit tx: saved_state.Tx) {
-    State { names, books } = after
+    State { names, books, requests } = after
     is_manager = tx.role >= Role.manager.rank
 
     only_own_name = names.all_changes(before.names, (member_id, _, _) => member_id == tx.user_id)
@@ -50,5 +56,67 @@ pub State is saved_state.Stored {
     same_books = books.all_changes(before.books, (_, _, _) => false)
     kept_books = tx.keeps_rule("only a manager can change the books", same_books or is_manager)
     proved require kept_books
+
+    stays_put = requests.all_changes(before.requests, (_, old_row, new_row) => {
+      was = old_row else return true
+      new_row is some(now) and now.owner == was.owner and inside(now).book_id == inside(was).book_id
+    })
+
+    kept_place = tx.keeps_rule("a request stays with its author and its book", stays_put)
+    proved require kept_place
+
+    were_open = requests.all_old_rows(before.requests, row => not is_frozen(inside(row)))
+    kept_frozen = tx.keeps_rule("a released or withdrawn request is frozen", were_open)
+    proved require kept_frozen
+
+    by_author = all_changes(before, after, tx, it => it.is_proposed_by_its_author())
+    kept_author = tx.keeps_rule("only its author makes, revises or withdraws a request", by_author)
+    proved require kept_author
+
+    is_routed = all_changes(before, after, tx, it => it.has_the_right_route())
+    kept_route = tx.keeps_rule("a request's route follows what changed", is_routed)
+    proved require kept_route
+
+    is_signed = all_changes(before, after, tx, it => it.has_the_right_signers())
+    kept_signers = tx.keeps_rule("each desk is signed by its own reviewer", is_signed)
+    proved require kept_signers
+
+    by_another = all_changes(before, after, tx, it => it.has_no_self_approval())
+    kept_apart = tx.keeps_rule("nobody approves their own request", by_another)
+    proved require kept_apart
+
+    is_current = all_changes(before, after, tx, it => it.cancels_just_what_it_revises())
+    kept_current =
+      tx.keeps_rule("a revision cancels just the approvals of what it alters", is_current)
+    proved require kept_current
+
+    is_approved = all_changes(before, after, tx, it => it.releases_only_what_is_approved())
+    kept_release = tx.keeps_rule("a release has every approval that it needs", is_approved)
+    proved require kept_release
   }
+}
+
+// Tests each request that was added or edited.
+fn all_changes(
+  before: State,
+  after: State,
+  tx: saved_state.Tx,
+  is_fine: fn(Change) -> Bool,
+) -> Bool {
+  after.requests.all_changes(before.requests, (_, old_row, new_row) => {
+    row = new_row else return true
+    is_fine(Change {
+      before: old_row.map(it => inside(it)),
+      after: inside(row),
+      author_id: row.owner,
+      book_editor_id: before.books.get(inside(row).book_id)?.editor_id,
+      user_id: tx.user_id,
+      user_rank: tx.role,
+    })
+  })
+}
+
+// Only the rules may use this, by the claim in main.stet.
+fn inside(row: Private<Request>) -> Request {
+  row.read(private_rows.read_as(row.owner)) else panic("its owner can read a row")
 }

@@ -1,0 +1,91 @@
+// The rules that every saved change to a request has to follow. `State.rules` applies them. They
+// don't share code with the mutations or with access.stet, apart from how passages are compared, so
+// a slip there breaks a rule here.
+import ../share/roles { Role }
+import ../share/route { Desk, is_revised_for, route_for }
+import ./request { Request, Verdict }
+
+// One change to one request. `before` is none for a new one.
+pub data Change {
+  before: Request?,
+  after: Request,
+  author_id: Text,
+  book_editor_id: Text?,
+  user_id: Text,
+  user_rank: Int,
+}
+
+pub fn Change.has_the_right_route(self) -> Bool {
+  @after.route == route_for(@after.proposal.departure)
+}
+
+pub fn Change.is_proposed_by_its_author(self) -> Bool {
+  is_same = @before is some(before)
+    and before.proposal == @after.proposal
+    and before.is_withdrawn == @after.is_withdrawn
+
+  is_same or @user_id == @author_id
+}
+
+pub fn Change.has_no_self_approval(self) -> Bool {
+  @user_id != @author_id
+    or not (is_new_approval(@before?.editor, @after.editor)
+      or is_new_approval(@before?.accessibility, @after.accessibility)
+      or is_new_approval(@before?.production, @after.production))
+}
+
+fn is_new_approval(before: Verdict?, after: Verdict) -> Bool {
+  after is :approved(_) and before != after
+}
+
+pub fn Change.has_the_right_signers(self) -> Bool {
+  is_its_editor = @user_rank == Role.editor.rank and @book_editor_id == @user_id
+  @is_signed_rightly(@before?.editor, @after.editor, is_its_editor)
+    and @is_signed_rightly(
+      @before?.accessibility,
+      @after.accessibility,
+      @user_rank == Role.accessibility.rank,
+    )
+    and @is_signed_rightly(@before?.production, @after.production, @user_rank == Role.manager.rank)
+}
+
+fn Change.is_signed_rightly(self, before: Verdict?, after: Verdict, is_their_desk: Bool) -> Bool {
+  if before == after { return true }
+  match after {
+    :approved(signature) | :sent_back(signature, _) => {
+      is_their_desk and signature.signer_id == @user_id and @before?.proposal == @after.proposal
+    }
+    :pending | :cancelled(_) => true
+  }
+}
+
+// An approval never outlives what it was given for, and the author's changes cancel no other.
+// Nobody else can take one away, except by signing that desk's sending back.
+pub fn Change.cancels_just_what_it_revises(self) -> Bool {
+  before = @before else return true
+  (was, now) = (before.proposal.departure, @after.proposal.departure)
+  @follows_revision(before.editor, @after.editor, is_revised_for(Desk.editor, was, now))
+    and @follows_revision(
+      before.accessibility,
+      @after.accessibility,
+      is_revised_for(Desk.accessibility, was, now),
+    )
+}
+
+fn Change.follows_revision(self, before: Verdict, after: Verdict, is_revised: Bool) -> Bool {
+  if is_revised { return after is not :approved(_) }
+  is_signed_again = @user_id != @author_id and after is :approved(_) | :sent_back(_, _)
+  before is not :approved(_) or after == before or is_signed_again
+}
+
+// This compares the passages again, and doesn't go by the saved route.
+pub fn Change.releases_only_what_is_approved(self) -> Bool {
+  if @after.production is not :approved(_) { return true }
+  needed = route_for(@after.proposal.departure)
+  (@after.editor is :approved(_) or not needed.has_changed_words)
+    and (@after.accessibility is :approved(_) or not needed.has_changed_kind)
+}
+
+pub fn is_frozen(request: Request) -> Bool {
+  request.production is :approved(_) or request.is_withdrawn
+}
