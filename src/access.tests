@@ -2,8 +2,12 @@ import server/access_test { Customer }
 import server/scenarios { anonymous }
 import server/two_worlds
 import ./account { joined, signed_in }
+import ./books { BookDetails }
+import ./house { open_house }
 import ./main { play }
 import ./people { invited }
+import ./request { Proposal, fewer_words, proposing }
+import ./requests
 
 // This fails if a user can see or change what's another's, or use what's only for managers. It
 // finds each export by itself. What the app is meant to share is listed here.
@@ -13,6 +17,7 @@ test "each route keeps users apart" with scenarios {
     :shared("/_calls/account/join"),
     :shared("/_calls/reset/*"),
     :shared("/_calls/books/list"),
+    :shared_input("/_calls/requests/submit", "book_id"),
   ])
 }
 
@@ -32,6 +37,20 @@ test "only a manager can tell what a member's email address is" with scenarios {
   })
 }
 
+test "a freelancer can't tell that another has made a request" with scenarios {
+  set_time_limit(5m)
+  two_worlds.run(play, worlds => {
+    (house, (gus, _)) = (open_house(), invited("Gus"))
+    submitting = Server.requests.submit(house.book_id, proposing(:list, fewer_words))
+    _ = worlds.secretly(
+      owner: house.fay,
+      outsiders: [gus, anonymous()],
+      () => house.fay.post_call(submitting),
+    )
+    _ = gus.send(submitting)
+  })
+}
+
 // List what a lower role may use after `except`, so that a route that's added later is refused too.
 const only_for_managers = "/_calls/people/* /_calls/books/* except /_calls/books/list"
 
@@ -40,8 +59,14 @@ const only_for_managers = "/_calls/people/* /_calls/books/* except /_calls/books
 fn set_up_users(name: Str) -> Customer {
   (user, signed_out, admin) = (joined(name), joined("old-{name}"), signed_in("admin"))
   expect signed_out.post("/_calls/sign_out", "").status() == 204
-  ((editor, _), (leaver, leaver_id)) =
+  ((editor, editor_id), (leaver, leaver_id)) =
     (invited("editor-{name}", :editor), invited("left-{name}", :manager))
+
+  // Everyone can see a book's title, so that mustn't have the user's name in it.
+  title = "Book {admin.send(Server.books.list()).size + 1}"
+  book_id = admin.send(Server.books.add(BookDetails { title, editor_id }))
+  proposal = Proposal { ..proposing(:list, fewer_words), title: "A table of {name}'s" }
+  _ = user.send(Server.requests.submit(book_id, proposal))
   Customer {
     people: [user],
     staff: [copy admin, copy editor],  // They may see every user's data.

@@ -23,6 +23,13 @@ pub data Signature { signer_id: Text, at: Moment, revision: Int }
 // Where a request stands with one desk. A cancelled approval is kept, to show what became of it.
 pub type Verdict = pending | approved(Signature) | cancelled(Signature) | sent_back(Signature, Note)
 
+pub fn Verdict.signature(self) -> Signature? {
+  match self {
+    :pending => none
+    :approved(signature) | :cancelled(signature) | :sent_back(signature, _) => signature
+  }
+}
+
 pub data Request {
   book_id: Text,
   proposal: Proposal,

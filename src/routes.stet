@@ -5,7 +5,9 @@ import ./account
 import ./account_mail
 import ./books
 import ./people
+import ./requests
 import ./reset
+import ./sheets
 import ./state { database }
 
 // To keep one user from filling the server, add `calls_per_tenant` (`stet doc OVERLOAD`).
@@ -20,7 +22,9 @@ pub fn add(edit router: backend.Router) {
   account.add_routes(edit router)
   books.add_routes(edit router)
   people.add_routes(edit router)
+  requests.add_routes(edit router)
   reset.add_routes(edit router)
+  sheets.add_routes(edit router)
   backend.add_sign_out(edit router, database)
   router.background(() => account_mail.send_codes(database))
   router.background(() => account_mail.send_links(database))

@@ -1,0 +1,77 @@
+// Who may see and do what. Queries and mutations get their requests from here, and don't test the
+// caller themselves.
+import calls
+import server/backend { Tx, User }
+import server/private_rows { Private }
+import ../share/roles { Role }
+import ../share/route { Desk }
+import ./request { Request }
+import ./state { Book, State }
+
+// Who is asking. Only this file can make one, so an export can't ask as someone else.
+pub check Caller { id: Text, role: Role }
+
+pub fn reader(user: User) -> Caller { Caller { id: user.id, role: roles.with_rank(user.role) } }
+
+pub fn writer(tx: Tx) -> Caller { Caller { id: tx.user_id, role: roles.with_rank(tx.role) } }
+
+// Looks inside a private row, whose owner is the author of the request that it's about.
+pub fn Caller.open<T>(self, stored: Private<T>) -> read T? {
+  from stored
+
+  // Freelance converters see only their own, and everyone else sees all.
+  claim (result is none) == (@role is :freelancer and stored.owner != @id)
+
+  owner = if @role is :freelancer { @id } else { stored.owner }
+  stored.read(private_rows.read_as(owner))
+}
+
+// A request that the caller may see, with what decides who may act on it.
+pub data Found { id: Text, author_id: Text, request: Request, book: Book }
+
+fn Found.new(db: State, id: Str, author_id: Str, request: Request) -> Found {
+  book = db.books.get(request.book_id) else panic("a book is never removed")
+  Found { id, author_id, request, book }
+}
+
+// A hidden request gets the same answer as one that doesn't exist.
+pub fn Caller.find(self, db: State, id: Str) -> Found {
+  if db.requests.get(id) is some(stored) and @open(stored) is some(request) {
+    return Found(db, id, stored.owner, request)
+  }
+
+  fail calls.not_found("There's no such request, or it isn't one of yours.")
+}
+
+pub type Action = change | sign(Desk)
+
+pub fn Caller.find_to(self, action: Action, db: State, id: Str) -> Found {
+  found = @find(db, id)
+  if @refusal(action, found) is some(reason) { fail calls.forbidden(reason) }
+  found
+}
+
+// The screens ask this too, so they offer only what the server would allow.
+pub fn Caller.may(self, action: Action, found: Found) -> Bool {
+  claim if action is :sign(_) and found.author_id == @id { not result }
+  claim if action == :sign(:production) { result == (@role is :manager and found.author_id != @id) }
+
+  @refusal(action, found) is none
+}
+
+fn Caller.refusal(self, action: Action, found: Found) -> Str? {
+  refusals(action, @role, found.author_id == @id, found.book.editor_id == @id)
+}
+
+// The first row that matches wins.
+table refusals(action: Action, role: Role, is_author: Bool, edits_the_book: Bool) -> Str? {
+  :change               | _              | true  | _    => none
+  :change               | _              | false | _    => "Only its author can change a request."
+  :sign(_)              | _              | true  | _    => "You can't sign your own request."
+  :sign(:editor)        | :editor        | _     | true => none
+  :sign(:editor)        | _              | _     | _    => "That's for the book's editor to sign."
+  :sign(:accessibility) | :accessibility | _     | _    => none
+  :sign(:accessibility) | _              | _     | _    => "That's for an accessibility reviewer to sign."
+  :sign(:production)    | :manager       | _     | _    => none
+  :sign(:production)    | _              | _     | _    => "That's for a production manager to sign."
+}

@@ -1,0 +1,44 @@
+// A small publishing house for the scenes. Fay is a freelance converter, Ed edits the one book, Ada
+// reviews accessibility, and the manager is the first account, whose name is Admin.
+import server/scenarios { TestClient }
+import ../share/passage { Kind, PassageText }
+import ../share/status { Standing }
+import ./account { signed_in }
+import ./books { BookDetails }
+import ./people { invited }
+import ./request { fewer_words, proposing }
+import ./requests
+import ./sheets { Sheet }
+
+pub data House {
+  fay: TestClient,
+  ed: TestClient,
+  ada: TestClient,
+  manager: TestClient,
+  ed_id: Text,
+  book_id: Text,
+}
+
+pub fn open_house() -> House {
+  (manager, (ed, ed_id)) = (signed_in("admin"), invited("Ed", :editor))
+  book_id = manager.send(Server.books.add(BookDetails { title: "Bread", editor_id: ed_id }))
+  House {
+    fay: invited("Fay").0,
+    ed,
+    ada: invited("Ada", :accessibility).0,
+    manager,
+    ed_id,
+    book_id,
+  }
+}
+
+// Has Fay ask to rework a table. By default she changes both its words and its kind.
+pub fn House.submit(self, kind: Kind = :list, text: PassageText = fewer_words) -> Text {
+  @fay.send(Server.requests.submit(@book_id, proposing(kind, text)))
+}
+
+pub fn House.sheet(self, id: Str) -> Sheet { @manager.send(Server.sheets.get(id)) }
+
+pub fn House.standings(self, id: Str) -> List<Standing> {
+  @sheet(id).stops.map(stop => stop.slip.standing)
+}
