@@ -70,7 +70,9 @@ fn set_up_users(name: Str) -> Customer {
   Customer {
     people: [user],
     staff: [copy admin, copy editor],  // They may see every user's data.
-    staff_only: ["/_calls/people/*", "/_calls/books/add", "/_calls/books/update"],
+    staff_only: [
+      "/_calls/people/*", "/_calls/books/add", "/_calls/books/update", "/_calls/signing/*",
+    ],
     refused: [(signed_out, "/_calls/account/me"), (editor, only_for_managers)],
     leavers: [(leaver, admin.new_call(Server.people.set_disabled(leaver_id, true)))],
   }

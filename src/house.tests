@@ -1,14 +1,17 @@
 // A small publishing house for the scenes. Fay is a freelance converter, Ed edits the one book, Ada
 // reviews accessibility, and the manager is the first account, whose name is Admin.
+import calls { Seen }
 import server/scenarios { TestClient }
 import ../share/passage { Kind, PassageText }
+import ../share/route { Desk }
 import ../share/status { Standing }
 import ./account { signed_in }
 import ./books { BookDetails }
 import ./people { invited }
 import ./request { fewer_words, proposing }
 import ./requests
-import ./sheets { Sheet }
+import ./sheets { Sheet, Slip }
+import ./signing
 
 pub data House {
   fay: TestClient,
@@ -41,4 +44,22 @@ pub fn House.sheet(self, id: Str) -> Sheet { @manager.send(Server.sheets.get(id)
 
 pub fn House.standings(self, id: Str) -> List<Standing> {
   @sheet(id).stops.map(stop => stop.slip.standing)
+}
+
+// What a screen that was opened just now would send with a decision.
+pub fn House.slip(self, id: Str, desk: Desk) -> Seen<Slip> {
+  Seen.of(@sheet(id).stops[Int(desk)].slip)
+}
+
+// Has each desk's usual signer approve.
+pub fn House.approve(self, id: Str, desks: [Desk]) {
+  for desk in desks {
+    signer = match desk {
+      :editor => @ed
+      :accessibility => @ada
+      :production => @manager
+    }
+
+    signer.send(Server.signing.approve(@slip(id, desk)))
+  }
 }

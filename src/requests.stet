@@ -2,7 +2,8 @@
 import calls
 import server/backend { Tx }
 import server/private_rows { Private }
-import ./request { Proposal, Request }
+import ./access { Found }
+import ./request { Obstacle, Proposal, Request }
 import ./state { State }
 
 export mutation submit(edit db: State, edit tx: Tx, book_id: Text, proposal: Proposal) -> Text {
@@ -10,4 +11,15 @@ export mutation submit(edit db: State, edit tx: Tx, book_id: Text, proposal: Pro
   id = tx.new_id()
   db.requests.insert(id, Private(tx.user_id, Request(book_id, proposal, tx.now)))
   id
+}
+
+// Saves one step of a request, or tells the caller what's in the way.
+pub fn update(edit db: State, found: Found, step: fn(edit Request) fails Obstacle) {
+  var request = copy found.request
+  step(edit request) catch obstacle { fail calls.invalid(obstacle.message) }
+  db.requests.put(found.id, Private(found.author_id, request))
+}
+
+pub fn check_open(found: Found) {
+  found.request.check_open() catch obstacle { fail calls.invalid(obstacle.message) }
 }
