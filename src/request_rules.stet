@@ -15,8 +15,14 @@ pub data Change {
   user_rank: Int,
 }
 
+// The route is chosen whenever the passages are written, and stays until they're next revised.
 pub fn Change.has_the_right_route(self) -> Bool {
-  @after.route == route_for(@after.proposal.departure)
+  departure = @after.proposal.departure
+  is_same = @before is some(before)
+    and before.route == @after.route
+    and before.proposal.departure == departure
+
+  is_same or @after.route == route_for(departure)
 }
 
 pub fn Change.is_proposed_by_its_author(self) -> Bool {
@@ -78,12 +84,10 @@ fn Change.follows_revision(self, before: Verdict, after: Verdict, is_revised: Bo
   before is not :approved(_) or after == before or is_signed_again
 }
 
-// This compares the passages again, and doesn't go by the saved route.
 pub fn Change.releases_only_what_is_approved(self) -> Bool {
   if @after.production is not :approved(_) { return true }
-  needed = route_for(@after.proposal.departure)
-  (@after.editor is :approved(_) or not needed.has_changed_words)
-    and (@after.accessibility is :approved(_) or not needed.has_changed_kind)
+  (@after.editor is :approved(_) or not @after.route.has_changed_words)
+    and (@after.accessibility is :approved(_) or not @after.route.has_changed_kind)
 }
 
 pub fn is_frozen(request: Request) -> Bool {
