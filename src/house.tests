@@ -1,6 +1,6 @@
 // A small publishing house for the scenes. Fay is a freelance converter, Ed edits the one book, Ada
 // reviews accessibility, and the manager is the first account, whose name is Admin.
-import calls { Seen }
+import calls { Edit, Seen }
 import server/scenarios { TestClient }
 import ../share/passage { Kind, PassageText }
 import ../share/route { Desk }
@@ -62,4 +62,8 @@ pub fn House.approve(self, id: Str, desks: [Desk]) {
 
     signer.send(Server.signing.approve(@slip(id, desk)))
   }
+}
+
+pub fn House.revise(self, id: Str, kind: Kind, text: PassageText) {
+  _ = @fay.send(Server.requests.revise(id, Edit.of(@sheet(id).proposal, proposing(kind, text))))
 }

@@ -1,5 +1,5 @@
 // What a converter does with a request of their own.
-import calls
+import calls { Edit, Seen }
 import server/backend { Tx }
 import server/private_rows { Private }
 import ./access { Found }
@@ -11,6 +11,23 @@ export mutation submit(edit db: State, edit tx: Tx, book_id: Text, proposal: Pro
   id = tx.new_id()
   db.requests.insert(id, Private(tx.user_id, Request(book_id, proposal, tx.now)))
   id
+}
+
+export mutation revise(edit db: State, edit tx: Tx, id: Text, change: Edit<Proposal>) -> Proposal {
+  found = access.writer(tx).find_to(:change, db, id)
+  check_open(found)
+  proposal = change.over(found.request.proposal)
+  if proposal != found.request.proposal {
+    update(edit db, found, request => request.revise(proposal, tx.now))
+  }
+
+  proposal
+}
+
+export mutation withdraw(edit db: State, edit tx: Tx, id: Text, seen_revision: Seen<Int>) {
+  found = access.writer(tx).find_to(:change, db, id)
+  seen_revision.check_unchanged(found.request.revision)
+  update(edit db, found, request => request.withdraw())
 }
 
 // Saves one step of a request, or tells the caller what's in the way.

@@ -1,9 +1,11 @@
+import tasks
 import server/scenarios { anonymous, kill, start }
 import ./house { open_house }
 import ./main { play }
 import ./people { invited }
-import ./request { fewer_words, proposing, same_words }
+import ./request { fewer_words, other_words, proposing, same_words }
 import ./sheets
+import ./signing
 
 with scenarios
 
@@ -47,5 +49,107 @@ test "everyone in the house can open a request, but another freelancer and a vis
 
     expect invited("Gus").0.send(opening) fails e and e.kind is :not_found
     expect anonymous().send(opening) fails e and e.kind is :signed_out
+  })
+}
+
+// ## Revising and withdrawing
+
+test "revising the words or the kind cancels that approval, and the release waits for it" {
+  play(() => {
+    house = open_house()
+    id = house.submit()
+    house.approve(id, [:editor, :accessibility])
+    house.revise(id, :list, other_words)
+    expect house.standings(id) == [:cancelled, :approved, :not_yet]
+    house.approve(id, [:editor])
+    house.revise(id, :paragraph, other_words)
+    expect house.standings(id) == [:approved, :cancelled, :not_yet]
+    expect house.approve(id, [:production]) fails e and e.message.contains("until every approval")
+    house.approve(id, [:accessibility, :production])
+  })
+}
+
+test "saving a request as it was makes no revision" {
+  play(() => {
+    house = open_house()
+    id = house.submit()
+    house.ed.send(Server.signing.send_back(house.slip(id, :editor), "Keep the asterisk."))
+    house.revise(id, :list, fewer_words)
+    expect house.sheet(id).revision == 1 and house.sheet(id).stage is :sent_back
+  })
+}
+
+test "an editor whose screen is behind can't approve words that they haven't seen" {
+  play(() => {
+    house = open_house()
+    id = house.submit()
+    seen = house.slip(id, :editor)
+    house.revise(id, :list, other_words)
+    expect house.ed.send(Server.signing.approve(seen)) fails e
+      and e.message.contains("has changed since")
+  })
+}
+
+test "only its author can revise or withdraw a request" {
+  play(() => {
+    house = open_house()
+    id = house.submit()
+    expect not house.sheet(id).may_change
+    revising =
+      Server.requests.revise(id, Edit.of(house.sheet(id).proposal, proposing(:list, same_words)))
+    for (person, status) in [
+      (copy house.manager, 403),
+      (copy house.ed, 403),
+      (invited("Gus").0, 404),
+    ] {
+      expect person.post_call(revising).status() == status
+      expect person.post_call(Server.requests.withdraw(id, Seen.of(1))).status() == status
+    }
+  })
+}
+
+test "a released or withdrawn request stays frozen, even after a restart" {
+  play(() => {
+    house = open_house()
+    (id, ending) = (house.submit(), each("released", "withdrawn"))
+    house.approve(id, [:editor, :accessibility])
+    withdrawing = Server.requests.withdraw(id, Seen.of(1))
+    if ending == "released" {
+      house.approve(id, [:production])
+    } else {
+      house.fay.send(withdrawing)
+    }
+
+    frozen = house.sheet(id)
+    kill()
+    start([])
+
+    expect house.revise(id, :list, other_words) fails e and e.message.contains(ending)
+    expect house.fay.send(withdrawing) fails e and e.message.contains(ending)
+    expect house.approve(id, [:production]) fails e and e.message.contains(ending)
+    expect house.ed.send(Server.signing.send_back(house.slip(id, :editor), "Wait.")) fails e
+      and e.message.contains(ending)
+    expect house.sheet(id) == frozen and not house.fay.send(Server.sheets.get(id)).may_change
+  })
+}
+
+test "of a release and a revision that race, just one is saved" {
+  play(() => {
+    house = open_house()
+    id = house.submit()
+    house.approve(id, [:editor, :accessibility])
+    releasing = Server.signing.approve(house.slip(id, :production))
+    revising =
+      Server.requests.revise(id, Edit.of(house.sheet(id).proposal, proposing(:list, other_words)))
+    simulate(only: [], () => {
+      replies = tasks.map_index(2, i => if i == 0 {
+        house.manager.post_call(releasing)
+      } else {
+        house.fay.post_call(revising)
+      })
+
+      expect replies.count(reply => reply.status() == 200) == 1
+      expect (house.sheet(id).stage, house.sheet(id).revision) is (:released, 1) | (:in_review, 2)
+    })
   })
 }
