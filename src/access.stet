@@ -6,7 +6,7 @@ import server/private_rows { Private }
 import ../share/roles { Role }
 import ../share/route { Desk }
 import ./request { Request }
-import ./state { Book, State }
+import ./state { Book, Event, State }
 
 // Who is asking. Only this file can make one, so an export can't ask as someone else.
 pub check Caller { id: Text, role: Role }
@@ -41,6 +41,11 @@ pub fn Caller.find(self, db: State, id: Str) -> Found {
   }
 
   fail calls.not_found("There's no such request, or it isn't one of yours.")
+}
+
+pub fn Caller.events(self, db: State, id: Str) -> List<Event> {
+  rows = db.history.all().under(@find(db, id).id).values()
+  rows.filter_map(stored => copy @open(stored))
 }
 
 pub type Action = change | sign(Desk)

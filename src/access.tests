@@ -1,3 +1,4 @@
+import calls { Edit }
 import server/access_test { Customer }
 import server/scenarios { anonymous }
 import server/two_worlds
@@ -47,7 +48,9 @@ test "a freelancer can't tell that another has made a request" with scenarios {
       outsiders: [gus, anonymous()],
       () => house.fay.post_call(submitting),
     )
-    _ = gus.send(submitting)
+    id = gus.send(submitting)
+    change = Edit.of(proposing(:list, fewer_words), proposing(:table, fewer_words))
+    _ = gus.send(Server.requests.revise(id, change))
   })
 }
 

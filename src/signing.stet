@@ -9,12 +9,14 @@ import ./state { State }
 
 export mutation approve(edit db: State, edit tx: Tx, seen: Seen<Slip>) {
   (found, desk) = (find_to_sign(db, tx, seen), seen.value.desk)
-  requests.update(edit db, found, request => request.approve(desk, tx.user_id, tx.now))
+  signed = requests.update(edit db, found, it => it.approve(desk, tx.user_id, tx.now))
+  requests.record(edit db, tx, signed, :approved(desk))
 }
 
 export mutation send_back(edit db: State, edit tx: Tx, seen: Seen<Slip>, note: Note) {
   (found, desk) = (find_to_sign(db, tx, seen), seen.value.desk)
-  requests.update(edit db, found, request => request.send_back(desk, tx.user_id, tx.now, note))
+  signed = requests.update(edit db, found, it => it.send_back(desk, tx.user_id, tx.now, note))
+  requests.record(edit db, tx, signed, :sent_back(desk, note))
 }
 
 // `seen` comes from the browser, so it's only compared. The saved row says what's allowed.

@@ -5,7 +5,8 @@ import server/private_rows { Private }
 import server/saved_state
 import server/store
 import ../share/roles { Role }
-import ./request { Request }
+import ../share/route { Desk }
+import ./request { Note, Proposal, Request }
 import ./request_rules { Change, is_frozen }
 
 // A form shows the message that follows each `where`.
@@ -17,6 +18,15 @@ pub type BookTitle = Text
 
 pub data Book { title: BookTitle, editor_id: Text }
 
+pub type Happening =
+  | proposed(proposal: Proposal, cancelled: List<Desk>)
+  | approved(Desk)
+  | sent_back(Desk, Note)
+  | withdrawn
+  | noted(Note)
+
+pub data Event { user_id: Text, at: Moment, revision: Int, happening: Happening }
+
 pub type State {
   // By user id. Show these to others, and not email addresses.
   pub names: store.Table<Text, UserName> = store.Table(),
@@ -24,6 +34,9 @@ pub type State {
 
   // By id. Each row's owner is the request's author, and access.stet says who may look inside.
   pub requests: store.Table<Text, Private<Request>> = store.Table(),
+
+  // By the request's id and then in order. These rows have the same owner as their request.
+  pub history: store.Table<(Text, Int), Private<Event>> = store.Table(),
 }
 
 pub State is store.Tables
@@ -47,7 +60,7 @@ pub State is saved_state.Stored {
   // This runs after every change, whichever mutation, job or sign-up made it. If a rule is broken,
   // nothing is saved. state.tests breaks each one on purpose.
   fn rules(before: State, after: State, edit tx: saved_state.Tx) {
-    State { names, books, requests } = after
+    State { names, books, requests, history } = after
     is_manager = tx.role >= Role.manager.rank
 
     only_own_name = names.all_changes(before.names, (member_id, _, _) => member_id == tx.user_id)
@@ -93,6 +106,13 @@ pub State is saved_state.Stored {
     is_approved = all_changes(before, after, tx, it => it.releases_only_what_is_approved())
     kept_release = tx.keeps_rule("a release has every approval that it needs", is_approved)
     proved require kept_release
+
+    only_grows = history.all_changes(before.history, (key, old_row, _) => {
+      old_row is none and not (before.requests.get(key.0) is some(row) and is_frozen(inside(row)))
+    })
+
+    kept_history = tx.keeps_rule("a history only grows, until its request is frozen", only_grows)
+    proved require kept_history
   }
 }
 

@@ -157,3 +157,18 @@ test "a release has every approval that it needs" {
   release = Verdict.approved(Signature { signer_id: "max", at: now, revision: 1 })
   expect not may_save("max", :manager, waiting, Request { ..waiting, production: release })
 }
+
+fn note(text: Note) -> Private<Event> {
+  Private("fay", Event { user_id: "fay", at: now, revision: 1, happening: :noted(text) })
+}
+
+test "a history only grows, until its request is frozen" {
+  var before = holding(signed_by([]))
+  before.history.put(("1", 0), note("First"))
+  expect is_allowed("fay", :manager, before, db => db.history.put(("1", 1), note("Second")))
+  expect not is_allowed("fay", :manager, before, db => db.history.put(("1", 0), note("Second")))
+  expect not is_allowed("fay", :manager, before, db => db.history.remove(("1", 0)))
+
+  released = holding(signed_by(Desk.all))
+  expect not is_allowed("fay", :manager, released, db => db.history.put(("1", 0), note("Late")))
+}

@@ -1,0 +1,52 @@
+import server/scenarios
+import ./house { open_house }
+import ./main { play }
+import ./people { invited }
+import ./request { fewer_words, other_words, proposing, same_words }
+import ./signing
+
+with scenarios
+
+test "the history has each step, and keeps the notes and revisions that were replaced" {
+  play(() => {
+    house = open_house()
+    id = house.submit()
+    house.ed.send(Server.signing.send_back(house.slip(id, :editor), "Keep the asterisk."))
+    house.fay.send(Server.history.add_note(id, "It has no footnote."))
+    house.approve(id, [:editor, :accessibility])
+    house.revise(id, :list, other_words)
+    house.revise(id, :paragraph, other_words)
+    house.approve(id, [:editor, :accessibility])
+    house.revise(id, :table, same_words)
+    house.approve(id, [:production])
+
+    entries = house.fay.send(Server.history.list(id))
+    expect entries.map(entry => "{entry.who} {entry.deed}") == [
+      "Fay submitted the request",
+      "Ed sent revision 1 back",
+      "Fay added a note",
+      "Ed approved the words of revision 1",
+      "Ada approved the kind of revision 1",
+      "Fay made revision 2, which cancelled the editor's approval",
+      "Fay made revision 3, which cancelled the accessibility approval",
+      "Ed approved the words of revision 3",
+      "Ada approved the kind of revision 3",
+      "Fay made revision 4, which cancelled both approvals",
+      "Admin released revision 4",
+    ]
+    expect entries.filter_map(entry => entry.note) == ["Keep the asterisk.", "It has no footnote."]
+    expect house.ed.send(Server.history.proposal_at(id, 1)) == proposing(:list, fewer_words)
+    expect house.ed.send(Server.history.proposal_at(id, 3)) == proposing(:paragraph, other_words)
+    expect house.fay.send(Server.history.add_note(id, "Thanks.")) fails e
+      and e.message.contains("frozen")
+  })
+}
+
+test "another freelancer can't read a request's history, or add to it" {
+  play(() => {
+    (id, (gus, _)) = (open_house().submit(), invited("Gus"))
+    expect gus.send(Server.history.list(id)) fails e and e.kind is :not_found
+    expect gus.send(Server.history.proposal_at(id, 1)) fails e and e.kind is :not_found
+    expect gus.send(Server.history.add_note(id, "Hello.")) fails e and e.kind is :not_found
+  })
+}
