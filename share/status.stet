@@ -20,3 +20,11 @@ pub table Standing | label: Str           | tone: Literal {
   released         | "Released"           | "success"
   unsigned         | "Not signed"         | "muted"
 }
+
+// The lists on the first screen.
+pub table Tray | label: Str  | when_empty: Str {
+  open         | "Open"      | "There are no open requests."
+  your_turn    | "Your turn" | "Nothing is waiting for you."
+  released     | "Released"  | "Nothing has been released yet."
+  withdrawn    | "Withdrawn" | "Nothing has been withdrawn."
+}

@@ -43,6 +43,17 @@ pub fn Caller.find(self, db: State, id: Str) -> Found {
   fail calls.not_found("There's no such request, or it isn't one of yours.")
 }
 
+pub fn Caller.map_visible<T: Owned>(self, db: State, describe: fn(Found) -> T) -> List<T> {
+  var described = List<T>()
+  for row in db.requests.all() {
+    stored = row.value()
+    request = @open(stored) else continue
+    described.push(describe(Found(db, row.key(), stored.owner, request)))
+  }
+
+  described
+}
+
 pub fn Caller.events(self, db: State, id: Str) -> List<Event> {
   rows = db.history.all().under(@find(db, id).id).values()
   rows.filter_map(stored => copy @open(stored))

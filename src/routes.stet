@@ -6,6 +6,7 @@ import ./account_mail
 import ./books
 import ./history
 import ./people
+import ./queue
 import ./requests
 import ./reset
 import ./sheets
@@ -25,6 +26,7 @@ pub fn add(edit router: backend.Router) {
   books.add_routes(edit router)
   history.add_routes(edit router)
   people.add_routes(edit router)
+  queue.add_routes(edit router)
   requests.add_routes(edit router)
   reset.add_routes(edit router)
   sheets.add_routes(edit router)

@@ -1,7 +1,77 @@
-// The first screen.
+// The first screen, which lists the requests that this person may see.
+import icons { Icon }
+import extra/data_table { DataTable, column }
+import widgets/relative_time { RelativeTime }
+import widgets/tabs
+import ../../share/status { Standing, Tray }
+import ../../src/queue { Summary }
 import ./layout { Shell }
 
-view QueueScreen() at "/" in Shell {
+view QueueScreen(edit tray: Tray = :open) at "/" in Shell {
+  live listed = await Server.queue.list(@tray)
+
   <title>"Requests"</title>
-  <h1>"Requests"</h1>
+  <header>
+    <hgroup>
+      <h1>"Requests"</h1><p>"Where an ebook needs to depart from the printed page."</p>
+    </hgroup>
+    <a class="button primary" href="/new"><Icon name={icons.plus}/>"New request"</a>
+  </header>
+  <tabs.Tabs
+    id="trays"
+    aria-label="Trays"
+    items={Tray.all}
+    selected={@tray}
+    on.select={@tray = value}
+  >
+    view label(item) {
+      "{item.label} "
+      <span class="tally">"{@listed.counts[Int(item)]}"</span>
+    }
+  </tabs.Tabs>
+  <tabs.Panel id="trays">
+    <RequestTable key={@tray} requests={@listed.rows} empty={@tray.when_empty}/>
+  </tabs.Panel>
+}
+
+view RequestTable(requests: List<Summary>, empty: Str) {
+  live columns = [
+    column("title", "Passage", cell_class: "wrap", also_shows: ["page"]),
+    column("book", "Book", filter: true, cell_class: "wrap"),
+    column("author", "Converter", filter: true),
+    column("editor", "Editor"),
+    column("accessibility", "Accessibility"),
+    column("stage", "Stage"),
+    column("revised_at", "Revised", cell_class: "wide-only"),
+  ]
+  live table = data_table.table(requests, request => request.id, @columns)
+
+  <DataTable table={@table} label="Requests" empty={empty}>
+    view cell(request, field) {
+      match field {
+        "title" => <PassageCell request={request}/>
+        "book" => <cite>{request.book}</cite>
+        "editor" => <StandingCell standing={request.editor}/>
+        "accessibility" => <StandingCell standing={request.accessibility}/>
+        "stage" => <span class="badge {request.stage.tone}">{request.stage.label}</span>
+        "revised_at" => <RelativeTime class="muted" at={request.revised_at} is_past={true}/>
+        else => "{@table.cell_text(request, field)}"
+      }
+    }
+  </DataTable>
+}
+
+view PassageCell(request: Summary) {
+  <div class="passage-cell">
+    <a class="row-link" href="/requests/{request.id}">{request.title}</a>
+    <small class="muted">
+      if request.is_your_turn { <strong class="your-turn">"Your turn"</strong> " · " }
+      "p. {request.page} · {request.original_kind.label}"
+      if request.replacement_kind != request.original_kind { " → {request.replacement_kind.label}" }
+    </small>
+  </div>
+}
+
+view StandingCell(standing: Standing) {
+  <span class={standing.tone} class.status={standing is not :not_needed}>{standing.label}</span>
 }

@@ -1,0 +1,75 @@
+import calls
+import test_tabs { css }
+import server/scenarios { TestClient }
+import ./house { House, open_house }
+import ./main { play }
+import ./people { invited }
+import ./request { other_words, same_words }
+import ./requests
+import ./signing
+
+with scenarios
+
+fn whose_turn(house: House) -> List<Text> {
+  people: List<(Text, TestClient)> = [
+    ("Fay", house.fay),
+    ("Ed", house.ed),
+    ("Ada", house.ada),
+    ("manager", house.manager),
+  ]
+  people.filter(it => not it.1.send(Server.queue.list(:your_turn)).rows.is_empty()).map(it => it.0)
+}
+
+test "a request goes to each person's tray when it's their turn" {
+  play(() => {
+    house = open_house()
+    id = house.submit()
+    expect whose_turn(house) == ["Ed", "Ada"]
+    expect invited("Eve", :editor).0.send(Server.queue.list(:your_turn)).rows.is_empty()
+    house.approve(id, [:editor])
+    house.ada.send(Server.signing.send_back(house.slip(id, :accessibility), "Name the units."))
+    expect whose_turn(house) == ["Fay"]
+    house.revise(id, :list, other_words)
+    expect whose_turn(house) == ["Ed", "Ada"]
+    house.approve(id, [:editor, :accessibility])
+    expect whose_turn(house) == ["manager"]
+    house.approve(id, [:production])
+    expect whose_turn(house) == []
+  })
+}
+
+test "the first screen counts each tray, and lists what's waiting for you first" with test_tabs {
+  play(() => {
+    house = open_house()
+    house.approve(house.submit(), [:accessibility])
+    _ = house.submit(:paragraph, same_words)
+    house.approve(house.submit(:sidebar, same_words), [:accessibility])
+    for _ in 0..2 {
+      house.approve(house.submit(:table, same_words), [:production])
+    }
+
+    house.fay.send(Server.requests.withdraw(house.submit(), calls.Seen.of(1)))
+
+    tab = house.ed.open_tab("/")
+    expect tab.texts(css("[role=tab]")) == ["Open 3", "Your turn 1", "Released 2", "Withdrawn 1"]
+    expect tab.texts(css("tbody small")) == [
+      "Your turn · p. 42 · Table → List",
+      "p. 42 · Table → Sidebar",
+      "p. 42 · Table → Paragraph",
+    ]
+    expect tab.texts(css("tbody td:nth-child(4)")) == ["Waiting", "Not needed", "Not needed"]
+    expect tab.texts(css("tbody td:nth-child(5)")) == ["Approved", "Approved", "Waiting"]
+    expect tab.texts(css("tbody .badge")) == ["In review", "Ready to release", "In review"]
+    tab.click("Released 2")
+    expect tab.texts(css("tbody .badge")) == ["Released", "Released"]
+  })
+}
+
+test "a freelancer's first screen neither lists nor counts another's requests" with test_tabs {
+  play(() => {
+    _ = open_house().submit()
+    tab = invited("Gus").0.open_tab("/")
+    expect tab.texts(css("[role=tab]")) == ["Open 0", "Your turn 0", "Released 0", "Withdrawn 0"]
+    expect tab.is_visible("There are no open requests.")
+  })
+}
