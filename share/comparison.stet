@@ -3,10 +3,7 @@
 import diff
 import ./passage { Departure, Kind, Passage, Token, is_footnote_mark, tokens, words }
 
-pub table Change | label: Str {
-  lost           | "Lost"
-  added          | "Added"
-}
+pub type Change = lost | added
 
 // `is_elsewhere` says that the other passage has the same words in another place, as it does when
 // they were moved, or when a table's heading is repeated in each item of a list.

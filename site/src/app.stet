@@ -7,6 +7,7 @@ import ./account_screen
 import ./books_screen
 import ./people_screen
 import ./queue_screen
+import ./request_screen
 import ./reset_screens
 import ./sign_in { SignInForm }
 

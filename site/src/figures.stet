@@ -1,0 +1,118 @@
+// Two passages as numbered figures in a workshop manual. Each change has a balloon on a leader
+// line, and an entry in the key under its figure.
+import ../../share/comparison { Callout, Change, Figure, Span, compare }
+import ../../share/passage { Departure }
+
+pub view Plate(
+  departure: Departure,
+  first_caption: Str = "As printed",
+  second_caption: Str = "As proposed",
+) {
+  live figures = compare(departure)
+
+  <div class="plate">
+    <FigureWithKey figure={@figures.original} number={1} other_number={2} caption={first_caption}/>
+    <FigureWithKey
+      figure={@figures.replacement}
+      number={2}
+      other_number={1}
+      caption={second_caption}
+    />
+  </div>
+}
+
+view FigureWithKey(figure: Figure, number: Int, other_number: Int, caption: Str) {
+  var pointed_at: Int? = none
+
+  <div class="column {figure.change.name}">
+    <figure>
+      <div class="drawing kind-{figure.kind.name}" dir="auto">
+        <Drawing figure={figure} lit={@pointed_at}/>
+      </div>
+      <figcaption><b>"Fig. {number}"</b>" {caption}: {figure.kind.label.lower_ascii()}"</figcaption>
+    </figure>
+    <div class="key">
+      <h3>{count_line(figure)}</h3>
+      <ol>
+        for callout in figure.callouts {
+          <li on.pointerenter={@pointed_at = callout.number} on.pointerleave={@pointed_at = none}>
+            <KeyEntry callout={callout} other_number={other_number}/>
+          </li>
+        }
+      </ol>
+    </div>
+  </div>
+}
+
+fn count_line(figure: Figure) -> Text {
+  count = figure.changed_word_count()
+  amount = if count == 0 { "No words" } else { count.with_noun("word or mark", "words and marks") }
+  "{amount} {figure.change.name}"
+}
+
+view KeyEntry(callout: Callout, other_number: Int) {
+  <span class="balloon">"{callout.number}"</span>
+  <q>{callout.text}</q>
+  if callout.is_elsewhere {
+    <small class="muted">"Also in Fig. {other_number}"</small>
+  }
+  if callout.has_footnote_mark() { <small class="badge warning">"Footnote"</small> }
+}
+
+view Drawing(figure: Figure, lit: Int?) {
+  live column_count = figure.lines.map(line => line.cells.size).max() else 1
+
+  match figure.kind {
+    :table => {
+      <table>
+        <tbody>
+          for row, line in figure.lines key row {
+            <tr>
+              for at, cell in line.cells key at {
+                // A short row, such as a footnote, runs to the table's edge.
+                span = if at == line.cells.size - 1 { @column_count - at } else { 1 }
+                <td colspan={span}><Words spans={cell} change={figure.change} lit={lit}/></td>
+              }
+            </tr>
+          }
+        </tbody>
+      </table>
+    }
+    :list => <ul><Items figure={figure} lit={lit}/></ul>
+    :numbered_list => <ol><Items figure={figure} lit={lit}/></ol>
+    else => {
+      for row, line in figure.lines key row {
+        <p><Words spans={line.cells[0]} change={figure.change} lit={lit}/></p>
+      }
+    }
+  }
+}
+
+view Items(figure: Figure, lit: Int?) {
+  for row, line in figure.lines key row {
+    <li><Words spans={line.cells[0]} change={figure.change} lit={lit}/></li>
+  }
+}
+
+view Words(spans: [Span], change: Change, lit: Int?) {
+  for at, span in spans key at {
+    if span.follows_space { " " }
+    if span.callout is some(number) {
+      if change is :lost {
+        <del class.lit={lit == number}><CalledOut number={number} text={span.text}/></del>
+      } else {
+        <ins class.lit={lit == number}><CalledOut number={number} text={span.text}/></ins>
+      }
+    } else {
+      {span.text}
+    }
+  }
+}
+
+// The balloon is tied to the first word, so a line can't break between them.
+view CalledOut(number: Int, text: Str) {
+  (first_word, rest) = text.cut(' ')
+
+  <span class="leader"><span class="balloon">"{number}"</span>{first_word}</span>
+  if rest is some(words) { " {words}" }
+}
