@@ -13,6 +13,7 @@
 .me, .person { display: inline-flex; align-items: center; gap: 0.6rem; color: inherit; text-decoration: none }
 .me { line-height: 1.2 }
 .me small { display: block; color: var(--muted-foreground) }
+.typed { white-space: pre-line; overflow-wrap: anywhere }
 .short-form { max-width: 28rem }
 
 .sign-in { width: 100%; max-width: 24rem; margin-inline: auto }

@@ -1,10 +1,12 @@
 // Scenes on a request's screen.
-import test_tabs { css }
-import server/scenarios
+import test_tabs { BrowserTab, css }
+import server/scenarios { becomes_true, wait }
+import ./history
 import ./house { open_house }
 import ./main { play }
 import ./people { invited }
-import ./request { same_words }
+import ./request { other_words, proposing, same_words }
+import ./requests
 
 with scenarios, test_tabs
 
@@ -43,5 +45,84 @@ test "a freelancer who follows a link to another's request is shown none of it" 
     tab = invited("Gus").0.open_tab("/requests/{id}")
     expect tab.is_visible("There's no such request, or it isn't one of yours.")
     expect not tab.screen().contains("Rye")
+  })
+}
+
+// ## Signing
+
+fn stamps(tab: BrowserTab) -> List<Text> { tab.texts(css(".stamp")) }
+
+test "each signer presses their own button, and the converter's screen follows" {
+  play(() => {
+    house = open_house()
+    address = "/requests/{house.submit()}"
+    (fay, manager) = (house.fay.open_tab(address), house.manager.open_tab(address))
+    expect stamps(fay) == ["Waiting", "Waiting", "Signs last"]
+    expect fay.count(css(".sign-offs button")) == 0
+    expect manager.texts(css(".sign-offs button")) == ["Send back"]
+
+    house.ed.open_tab(address).click("Approve the words")
+    house.ada.open_tab(address).click("Approve the kind")
+    wait(2s)
+    manager.click("Release")
+    manager.click("Release and freeze")
+    expect becomes_true(2s, () => stamps(fay) == ["Approved", "Approved", "Released"])
+    expect fay.texts(css(".sign-offs p"))
+      == ["Ed", "Ada", "Admin"].map(name => "{name}, on revision 1, Mar 1, 2027.")
+    expect manager.count(css(".sign-offs button")) == 0
+  })
+}
+
+test "sending back takes a note, which the converter then sees" {
+  play(() => {
+    house = open_house()
+    address = "/requests/{house.submit()}"
+    ed = house.ed.open_tab(address)
+    ed.click("Send back")
+    ed.type("What needs to change?", " ")
+    ed.click("Send to the converter")
+    expect ed.is_visible("Write a note of up to 2,000 characters.")
+    ed.type("What needs to change?", "Keep the asterisk.")
+    ed.click("Send to the converter")
+
+    fay = house.fay.open_tab(address)
+    expect stamps(fay) == ["Sent back", "Waiting", "Signs last"]
+    expect fay.has_text(css(".alert"), "Ed sent this back")
+      and fay.has_text(css(".alert"), "Keep the asterisk.")
+  })
+}
+
+test "Approve is refused once if the words are revised while the editor is reading" {
+  play(() => {
+    house = open_house()
+    id = house.submit()
+    ed = house.ed.open_tab("/requests/{id}")
+    house.revise(id, :list, other_words)
+    wait(2s)
+    ed.click("Approve the words")
+    expect ed.has_text(css("body"), "has changed since") and stamps(ed)[0] == "Waiting"
+    ed.click("Approve the words")
+    expect stamps(ed)[0] == "Approved"
+  })
+}
+
+test "an approval is saved once, whatever the network does" {
+  play(() => {
+    house = open_house()
+    id = house.submit()
+    ed = house.ed.open_tab("/requests/{id}")
+    ed.set_network(each(:lost_request(1), :lost_reply(1), :repeat(5s)))
+    ed.click("Approve the words")
+    wait(45s)
+    expect stamps(ed)[0] == "Approved" and house.fay.send(Server.history.list(id)).size == 2
+  })
+}
+
+test "an editor who changes their own book's words is told why the request is stuck" {
+  play(() => {
+    house = open_house()
+    id = house.ed.send(Server.requests.submit(house.book_id, proposing(:table, other_words)))
+    expect house.ed.open_tab("/requests/{id}")
+      .has_text(css(".alert"), "give the book another editor")
   })
 }

@@ -1,15 +1,18 @@
-// One request, with its figures.
+// One request, with its route and its figures.
 import icons { Icon }
 import widgets/toasts
 import ../../src/sheets { Sheet }
 import ./figures { Plate }
 import ./layout { Shell }
+import ./sign_offs { SignOffs }
 
 view RequestScreen(id: Text) at "/requests/{id}" in Shell {
   live sheet = await Server.sheets.get(id)
 
   <title>{@sheet.proposal.title}</title>
   <Heading sheet={@sheet}/>
+  <Alerts sheet={@sheet}/>
+  <SignOffs sheet={@sheet}/>
   <Plate departure={@sheet.proposal.departure}/>
 }
 
@@ -34,6 +37,26 @@ view Heading(sheet: Sheet) {
       </button>
     </div>
   </header>
+}
+
+// Says what's holding the request up, if that's more than a wait.
+view Alerts(sheet: Sheet) {
+  if sheet.stage is :released | :withdrawn { return }
+  for stop in sheet.stops key stop.slip.desk {
+    if stop.note is some(note) and stop.signer_name is some(name) {
+      <div class="alert warning">
+        <Icon name={icons.undo_2}/>
+        <div><strong>"{name} sent this back"</strong><p class="typed">{note}</p></div>
+      </div>
+    }
+    if stop.slip.desk is :editor
+        and sheet.is_by_its_editor
+        and stop.slip.standing is :waiting | :cancelled {
+      <p class="alert warning">
+        "{sheet.editor_name} edits this book and made this request, so can't approve it. A manager has to give the book another editor."
+      </p>
+    }
+  }
 }
 
 fn copy_text(text: Str) {
