@@ -1,8 +1,10 @@
 import tasks
-import server/scenarios { anonymous, kill, start }
+import test_tabs { BrowserTab, css }
+import server/scenarios { anonymous, kill, start, wait }
 import ./house { open_house }
 import ./main { play }
 import ./people { invited }
+import ./queue
 import ./request { fewer_words, other_words, proposing, same_words }
 import ./sheets
 import ./signing
@@ -151,5 +153,71 @@ test "of a release and a revision that race, just one is saved" {
       expect replies.count(reply => reply.status() == 200) == 1
       expect (house.sheet(id).stage, house.sheet(id).revision) is (:released, 1) | (:in_review, 2)
     })
+  })
+}
+
+// ## Through the page
+
+fn forecast(tab: BrowserTab) -> Text { tab.texts(css(".forecast")).join("") }
+
+test "the form says where a request will go, and it's sent just once" with test_tabs {
+  play(() => {
+    house = open_house()
+    tab = house.fay.open_tab("/")
+    tab.click("New request")
+    tab.type("Book", "Bread")
+    tab.type("Title", "Rye table")
+    tab.type("Page in print", "42")
+    tab.type("Original kind", "Table")
+    tab.type("Original text", "Rye | 300 g*")
+    tab.type("Replacement kind", "Table")
+    tab.click("Start from the original")
+    expect forecast(tab) == "Same words, same kind: only production signs."
+    tab.type("Replacement text", "Rye 300 g")
+    expect forecast(tab) == "Words changed: the editor signs, then production."
+    expect tab.texts(css(".key q")) == ["*"]
+    tab.type("Replacement kind", "List")
+    expect forecast(tab).starts_with("Words and kind changed")
+    tab.type("Replacement text", "Rye 300 g*")
+    expect forecast(tab) == "Kind changed: accessibility signs, then production."
+
+    tab.set_network(each(:ok, :lost_reply(1)))
+    tab.click("Send for approval")
+    wait(30s)
+    expect tab.texts(css(".stamp")) == ["Not needed", "Waiting", "Signs last"]
+    expect house.fay.send(Server.queue.list(:open)).rows.size == 1
+  })
+}
+
+test "a converter is warned of what a revision will cancel" with test_tabs {
+  play(() => {
+    house = open_house()
+    id = house.submit()
+    house.approve(id, [:editor, :accessibility])
+    tab = house.fay.open_tab("/requests/{id}")
+    tab.click("Revise")
+    tab.type("Replacement text", " ")
+    tab.click("Save revision")
+    expect tab.is_visible("Enter a passage of up to 10,000 characters.")
+
+    tab.type("Replacement text", other_words)
+    expect tab.texts(css(".alert")) == [
+      "Saving will cancel Ed's approval of the words.",
+      "Ada's approval of the kind will stand.",
+    ]
+    tab.click("Save revision")
+    expect tab.texts(css(".stamp")) == ["Approval cancelled", "Approved", "Signs last"]
+    expect tab.is_visible("The words have been revised since Ed approved revision 1.")
+  })
+}
+
+test "a converter withdraws a request, after being asked" with test_tabs {
+  play(() => {
+    house = open_house()
+    tab = house.fay.open_tab("/requests/{house.submit()}")
+    tab.click("Withdraw")
+    tab.click("Withdraw for good")
+    expect tab.is_visible("Withdrawn") and not tab.is_visible("Revise")
+    expect tab.texts(css(".stamp")) == ["Not signed", "Not signed", "Not signed"]
   })
 }

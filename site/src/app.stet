@@ -5,10 +5,12 @@ import site
 import ./layout { Doorway }
 import ./account_screen
 import ./books_screen
+import ./new_request_screen
 import ./people_screen
 import ./queue_screen
 import ./request_screen
 import ./reset_screens
+import ./revise_screen
 import ./sign_in { SignInForm }
 
 // The page's settings, which an ordinary app leaves as they are.

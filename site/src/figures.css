@@ -1,10 +1,11 @@
 /* The two columns share their rows, so the captions and the keys line up. */
 .plate {
   --ink: var(--foreground);
-  --paper: var(--sidebar);
+  --paper: var(--card);
   display: grid;
   grid-template-columns: repeat(auto-fit, minmax(min(22rem, 100%), 1fr));
-  gap: 0.75rem 2rem;
+  gap: 1.25rem 2rem;
+  margin-top: 1.5rem;
   print-color-adjust: exact;
 }
 .column { display: grid; grid-row: span 2; grid-template-rows: subgrid; grid-template-columns: minmax(0, 1fr) }

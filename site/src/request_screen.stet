@@ -1,6 +1,9 @@
 // One request, with its route and its figures.
+import calls
 import icons { Icon }
+import widgets/dialog
 import widgets/toasts
+import ../../src/requests
 import ../../src/sheets { Sheet }
 import ./figures { Plate }
 import ./layout { Shell }
@@ -35,12 +38,38 @@ view Heading(sheet: Sheet) {
       <button class="ghost wide-only" on.click={Window.print()}>
         <Icon name={icons.printer}/>"Print"
       </button>
+      if sheet.may_change { <AuthorButtons sheet={sheet}/> }
     </div>
   </header>
 }
 
+view AuthorButtons(sheet: Sheet) {
+  live decision = calls.deciding_on(sheet.revision)
+
+  <button
+    class="ghost"
+    on.click={
+      if await confirm_withdrawal() { await Server.requests.withdraw(sheet.id, @decision.seen) }
+    }
+  >
+    <Icon name={icons.archive_x}/>"Withdraw"
+  </button>
+  <a class="button primary" href="/requests/{sheet.id}/revise">
+    <Icon name={icons.pencil}/>"Revise"
+  </a>
+}
+
+fn confirm_withdrawal() -> Bool {
+  await dialog.confirm(
+    "Withdraw this request?",
+    detail: "It will stay on record, but can't be revised or released.",
+    accept: "Withdraw for good",
+    is_destructive: true,
+  )
+}
+
 // Says what's holding the request up, if that's more than a wait.
-view Alerts(sheet: Sheet) {
+pub view Alerts(sheet: Sheet) {
   if sheet.stage is :released | :withdrawn { return }
   for stop in sheet.stops key stop.slip.desk {
     if stop.note is some(note) and stop.signer_name is some(name) {

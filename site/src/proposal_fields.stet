@@ -1,0 +1,93 @@
+// The fields that a new request and a revision share, and a preview of what reviewers would see.
+import editing { Draft }
+import icons { Icon }
+import ../../share/passage { Departure, Kind, Passage }
+import ../../share/route { route_for }
+import ../../src/request { Proposal }
+import ./figures { Plate }
+import ./layout { Field }
+
+pub view ProposalFields(edit proposal: Draft<Proposal>, children: view()) {
+  <div class="about">
+    children()
+    <Field
+      label="Title"
+      placeholder="Table 3, Oven temperatures"
+      value={edit @proposal.title}
+      required
+    />
+    <div class="page"><Field label="Page in print" value={edit @proposal.page} required/></div>
+  </div>
+  <div class="passages">
+    <div class="stack">
+      <PassageFields side="Original" passage={edit @proposal.departure.original}/>
+    </div>
+    <div class="stack">
+      <PassageFields side="Replacement" passage={edit @proposal.departure.replacement}/>
+      if @proposal.departure.replacement.text.text().is_blank()
+          and @proposal.departure.original.text.value() is some(printed) {
+        <button
+          type="button"
+          class="small"
+          on.click={@proposal.departure.replacement.text.set(printed)}
+        >
+          <Icon name={icons.clipboard_copy}/>"Start from the original"
+        </button>
+      }
+    </div>
+  </div>
+  <small class="muted">
+    "Give each row or item a line, and put a tab or | between cells. Those don't count as words, and nor do bullets."
+  </small>
+  <div>
+    <label>
+      "Why won't it work on a small screen?"
+      <textarea rows="2" value={edit @proposal.reason}></textarea>
+    </label>
+  </div>
+}
+
+view PassageFields(side: Str, edit passage: Draft<Passage>) {
+  <div>
+    <label>
+      "{side} kind"
+      <select value={edit @passage.kind} required>
+        <option value="">"Choose a kind"</option>
+        for kind in Kind.all { <option value={kind.name}>{kind.label}</option> }
+      </select>
+    </label>
+  </div>
+  <div>
+    <label>
+      "{side} text"
+      <textarea class="passage" dir="auto" rows="8" value={edit @passage.text} required></textarea>
+    </label>
+  </div>
+}
+
+pub view RouteForecast(departure: Departure?) {
+  <p class="forecast" role="status">
+    <Icon name={icons.route}/>
+    if departure.map(it => route_for(it)) is some(route) {
+      {describe_route(route.has_changed_words, route.has_changed_kind)}
+    } else {
+      "Fill in both passages to see who will sign."
+    }
+  </p>
+}
+
+table describe_route(has_changed_words: Bool, has_changed_kind: Bool) -> Str {
+  true  | true  => "Words and kind changed: the editor and accessibility sign, then production."
+  true  | false => "Words changed: the editor signs, then production."
+  false | true  => "Kind changed: accessibility signs, then production."
+  false | false => "Same words, same kind: only production signs."
+}
+
+pub view Preview(departure: Departure?) {
+  shown = departure else return
+
+  <section>
+    <h2>"What reviewers will see"</h2>
+    <Plate departure={shown}/>
+  </section>
+}
