@@ -1,4 +1,5 @@
-import server/scenarios
+import test_tabs { css }
+import server/scenarios { becomes_true }
 import ./house { open_house }
 import ./main { play }
 import ./people { invited }
@@ -48,5 +49,37 @@ test "another freelancer can't read a request's history, or add to it" {
     expect gus.send(Server.history.list(id)) fails e and e.kind is :not_found
     expect gus.send(Server.history.proposal_at(id, 1)) fails e and e.kind is :not_found
     expect gus.send(Server.history.add_note(id, "Hello.")) fails e and e.kind is :not_found
+  })
+}
+
+test "a note reaches a colleague's open screen" with test_tabs {
+  play(() => {
+    house = open_house()
+    address = "/requests/{house.submit()}"
+    (fay, ed) = (house.fay.open_tab(address), house.ed.open_tab(address))
+    ed.type("Your note", "Where did the asterisk go?")
+    ed.click("Add note")
+    expect becomes_true(2s, () => fay.is_visible("Where did the asterisk go?"))
+    expect fay.texts(css(".history p")) == ["Fay submitted the request", "Ed added a note"]
+  })
+}
+
+test "a reviewer can see just what has changed since an earlier revision" with test_tabs {
+  play(() => {
+    house = open_house()
+    id = house.submit()
+    house.revise(id, :list, other_words)
+    tab = house.ed.open_tab("/requests/{id}")
+    expect tab.texts(css(".key q")) == ["300", "*", "350"]
+    tab.type("Compare with", "Revision 1")
+    expect tab.texts(css(".key q")) == ["300", "350"]
+
+    var corrected = proposing(:list, other_words)
+    corrected.departure.original.text = "Rye | 300 g*\nSalt | 8 g"
+    _ = house.fay.send(
+      Server.requests.revise(id, calls.Edit.of(proposing(:list, other_words), corrected))
+    )
+    expect becomes_true(2s, () => tab.texts(css(".key q")) == ["300", "350", "9", "8"])
+    expect tab.texts(css("figcaption")).last() == "Fig. 4 The original now: table"
   })
 }

@@ -1,21 +1,28 @@
 // Two passages as numbered figures in a workshop manual. Each change has a balloon on a leader
 // line, and an entry in the key under its figure.
 import ../../share/comparison { Callout, Change, Figure, Span, compare }
-import ../../share/passage { Departure }
+import ../../share/passage { Departure, Passage }
 
 pub view Plate(
-  departure: Departure,
+  first: Passage,
+  second: Passage,
   first_caption: Str = "As printed",
   second_caption: Str = "As proposed",
+  first_number: Int = 1,
 ) {
-  live figures = compare(departure)
+  live figures = compare(Departure { original: first, replacement: second })
 
   <div class="plate">
-    <FigureWithKey figure={@figures.original} number={1} other_number={2} caption={first_caption}/>
+    <FigureWithKey
+      figure={@figures.original}
+      number={first_number}
+      other_number={first_number + 1}
+      caption={first_caption}
+    />
     <FigureWithKey
       figure={@figures.replacement}
-      number={2}
-      other_number={1}
+      number={first_number + 1}
+      other_number={first_number}
       caption={second_caption}
     />
   </div>

@@ -88,6 +88,6 @@ pub view Preview(departure: Departure?) {
 
   <section>
     <h2>"What reviewers will see"</h2>
-    <Plate departure={shown}/>
+    <Plate first={shown.original} second={shown.replacement}/>
   </section>
 }

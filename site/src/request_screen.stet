@@ -1,22 +1,52 @@
-// One request, with its route and its figures.
+// One request, with its route, its figures and its history.
 import calls
 import icons { Icon }
 import widgets/dialog
 import widgets/toasts
+import ../../src/history
 import ../../src/requests
 import ../../src/sheets { Sheet }
 import ./figures { Plate }
+import ./history_views { History, SinceRevision }
 import ./layout { Shell }
 import ./sign_offs { SignOffs }
 
 view RequestScreen(id: Text) at "/requests/{id}" in Shell {
   live sheet = await Server.sheets.get(id)
+  live entries = await Server.history.list(id)
 
   <title>{@sheet.proposal.title}</title>
   <Heading sheet={@sheet}/>
   <Alerts sheet={@sheet}/>
   <SignOffs sheet={@sheet}/>
-  <Plate departure={@sheet.proposal.departure}/>
+  <Figures sheet={@sheet}/>
+  <History sheet={@sheet} entries={@entries}/>
+}
+
+view Figures(sheet: Sheet) {
+  var since: Int? = none
+
+  <div class="row brief">
+    if not sheet.proposal.reason.is_blank() {
+      <p class="typed"><strong>"Why: "</strong>{sheet.proposal.reason}</p>
+    }
+    if sheet.revision > 1 {
+      <label class="end screen-only">
+        "Compare with"
+        <select value={edit @since}>
+          <option value="">"The print"</option>
+          for revision in 1..sheet.revision {
+            <option value="{revision}">"Revision {revision}"</option>
+          }
+        </select>
+      </label>
+    }
+  </div>
+  if @since is some(revision) {
+    <SinceRevision sheet={sheet} revision={revision}/>
+  } else {
+    <Plate first={sheet.proposal.departure.original} second={sheet.proposal.departure.replacement}/>
+  }
 }
 
 view Heading(sheet: Sheet) {
