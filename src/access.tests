@@ -55,7 +55,8 @@ test "a freelancer can't tell that another has made a request" with scenarios {
 }
 
 // List what a lower role may use after `except`, so that a route that's added later is refused too.
-const only_for_managers = "/_calls/people/* /_calls/books/* except /_calls/books/list"
+const only_for_managers =
+  "/_calls/people/* /_calls/samples/* /_calls/books/* except /_calls/books/list"
 
 // This is called for each of two users, on one server. If the test can't make an export work, it
 // prints a line to add here, and a release waits for that.
@@ -74,7 +75,8 @@ fn set_up_users(name: Str) -> Customer {
     people: [user],
     staff: [copy admin, copy editor],  // They may see every user's data.
     staff_only: [
-      "/_calls/people/*", "/_calls/books/add", "/_calls/books/update", "/_calls/signing/*",
+      "/_calls/people/*", "/_calls/books/add", "/_calls/books/update", "/_calls/samples/load",
+      "/_calls/signing/*",
     ],
     refused: [(signed_out, "/_calls/account/me"), (editor, only_for_managers)],
     leavers: [(leaver, admin.new_call(Server.people.set_disabled(leaver_id, true)))],

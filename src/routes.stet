@@ -9,6 +9,7 @@ import ./people
 import ./queue
 import ./requests
 import ./reset
+import ./samples
 import ./sheets
 import ./signing
 import ./state { database }
@@ -29,9 +30,11 @@ pub fn add(edit router: backend.Router) {
   queue.add_routes(edit router)
   requests.add_routes(edit router)
   reset.add_routes(edit router)
+  samples.add_routes(edit router)
   sheets.add_routes(edit router)
   signing.add_routes(edit router)
   backend.add_sign_out(edit router, database)
+  samples.add_job(edit router)
   router.background(() => account_mail.send_codes(database))
   router.background(() => account_mail.send_links(database))
 }

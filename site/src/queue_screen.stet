@@ -4,11 +4,16 @@ import extra/data_table { DataTable, column }
 import widgets/relative_time { RelativeTime }
 import widgets/tabs
 import ../../share/status { Standing, Tray }
+import ../../src/account
+import ../../src/books
 import ../../src/queue { Summary }
 import ./layout { Shell }
+import ./welcome { Welcome }
 
 view QueueScreen(edit tray: Tray = :open) at "/" in Shell {
   live listed = await Server.queue.list(@tray)
+  live me = await Server.account.me()
+  live shelf = await Server.books.list()
 
   <title>"Requests"</title>
   <header>
@@ -17,6 +22,7 @@ view QueueScreen(edit tray: Tray = :open) at "/" in Shell {
     </hgroup>
     <a class="button primary" href="/new"><Icon name={icons.plus}/>"New request"</a>
   </header>
+  if @me.role is :manager and @shelf.is_empty() { <Welcome/> }
   <tabs.Tabs
     id="trays"
     aria-label="Trays"
