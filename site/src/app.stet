@@ -2,7 +2,8 @@
 // import that file here.
 import calls { CallError }
 import site
-import ./layout { Doorway }
+import ./front_door { FrontDoor }
+import ./layout { Layout }
 import ./account_screen
 import ./books_screen
 import ./new_request_screen
@@ -11,19 +12,20 @@ import ./queue_screen
 import ./request_screen
 import ./reset_screens
 import ./revise_screen
-import ./sign_in { SignInForm }
 
 // The page's settings, which an ordinary app leaves as they are.
 const config = site.Config {}
 
 // This takes a screen's place if there's no such address, or if a query that the screen awaits is
 // refused.
-view ErrorPage(error: CallError) at else in Doorway {
+view ErrorPage(error: CallError) at else in Layout {
   // If a session has just ended, the layout is already offering a sign-in.
   if error.kind is :signed_out and not Server.session_ended {
-    <SignInForm/>
+    <FrontDoor/>
   } else {
-    <h1>{error.message}</h1>
-    <a href="/">"Go to the requests"</a>
+    <main class="flow narrow">
+      <h1>{error.message}</h1>
+      <a href="/">"Go to the requests"</a>
+    </main>
   }
 }

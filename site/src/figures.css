@@ -3,7 +3,7 @@
   --ink: var(--foreground);
   --paper: var(--card);
   display: grid;
-  grid-template-columns: repeat(auto-fit, minmax(min(22rem, 100%), 1fr));
+  grid-template-columns: repeat(auto-fit, minmax(min(var(--figure-width, 22rem), 100%), 1fr));
   gap: 1.25rem 2rem;
   margin-top: 1.5rem;
   print-color-adjust: exact;
