@@ -15,6 +15,9 @@
 .me small { display: block; color: var(--muted-foreground) }
 .typed { white-space: pre-line; overflow-wrap: anywhere }
 .short-form { max-width: 28rem }
+.full-form { max-width: none }
+.full-form footer { align-items: center }
+.full-form .alert { margin: 0 }
 
 .sign-in { width: 100%; max-width: 24rem; margin-inline: auto }
 .signed-out { visibility: hidden }

@@ -18,7 +18,7 @@ figcaption b { margin-inline-end: 0.3rem; font-style: normal; letter-spacing: 0.
 
 .drawing {
   flex: 1;
-  padding: 1.25rem 1.5rem;
+  padding: 1.25rem min(1.5rem, 3vw);
   overflow-x: auto;
   border: 1.5px solid var(--ink);
   background: var(--paper);

@@ -116,10 +116,10 @@ view Words(spans: [Span], change: Change, lit: Int?) {
   }
 }
 
-// The balloon is tied to the first word, so a line can't break between them.
+// The balloon is tied to the first few letters, so a line can't break between them.
 view CalledOut(number: Int, text: Str) {
-  (first_word, rest) = text.cut(' ')
+  start = text.first_bytes(4)
 
-  <span class="leader"><span class="balloon">"{number}"</span>{first_word}</span>
-  if rest is some(words) { " {words}" }
+  <span class="leader"><span class="balloon">"{number}"</span>{start}</span>
+  {text.strip_prefix(start) else ""}
 }

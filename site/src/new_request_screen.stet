@@ -24,6 +24,7 @@ view NewRequestForm(shelf: [ListedBook]) {
   var draft = Draft<Proposal>.blank()
 
   <form
+    class="full-form"
     edits={edit @draft}
     key={1}
     on.submit={

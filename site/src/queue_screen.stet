@@ -36,18 +36,23 @@ view QueueScreen(edit tray: Tray = :open) at "/" in Shell {
     }
   </tabs.Tabs>
   <tabs.Panel id="trays">
-    <RequestTable key={@tray} requests={@listed.rows} empty={@tray.when_empty}/>
+    <RequestTable
+      key={@tray}
+      requests={@listed.rows}
+      empty={@tray.when_empty}
+      has_one_author={@me.role is :freelancer}
+    />
   </tabs.Panel>
 }
 
-view RequestTable(requests: List<Summary>, empty: Str) {
+view RequestTable(requests: List<Summary>, empty: Str, has_one_author: Bool) {
   live columns = [
     column("title", "Passage", cell_class: "wrap", also_shows: ["page"]),
     column("book", "Book", filter: true, cell_class: "wrap"),
-    column("author", "Converter", filter: true),
+    column("author", "Converter", filter: not has_one_author, hidden: has_one_author),
     column("editor", "Editor"),
     column("accessibility", "Accessibility"),
-    column("stage", "Stage"),
+    column("stage", "Stage", cell_class: "card-top"),
     column("revised_at", "Revised", cell_class: "wide-only"),
   ]
   live table = data_table.table(requests, request => request.id, @columns)

@@ -27,6 +27,7 @@ view ReviseScreen(id: Text) at "/requests/{id}/revise" in Shell {
   }
   <Alerts sheet={@sheet}/>
   <form
+    class="full-form"
     edits={edit @draft}
     key={id}
     on.submit={
