@@ -75,6 +75,12 @@ pub fn Caller.may(self, action: Action, found: Found) -> Bool {
   @refusal(action, found) is none
 }
 
+// Whether the caller could have signed at this desk, had someone else made the request.
+pub fn Caller.is_barred_as_author(self, desk: Desk, found: Found) -> Bool {
+  found.author_id == @id
+    and refusals(:sign(desk), @role, false, found.book.editor_id == @id) is none
+}
+
 fn Caller.refusal(self, action: Action, found: Found) -> Str? {
   refusals(action, @role, found.author_id == @id, found.book.editor_id == @id)
 }

@@ -29,6 +29,7 @@ pub data Stop {
   note: Text?,
   may_approve: Bool,
   may_send_back: Bool,
+  is_barred_as_author: Bool,
 }
 
 // What a signer's decision rests on. The page sends it back with the decision, which is refused if
@@ -78,5 +79,6 @@ fn stop_at(db: State, caller: Caller, found: Found, desk: Desk) -> Stop {
     note: if verdict is :sent_back(_, note) { note } else { none },
     may_approve: may_sign and slip.standing is :waiting | :cancelled | :sent_back,
     may_send_back: may_sign and slip.standing is :waiting | :not_yet | :cancelled | :approved,
+    is_barred_as_author: caller.is_barred_as_author(desk, found),
   }
 }

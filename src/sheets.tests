@@ -126,3 +126,18 @@ test "an editor who changes their own book's words is told why the request is st
       .has_text(css(".alert"), "give the book another editor")
   })
 }
+
+test "a manager's own request waits for a second manager" {
+  play(() => {
+    house = open_house()
+    id = house.manager.send(Server.requests.submit(house.book_id, proposing(:table, same_words)))
+    author = house.manager.open_tab("/requests/{id}")
+    expect author.texts(css(".sign-offs p")).last()
+      == "This is your own request, so someone else has to sign."
+
+    colleague = invited("Max", :manager).0.open_tab("/requests/{id}")
+    colleague.click("Release")
+    colleague.click("Release and freeze")
+    expect stamps(colleague) == ["Not needed", "Not needed", "Released"]
+  })
+}

@@ -33,17 +33,9 @@ fn explain(sheet: Sheet, stop: Stop) -> Text {
     return if desk is :editor { "The words are unchanged." } else { "The kind is unchanged." }
   }
 
-  (some(name), some(revision), some(at)) = (
-    stop.signer_name,
-    stop.signed_revision,
-    stop.slip.signed_at,
-  )
-    else return if standing is :unsigned {
-      "The request was withdrawn."
-    } else {
-      who_signs(sheet, desk)
-    }
-
+  if standing is :unsigned { return "The request was withdrawn." }
+  (some(name), some(revision), some(at)) =
+    (stop.signer_name, stop.signed_revision, stop.slip.signed_at) else return who_signs(sheet, stop)
   if standing is :cancelled {
     what = if desk is :editor { "words have" } else { "kind has" }
     return "The {what} been revised since {name} approved revision {revision}."
@@ -52,8 +44,12 @@ fn explain(sheet: Sheet, stop: Stop) -> Text {
   "{name}, on revision {revision}, {locale.moment_date(at)}."
 }
 
-fn who_signs(sheet: Sheet, desk: Desk) -> Text {
-  match desk {
+fn who_signs(sheet: Sheet, stop: Stop) -> Text {
+  if stop.is_barred_as_author {
+    return "This is your own request, so someone else has to sign."
+  }
+
+  match stop.slip.desk {
     :editor => "The words changed, so {sheet.editor_name} signs."
     :accessibility => "The kind changed, so an accessibility reviewer signs."
     :production => "A manager releases it once every approval is current."
