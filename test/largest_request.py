@@ -1,0 +1,82 @@
+#!/usr/bin/env python3
+"""Takes the largest requests that the forms allow through the built server, up to their release."""
+import json
+import os
+import subprocess
+import time
+import urllib.error
+import urllib.request
+import uuid
+
+URL = os.environ["URL"]
+PASSWORD = "a long test password"
+
+
+class Client:
+    def __init__(self, email):
+        self.cookie = ""
+        self.call("account/sign_in", email=email, password=PASSWORD)
+
+    def call(self, name, **arguments):
+        headers = {
+            "Content-Type": "application/json",
+            "Cookie": self.cookie,
+            "Idempotency-Key": str(uuid.uuid4()),
+            "Origin": URL,
+        }
+        body = json.dumps(arguments, ensure_ascii=False).encode()
+        request = urllib.request.Request(f"{URL}/_calls/{name}", body, headers)
+        try:
+            reply = urllib.request.urlopen(request, timeout=30)
+        except urllib.error.HTTPError as refusal:
+            raise SystemExit(f"{name} got {refusal.code}: {refusal.read()}")
+        self.cookie = reply.headers.get("Set-Cookie", self.cookie).split(";")[0]
+        return json.loads(reply.read() or "null")
+
+
+def wait_for_server():
+    for _ in range(300):
+        try:
+            return urllib.request.urlopen(f"{URL}/healthz", timeout=5)
+        except OSError:
+            time.sleep(0.1)
+    raise SystemExit("the server didn't start")
+
+
+def proposal(original, replacement):
+    departure = {
+        "original": {"kind": "table", "text": original},
+        "replacement": {"kind": "table", "text": replacement},
+    }
+    return {"title": "𝔱" * 120, "page": "𝔭" * 20, "reason": "𝔯" * 2_000, "departure": departure}
+
+
+def approve(signer, request_id):
+    stops = signer.call("sheets/get", id=request_id)["stops"]
+    signer.call("signing/approve", seen=next(stop["slip"] for stop in stops if stop["may_approve"]))
+
+
+def run():
+    manager = Client("manager@example.com")
+    manager.call("samples/load", password=PASSWORD)
+    converter, editor = Client("noor@press.example"), Client("edith@press.example")
+    book_id = converter.call("books/list")[0]["id"]
+
+    most_bytes = [proposal("𝔞" * 10_000, letter * 10_000) for letter in "𝔟𝔠"]
+    most_words = [proposal(".," * 5_000, marks * 5_000) for marks in (",!", "?.")]
+    for first, second in (most_bytes, most_words):
+        request_id = converter.call("requests/submit", book_id=book_id, proposal=first)
+        converter.call("requests/revise", id=request_id, change={"was": first, "now": second})
+        approve(editor, request_id)
+        approve(manager, request_id)
+        sheet = converter.call("sheets/get", id=request_id)
+        assert sheet["stage"] == "released" and sheet["proposal"] == second
+
+
+settings = {"ADMIN_EMAIL": "manager@example.com", "ADMIN_PASSWORD": PASSWORD}
+with subprocess.Popen([os.environ["PROGRAM"]], env=os.environ | settings) as server:
+    try:
+        wait_for_server()
+        run()
+    finally:
+        server.terminate()
