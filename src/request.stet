@@ -151,3 +151,32 @@ pub fn Request.withdraw(edit self) {
   @check_open()
   @is_withdrawn = true
 }
+
+// The harm that all this is meant to prevent: an ebook goes out with words or a kind that weren't
+// printed, and that no reviewer was shown. Here both reviewers approve, and the converter then
+// revises twice before the manager releases. Nothing calls this, since it's only there to be
+// proved.
+pub fn releases_nothing_unseen(
+  shown: Proposal,
+  second: Proposal,
+  last: Proposal,
+  now: Moment,
+) -> Bool {
+  claim result
+
+  var request = Request("book", shown, now)
+  request.approve(:editor, "editor", now) catch _ {}  // Either desk may be off the route.
+  request.approve(:accessibility, "reviewer", now) catch _ {}
+  {
+    request.revise(second, now)
+    request.revise(last, now)
+    request.approve(:production, "manager", now)
+  } catch _ {
+    return true
+  }
+
+  Departure { original: printed, replacement: released } = request.proposal.departure
+  seen = shown.departure.replacement
+  (words(released.text) == words(printed.text) or words(released.text) == words(seen.text))
+    and (released.kind == printed.kind or released.kind == seen.kind)
+}

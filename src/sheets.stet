@@ -72,12 +72,13 @@ export query get(user: User, db: State, id: Text) -> Sheet {
 fn stop_at(db: State, caller: Caller, found: Found, desk: Desk) -> Stop {
   (slip, verdict) = (slip_for(found, desk), found.request.verdict(desk))
   may_sign = found.request.is_open() and caller.may(:sign(desk), found)
+  is_due = desk is not :production or found.request.has_its_approvals()
   Stop {
     slip,
     signer_name: verdict.signature().map(signature => name_of(db, signature.signer_id)),
     signed_revision: verdict.signature()?.revision,
     note: if verdict is :sent_back(_, note) { note } else { none },
-    may_approve: may_sign and slip.standing is :waiting | :cancelled | :sent_back,
+    may_approve: may_sign and is_due and slip.standing is :waiting | :cancelled | :sent_back,
     may_send_back: may_sign and slip.standing is :waiting | :not_yet | :cancelled | :approved,
     is_barred_as_author: caller.is_barred_as_author(desk, found),
   }

@@ -2,6 +2,7 @@ import tasks
 import server/scenarios { TestClient }
 import ../share/route { Desk }
 import ./books { BookDetails }
+import ./history
 import ./house { open_house }
 import ./main { play }
 import ./people { invited }
@@ -111,5 +112,35 @@ test "two reviewers who sign at the same moment both succeed" {
       _ = tasks.map_index(2, i => house.approve(id, [Desk.all[i]]))
       expect house.standings(id) == [:approved, :approved, :waiting]
     })
+  })
+}
+
+test "a release and its line in the history are saved once, even if the server or its disk fails" {
+  play(() => {
+    house = open_house()
+    id = house.submit(:table, same_words)
+    same_call = house.manager.with_header("idempotency-key", "release")
+    releasing = Server.signing.approve(house.slip(id, :production))
+    _ = simulate(() => same_call.post_call(releasing))
+    same_call.send(releasing)
+    deeds = house.fay.send(Server.history.list(id)).map(entry => entry.deed)
+    expect deeds == ["submitted the request", "released revision 1"]
+    expect house.sheet(id).stage is :released
+  })
+}
+
+test "a reviewer can take an approval back, and a manager can release what they sent back" {
+  play(() => {
+    house = open_house()
+    id = house.submit(:table)
+    house.approve(id, [:editor])
+    house.ed.send(Server.signing.send_back(house.slip(id, :editor), "On second thoughts, no."))
+    house.manager.send(Server.signing.send_back(house.slip(id, :production), "Please see to that."))
+    expect not house.sheet(id).stops[2].may_approve
+    expect house.approve(id, [:production]) fails e and e.message.contains("until every approval")
+
+    house.approve(id, [:editor])
+    expect house.sheet(id).stops[2].may_approve
+    house.approve(id, [:production])
   })
 }
