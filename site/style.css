@@ -17,7 +17,7 @@
 .short-form { max-width: 28rem }
 .full-form { max-width: none }
 .full-form footer { align-items: center }
-.full-form .alert { margin: 0 }
+.full-form p { max-width: none; margin: 0 }
 
 .sign-in { width: 100%; max-width: 24rem; margin-inline: auto }
 .signed-out { visibility: hidden }

@@ -165,7 +165,8 @@ test "the form says where a request will go, and it's sent just once" with test_
     house = open_house()
     tab = house.fay.open_tab("/")
     tab.click("New request")
-    tab.type("Book", "Bread")
+    tab.type("Book", "bre")
+    tab.click("Bread")
     tab.type("Title", "Rye table")
     tab.type("Page in print", "42")
     tab.type("Original kind", "Table")

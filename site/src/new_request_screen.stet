@@ -2,6 +2,8 @@
 import drafts
 import editing { Draft }
 import router
+import text_search
+import widgets/combobox
 import ../../src/books { ListedBook }
 import ../../src/request { Proposal }
 import ../../src/requests
@@ -22,6 +24,10 @@ view NewRequestScreen() at "/new" in Shell {
 
 view NewRequestForm(shelf: [ListedBook]) {
   var draft = Draft<Proposal>.blank()
+  var typed_title = ""
+  live matching_books = shelf
+    .filter(book => text_search.contains(book.details.title, @typed_title))
+    .map(book => combobox.Option { value: book.id, label: book.details.title })
 
   <form
     class="full-form"
@@ -36,10 +42,15 @@ view NewRequestForm(shelf: [ListedBook]) {
       <div>
         <label>
           "Book"
-          <select name="book_id" required>
-            <option value="">"Choose a book"</option>
-            for book in shelf { <option value={book.id}>{book.details.title}</option> }
-          </select>
+          <combobox.SearchableSelect
+            name="book_id"
+            placeholder="Search by title"
+            options={@matching_books}
+            mode={:auto_highlight}
+            no_options="No book has that title."
+            on.search={@typed_title = value}
+            required
+          />
         </label>
       </div>
     </ProposalFields>

@@ -41,7 +41,7 @@ pub view ProposalFields(edit proposal: Draft<Proposal>, children: view()) {
   </small>
   <div>
     <label>
-      "Why won't it work on a small screen?"
+      "Why won't it work on a small screen? (optional)"
       <textarea rows="2" value={edit @proposal.reason}></textarea>
     </label>
   </div>
