@@ -5,15 +5,7 @@ import ./passage { Departure, Kind, Passage, Token, is_footnote_mark, tokens, wo
 
 pub type Change = lost | added
 
-// `is_elsewhere` says that the other passage has the same words in another place, as it does when
-// they were moved, or when a table's heading is repeated in each item of a list.
-pub data Callout {
-  key number: Int,
-  change: Change,
-  text: Text,
-  word_count: Int,
-  is_elsewhere: Bool,
-}
+pub data Callout { key number: Int, change: Change, text: Text, word_count: Int }
 
 // A run of text within one cell. All of it is under the same callout, or under none.
 pub data Span { text: Text, follows_space: Bool, callout: Int? }
@@ -35,9 +27,8 @@ pub fn compare(departure: Departure) -> Comparison {
     }
   }
 
-  original = draw(departure.original, Marking(:lost, lost, after, 1))
-  replacement =
-    draw(departure.replacement, Marking(:added, added, before, original.callouts.size + 1))
+  original = draw(departure.original, :lost, lost, 1)
+  replacement = draw(departure.replacement, :added, added, original.callouts.size + 1)
   Comparison { original, replacement }
 }
 
@@ -47,34 +38,20 @@ pub fn Figure.changed_word_count(self) -> Int { @callouts.sum(callout => callout
 
 pub fn Callout.has_footnote_mark(self) -> Bool { @text.chars.any(c => is_footnote_mark(c)) }
 
-// Which of a passage's words to call out, by their positions, and how to label them.
-data Marking { change: Change, positions: Set<Int>, other_words: Text, first_number: Int }
-
-fn Marking.new(
-  change: Change,
-  take positions: Set<Int>,
-  other: [Text],
-  first_number: Int,
-) -> Marking {
-  Marking { change, positions, other_words: spaced(other), first_number }
-}
-
-// With a space at each end, a search in this finds only whole words.
-fn spaced(some_words: [Text]) -> Text { " {some_words.join(" ")} " }
-
 // Neighboring tokens that are all changed words, or that have none.
 data Run { tokens: List<Token>, is_changed: Bool }
 
-fn draw(passage: Passage, marking: Marking) -> Figure {
-  var figure = Figure { kind: passage.kind, change: marking.change, lines: [], callouts: [] }
+// `changed` has the positions of the words to call out.
+fn draw(passage: Passage, change: Change, changed: Set<Int>, first_number: Int) -> Figure {
+  var figure = Figure { kind: passage.kind, change, lines: [], callouts: [] }
   var cells = List<List<Span>>(), spans = List<Span>()
-  for run in runs(passage.text, marking.positions) {
+  for run in runs(passage.text, changed) {
     match (run.tokens[0].kind, passage.kind) {
       (:line_break, _) => figure.add_line(replace(edit cells, []), replace(edit spans, []))
       (:bar | :tab, :table) => cells.push(replace(edit spans, []))
       (:tab, _) => {}
       (:bullet, :list | :numbered_list) if spans.is_empty() => {}  // The list draws its own.
-      else => spans.push(figure.span_for(run, marking))
+      else => spans.push(figure.span_for(run, first_number))
     }
   }
 
@@ -107,7 +84,7 @@ fn Figure.add_line(edit self, take cells: List<List<Span>>, take last_cell: List
 }
 
 // This adds the run's callout, if it needs one.
-fn Figure.span_for(edit self, run: Run, marking: Marking) -> Span {
+fn Figure.span_for(edit self, run: Run, first_number: Int) -> Span {
   var text = ""
   for token in run.tokens {
     if token.follows_space and not text.is_empty() { text.add(" ") }
@@ -117,15 +94,7 @@ fn Figure.span_for(edit self, run: Run, marking: Marking) -> Span {
   follows_space = run.tokens[0].follows_space
   if not run.is_changed { return Span { text, follows_space, callout: none } }
 
-  number = marking.first_number + @callouts.size
-  is_elsewhere = marking.other_words.contains(spaced(run.tokens.map(token => token.text)))
-  @callouts.push(Callout {
-    number,
-    change: @change,
-    text,
-    word_count: run.tokens.size,
-    is_elsewhere,
-  })
-
+  number = first_number + @callouts.size
+  @callouts.push(Callout { number, change: @change, text, word_count: run.tokens.size })
   Span { text, follows_space, callout: number }
 }

@@ -34,10 +34,10 @@ test "a dropped footnote gets a callout on its mark and on its text" {
   expect shown.original.changed_word_count() == 8 and shown.replacement.changed_word_count() == 1
 }
 
-test "words that were moved or repeated are told from those that are new" {
-  shown = compare(table_to(:list, "Oven\nRye | 220\nSpelt | 200", "Oven Rye 220\nOven Spelt 20"))
-  expect shown.callouts().map(it => "{it.text} {it.is_elsewhere}")
-    == ["200 false", "Oven true", "20 false"]
+test "a word gets a callout even if the other passage has it somewhere else" {
+  shown = compare(table_to(:list, "Oven\nRye | 220\nSpelt | 200", "Oven Rye 220\nOven Spelt 220"))
+  expect sketch(shown.original) == ["Oven", "Rye / 220", "Spelt / [1 200]"]
+  expect sketch(shown.replacement) == ["Oven Rye 220", "[2 Oven] Spelt [3 220]"]
 }
 
 test "a table keeps its empty cells, and layout that a kind has no use for is shown as typed" {

@@ -13,22 +13,16 @@ pub view Plate(
   live figures = compare(Departure { original: first, replacement: second })
 
   <div class="plate">
-    <FigureWithKey
-      figure={@figures.original}
-      number={first_number}
-      other_number={first_number + 1}
-      caption={first_caption}
-    />
+    <FigureWithKey figure={@figures.original} number={first_number} caption={first_caption}/>
     <FigureWithKey
       figure={@figures.replacement}
       number={first_number + 1}
-      other_number={first_number}
       caption={second_caption}
     />
   </div>
 }
 
-view FigureWithKey(figure: Figure, number: Int, other_number: Int, caption: Str) {
+view FigureWithKey(figure: Figure, number: Int, caption: Str) {
   var pointed_at: Int? = none
 
   <div class="column {figure.change.name}">
@@ -43,7 +37,7 @@ view FigureWithKey(figure: Figure, number: Int, other_number: Int, caption: Str)
       <ol>
         for callout in figure.callouts {
           <li on.pointerenter={@pointed_at = callout.number} on.pointerleave={@pointed_at = none}>
-            <KeyEntry callout={callout} other_number={other_number}/>
+            <KeyEntry callout={callout}/>
           </li>
         }
       </ol>
@@ -57,12 +51,9 @@ fn count_line(figure: Figure) -> Text {
   "{amount} {figure.change.name}"
 }
 
-view KeyEntry(callout: Callout, other_number: Int) {
+view KeyEntry(callout: Callout) {
   <span class="balloon">"{callout.number}"</span>
   <q>{callout.text}</q>
-  if callout.is_elsewhere {
-    <small class="muted">"Also in Fig. {other_number}"</small>
-  }
   if callout.has_footnote_mark() { <small class="badge warning">"Footnote"</small> }
 }
 
