@@ -16,6 +16,7 @@
 .typed { white-space: pre-line; overflow-wrap: anywhere }
 .short-form { max-width: 28rem }
 .full-form { max-width: none }
+.full-form input { width: 100% }
 .full-form footer { align-items: center }
 .full-form p { max-width: none; margin: 0 }
 

@@ -46,6 +46,7 @@ const baking_times = Proposal {
   },
 }
 
+// The replacement also has a dangerous slip, of "after" for "before".
 const cockle_warning = Proposal {
   title: "Before you gather cockles",
   page: "118–119",
