@@ -68,3 +68,22 @@ test "a manager adds a book, and hands it over when its editor leaves" with test
     expect tab.texts(css("tbody cite, tbody .person")) == ["Knots", "eve"]
   })
 }
+
+test "an invitation isn't withdrawn while that would leave a book's editor nameless" {
+  play(() => {
+    (manager, (_, ed_id)) = (signed_in("admin"), invited("ed", :editor))
+    manager.send(Server.people.invite("eve", "eve@example.com", :editor))
+    eve_id = copy manager.send(Server.people.list())[2].id
+    hers = BookDetails { title: "Knots", editor_id: eve_id }
+    id = manager.send(Server.books.add(hers))
+    expect manager.send(Server.people.withdraw(eve_id)) fails e
+      and e.message == "Give their books to another editor first."
+
+    _ = manager.send(Server.books.update(id, Edit.of(hers, BookDetails {
+      ..hers,
+      editor_id: ed_id,
+    })))
+
+    manager.send(Server.people.withdraw(eve_id))
+  })
+}
