@@ -1,4 +1,4 @@
-import test_tabs { open_tab }
+import test_tabs { css, open_tab }
 import server/scenarios { TestClient, anonymous, checkpoint }
 import ../share/roles { Role }
 import ./account { mailed_code, signed_in }
@@ -40,6 +40,20 @@ test "a manager invites another, demotes them, and disables them" with scenarios
     office.click("Change ann@example.com")
     office.click("Disable account")
     expect ann.send(Server.people.list()) fails e and e.kind is :signed_out
+  })
+}
+
+test "the list shows each person's role, and whether they can sign in" with scenarios, test_tabs {
+  play(() => {
+    (manager, (_, bo_id)) = (signed_in("admin"), invited("bo", :editor))
+    manager.send(Server.people.set_disabled(bo_id, true))
+    manager.send(Server.people.invite("cy", "cy@example.com", :converter))
+    tab = manager.open_tab("/people")
+    expect tab.texts(css("tbody td:nth-child(2)"))
+      == ["admin", "bo", "cy"].map(name => "{name}@example.com")
+    expect tab.texts(css("tbody td:nth-child(3)"))
+      == ["Production manager", "Editor", "In-house converter"]
+    expect tab.texts(css("tbody .status")) == ["Active", "Disabled", "Invited"]
   })
 }
 

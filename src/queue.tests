@@ -57,6 +57,8 @@ test "the first screen counts each tray, and lists what's waiting for you first"
       "p. 42 · Table → Sidebar",
       "p. 42 · Table → Paragraph",
     ]
+    expect tab.texts(css("tbody tr:first-child :is(a, cite, td:nth-child(3))"))
+      == ["Rye table", "Bread", "Fay"]
     expect tab.texts(css("tbody td:nth-child(4)")) == ["Waiting", "Not needed", "Not needed"]
     expect tab.texts(css("tbody td:nth-child(5)")) == ["Approved", "Approved", "Waiting"]
     expect tab.texts(css("tbody .badge")) == ["In review", "Ready to release", "In review"]

@@ -39,6 +39,15 @@ test "a change of kind alone has no callouts" {
   })
 }
 
+test "the replacement is copied just as it was typed" {
+  play(() => {
+    house = open_house()
+    tab = house.fay.open_tab("/requests/{house.submit(:list, "- Rye 350 g\n- Salt 9 g")}")
+    tab.click("Copy replacement")
+    expect tab.copied() == "- Rye 350 g\n- Salt 9 g"
+  })
+}
+
 test "a freelancer who follows a link to another's request is shown none of it" {
   play(() => {
     id = open_house().submit()
@@ -58,6 +67,7 @@ test "each signer presses their own button, and the converter's screen follows" 
     address = "/requests/{house.submit()}"
     (fay, manager) = (house.fay.open_tab(address), house.manager.open_tab(address))
     expect stamps(fay) == ["Waiting", "Waiting", "Signs last"]
+    expect fay.is_visible("The words changed, so Ed signs.")
     expect fay.count(css(".sign-offs button")) == 0
     expect manager.texts(css(".sign-offs button")) == ["Send back"]
 
