@@ -64,7 +64,13 @@ pub fn Request.verdict(self, desk: Desk) -> Verdict {
 }
 
 pub fn Request.is_released(self) -> Bool { @production is :approved(_) }
-pub fn Request.is_open(self) -> Bool { not @is_released() and not @is_withdrawn }
+
+pub fn Request.is_open(self) -> Bool {
+  // The claims below rest on this, and would all hold if no request were ever open.
+  claim result != (@production is :approved(_) or @is_withdrawn)
+
+  not @is_released() and not @is_withdrawn
+}
 
 pub fn Request.has_its_approvals(self) -> Bool {
   (@editor is :approved(_) or not @route.needs(:editor))
