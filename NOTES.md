@@ -16,7 +16,7 @@
 7. Freelance converters see only their own requests.
 8. A request is made in its author's own name, and only they can revise or withdraw it. It stays with its book, and is never deleted.
 9. What's in a request's history is never changed or removed.
-10. Only a production manager adds a book or chooses its editor.
+10. Only a production manager adds a book or chooses its editor, invites people or gives out roles.
 
 | Who | Sees | Does, besides making requests and adding notes |
 |-|-|-|
@@ -36,4 +36,6 @@
 - Sending a request back takes a note. Any revision puts it before that reviewer again, and the note stays in the history.
 - Until the release, a reviewer can change their mind either way. A manager's own sending back doesn't stop a release.
 - An approval stands if its signer later leaves, changes role or hands over the book.
+- If a book's editor leaves or changes role, its changes of words wait until a manager chooses another. The Books screen flags such a book. An invitation can't be withdrawn while its editor has books.
+- The samples can be loaded only while there are no books, and can't be removed.
 - A passage has up to 10,000 characters. No two books have the same title.
