@@ -27,7 +27,7 @@
 | Production manager | Every request, and the accounts | Releases or sends back. Manages books and people |
 
 ## Other rules
-- Spaces, line breaks, the tab or `|` between cells, and bullets are layout, and not words. A bullet is `•`, or a lone `-` that opens a line which has words and no cells.
+- Spaces, line breaks, the tab or `|` between cells, and bullets are layout, and not words. A bullet is `•`, or a lone `-` that opens a line which has words and no cells. Tabs before it are an indent, and it needs a space after it, so the dash in `-*` is a word.
 - A request that changes neither words nor kind goes straight to the manager. That includes moving a word to the next cell, if the order stays.
 - Correcting the original counts as a revision, just as changing the replacement does.
 - A cancelled approval stays cancelled, even if a later revision puts the old words or kind back.

@@ -77,7 +77,9 @@ fn hyphen_bullet(line: [Token]) -> Size? {
   start = try line.find_where(token => token.kind is not :tab)
   rest = line[start + 1..]
   is_row = rest.any(token => token.kind is :bar | :tab)
-  if line[start].text == "-" and not rest.is_empty() and not is_row { start } else { none }
+  is_lone = line[start].text == "-" and rest.first()?.follows_space == true
+  has_words = rest.any(token => token.kind is :word)
+  if is_lone and has_words and not is_row { start } else { none }
 }
 
 // Each mark at a word's end is a word of its own, so that a lost dagger gets its own callout.

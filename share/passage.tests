@@ -19,6 +19,9 @@ test "a change that could alter the sense changes the words" {
     ("10 - 5", "10 5"),
     ("- | 5", "| 5"),
     ("-\t5", "\t5"),
+    ("-*", "*"),
+    ("-† not measured", "† not measured"),
+    ("- •", "•"),
     ("10²", "10"),
     ("Polish", "polish"),
     ("dog bites man", "man bites dog"),
@@ -28,20 +31,92 @@ test "a change that could alter the sense changes the words" {
   expect words(printed) != words(reworked)
 }
 
-table Scrap | text: Str {
-  letter    | "é"
-  digit     | "5"
-  space     | " "
-  new_line  | "\n"
-  bar       | "|"
-  bullet    | "•"
-  hyphen    | "-"
-  stop      | "."
-  dagger    | "†"
+// ## Against a plain version
+
+table Scrap  | text: Str {
+  letter     | "é"
+  digit      | "5"
+  space      | " "
+  hard_space | "\u{a0}"
+  tab        | "\t"
+  new_line   | "\n"
+  return_too | "\r\n"
+  bar        | "|"
+  bullet     | "•"
+  hyphen     | "-"
+  stop       | "."
+  dagger     | "†"
+}
+
+const plain_marks: List<Text> = [",", ";", ":", ".", "!", "?", "*", "†", "‡"]
+
+// This is written from NOTES.md, and shares no code with `tokens`.
+fn plain_tokens(text: Str) -> List<(TokenKind, Text)> {
+  var found = List<(TokenKind, Text)>()
+  for index, line in text.replace("\u{a0}", " ").lines() {
+    if index > 0 { found.push((:line_break, "")) }
+    var awaits_bullet = opens_with_hyphen_bullet(line)
+    for piece in line.replace("|", " | ").replace("•", " • ").replace("\t", " \t ").split(' ') {
+      match piece {
+        "|" => found.push((:bar, "|"))
+        "\t" => found.push((:tab, ""))
+        "•" => found.push((:bullet, "•"))
+        "-" if awaits_bullet => {
+          found.push((:bullet, "-"))
+          awaits_bullet = false
+        }
+        else => found.append(plain_words(piece).map(word => (TokenKind.word, copy word)))
+      }
+    }
+  }
+
+  found
+}
+
+fn opens_with_hyphen_bullet(line: Str) -> Bool {
+  rest = line.trim_start().strip_prefix("- ") else return false
+  not rest.has('|') and not rest.has('\t') and not rest.replace("•", "").is_blank()
+}
+
+fn plain_words(piece: Str) -> List<Text> {
+  for mark in plain_marks {
+    if piece.strip_suffix(mark) is some(stem) { return plain_words(stem) + [copy mark] }
+  }
+
+  if piece.is_empty() { [] } else { [piece] }
+}
+
+fn check_division(scraps: [Scrap]) {
+  text = scraps.map(scrap => scrap.text).join("")
+  expected = plain_tokens(text)
+  expect tokens(text).map(token => (token.kind, copy token.text)) == expected
+  expect words(text) == expected.filter(it => it.0 is :word).map(it => it.1)
+}
+
+test "text divides into words and layout as the plain version does" (scraps: List<Scrap>) {
+  check_division(scraps)
+}
+
+// Drawn text seldom has a hyphen just where it could be a bullet.
+test "so does every line of up to five characters" {
+  alphabet: List<Scrap> = [:letter, :space, :tab, :bar, :bullet, :hyphen, :dagger]
+  var lines: List<List<Scrap>> = [[]]
+  for _ in 0..5 {
+    lines = lines.flat_map(line => alphabet.map(scrap => line + [scrap]))
+    for line in lines { check_division(line) }
+  }
+}
+
+test "just the listed marks are split from a word's end, and none from its start or middle" {
+  for c in "!\"#$%&'()*+,-./:;<=>?@[\\]^_`~†‡§…—”".chars {
+    expect words("a{c}") == plain_words("a{c}")
+    expect words("{c}a{c}b") == ["{c}a{c}b"]
+  }
 }
 
 test "the tokens have every character but the spaces, in order" (scraps: List<Scrap>) {
   text = scraps.map(scrap => scrap.text).join("")
-  expect tokens(text).map(token => token.text).join("") == text.replace(" ", "").replace("\n", "")
+  visible = scraps.filter(it => it is not :space | :hard_space | :tab | :new_line | :return_too)
+  expect tokens(text).map(token => token.text).join("") == visible.map(it => it.text).join("")
   expect words(text).all(word => not word.is_empty() and not word.has('|'))
 }
