@@ -25,13 +25,22 @@ pub data Token { kind: TokenKind, text: Text, follows_space: Bool }
 
 // What the editor signs for.
 pub fn words(text: Str) -> List<Text> {
+  // The words have every letter, digit and mark of the text, in order.
+  claim result.flat_map(word => ink(word)) == ink(text)
+
+  proof ink_of_words(tokens(text))
   tokens(text).filter(token => token.kind is :word).map(token => token.text)
 }
 
 // Everything in the text but its spaces.
 pub fn tokens(text: Str) -> List<Token> {
+  claim ink_in_words(result) == ink(text)
+
+  proof utf8_chars_lines(text, is_ink)
   var found = List<Token>()
   for index, line in text.lines() {
+    invariant ink_in_words(found) == text.lines()[..index].flat_map(it => ink(it))
+
     if index > 0 {
       found.push(Token { kind: :line_break, text: "", follows_space: false })
     }
@@ -43,8 +52,12 @@ pub fn tokens(text: Str) -> List<Token> {
 }
 
 fn line_tokens(line: Str) -> List<Token> {
+  claim ink_in_words(result) == ink(line)
+
   var found = List<Token>(), word = "", follows_space = false
   for c in line.chars {
+    invariant ink_in_words(found) + ink(word) + ink(_rest) == ink(line)
+
     if not (c.is_space() or c is '|' | '•') {
       word.push_char(c)
       continue
@@ -67,7 +80,12 @@ fn line_tokens(line: Str) -> List<Token> {
   }
 
   found.append(word_tokens(word, follows_space))
-  if hyphen_bullet(found) is some(at) { found[at].kind = :bullet }
+  if hyphen_bullet(found) is some(at) {
+    spec unmarked = found
+    found[at].kind = :bullet
+    proof flat_map_same(unmarked, ink_if_word, found, ink_if_word)
+  }
+
   found
 }
 
@@ -84,8 +102,12 @@ fn hyphen_bullet(line: [Token]) -> Size? {
 
 // Each mark at a word's end is a word of its own, so that a lost dagger gets its own callout.
 fn word_tokens(word: Str, follows_space: Bool) -> List<Token> {
+  claim ink_in_words(result) == ink(word)
+
   var stem = "", marks = List<Text>()
   for c in word.chars {
+    invariant stem.bytes + marks.join("") + _rest.bytes == word.bytes
+
     if c is ',' | ';' | ':' | '.' | '!' | '?' or is_footnote_mark(c) {
       marks.push("{c}")
     } else {
@@ -94,9 +116,12 @@ fn word_tokens(word: Str, follows_space: Bool) -> List<Token> {
     }
   }
 
+  proof ink_of_marks(stem, marks)
   var found = List<Token>()
   if not stem.is_empty() { found.push(Token { kind: :word, text: stem, follows_space }) }
-  for text in marks {
+  for at, text in marks {
+    invariant ink_in_words(found) + marks[at..].flat_map(mark => ink(mark)) == ink(word)
+
     found.push(Token { kind: :word, text, follows_space: follows_space and found.is_empty() })
   }
 
@@ -104,3 +129,35 @@ fn word_tokens(word: Str, follows_space: Bool) -> List<Token> {
 }
 
 pub fn is_footnote_mark(c: Char) -> Bool { c is '*' | '†' | '‡' }
+
+// ## For the claims
+
+// A text's characters, apart from those that can be layout, and a byte order mark.
+pub spec fn ink(text: [u8]) -> [Int] { utf8_chars(text).filter(is_ink) }
+
+spec fn is_ink(code: Int) -> Bool {
+  Char.of(code) is some(c) and not c.is_space() and c is not '|' | '•' | '-' | '\u{feff}'
+}
+
+spec fn ink_in_words(found: [Token]) -> [Int] { found.flat_map(ink_if_word) }
+
+spec fn ink_if_word(token: Token) -> List<Int> {
+  if token.kind is :word { ink(token.text) } else { [] }
+}
+
+proof fn ink_of_words(found: [Token]) {
+  spec texts = found.filter(token => token.kind is :word).map(token => token.text)
+  claim texts.flat_map(word => ink(word)) == ink_in_words(found)
+
+  if found.size > 0 { ink_of_words(found[..found.size - 1]) }
+}
+
+proof fn ink_of_marks(stem: Str, marks: [Text]) {
+  claim is_utf8(stem.bytes + marks.join(""))
+  claim ink(stem.bytes + marks.join("")) == ink(stem) + marks.flat_map(mark => ink(mark))
+
+  if marks.last() is some(last) {
+    ink_of_marks(stem, marks[..marks.size - 1])
+    utf8_chars_join(stem.bytes + marks[..marks.size - 1].join(""), last)
+  }
+}

@@ -1,6 +1,6 @@
 // Who has to sign a request. The server chooses, and the form uses the same code to say what the
 // server will choose.
-import ./passage { Departure, words }
+import ./passage { Departure, ink, words }
 
 pub table Desk  | label: Str {
   editor        | "Editor"
@@ -14,6 +14,9 @@ pub fn route_for(departure: Departure) -> Route {
   claim result.needs(:editor)
     == (words(departure.original.text) != words(departure.replacement.text))
   claim result.needs(:accessibility) == (departure.original.kind != departure.replacement.kind)
+
+  // However text divides into words, no letter, digit or mark is changed without the editor.
+  claim result.needs(:editor) or ink(departure.original.text) == ink(departure.replacement.text)
 
   Departure { original, replacement } = departure
   Route {
@@ -35,6 +38,11 @@ pub fn Route.needs(self, desk: Desk) -> Bool {
 // Whether a revision alters what this desk signs for. An approval is of the step from one passage
 // to the other, so correcting the original counts too.
 pub fn is_revised_for(desk: Desk, before: Departure, after: Departure) -> Bool {
+  claim if desk is :editor and not result {
+    ink(before.original.text) == ink(after.original.text)
+      and ink(before.replacement.text) == ink(after.replacement.text)
+  }
+
   match desk {
     :editor => words(before.original.text) != words(after.original.text)
       or words(before.replacement.text) != words(after.replacement.text)
