@@ -17,6 +17,7 @@
 8. A request is made in its author's own name, and only they can revise or withdraw it. It stays with its book, and is never deleted.
 9. What's in a request's history is never changed or removed.
 10. Only a production manager adds a book or chooses its editor, invites people or gives out roles.
+11. Each figure shows all of its passage's words in order, and every word that's added or lost has a numbered callout.
 
 | Who | Sees | Does, besides making requests and adding notes |
 |-|-|-|
@@ -28,6 +29,7 @@
 
 ## Other rules
 - Spaces, line breaks, the tab or `|` between cells, and bullets are layout, and not words. A bullet is `•`, or a lone `-` that opens a line which has words and no cells. Tabs before it are an indent, and it needs a space after it, so the dash in `-*` is a word.
+- As few words as possible are called out, and a word that moves counts as lost and added. If over 500 words are added or lost, some unchanged ones may be called out too.
 - A request that changes neither words nor kind goes straight to the manager. That includes moving a word to the next cell, if the order stays.
 - Correcting the original counts as a revision, just as changing the replacement does.
 - A cancelled approval stays cancelled, even if a later revision puts the old words or kind back.

@@ -47,34 +47,154 @@ test "a table keeps its empty cells, and layout that a kind has no use for is sh
   expect shown.callouts().is_empty()
 }
 
+// ## For any two passages
+
 table Scrap | text: Str {
   rye       | "rye "
   salt      | "salt"
   star      | "* "
   hyphen    | "- "
+  dash      | "-"
+  bullet    | "•"
   bar       | "|"
+  tab       | "\t"
   new_line  | "\n"
 }
 
-fn unmarked_text(figure: Figure) -> Text {
-  spans = figure.lines.flat_map(line => line.cells.flat_map(cell => cell))
-  text = spans.filter(span => span.callout is none).map(span => span.text).join("")
-  text.replace(" ", "").replace("|", "").replace("-", "")
+// The text of each cell that a reader should see. This shares no code with `draw`.
+fn plain_cells(passage: Passage) -> List<List<Text>> {
+  rows = passage.text.lines().map(line => plain_row(passage.kind, line))
+  rows.filter(cells => cells != [""])
 }
 
-test "no word is added or lost without a callout" (
-  kind: Kind,
+fn plain_row(kind: Kind, line: Str) -> List<Text> {
+  match kind {
+    :table => line.replace("\t", "|").split('|').list().map(cell => single_spaced(cell))
+    :list | :numbered_list => [single_spaced(without_bullets(line))]
+    else => [single_spaced(line)]
+  }
+}
+
+fn single_spaced(text: Str) -> Text { text.words().list().join(" ") }
+
+fn without_bullets(line: Str) -> Str {
+  var rest = line
+  for token in tokens(line) {
+    if token.kind is not :bullet | :tab { break }
+    rest = rest.trim().strip_prefix(token.text) else panic("tokens come in order")
+  }
+
+  rest
+}
+
+fn shown_cells(figure: Figure) -> List<List<Text>> {
+  figure.lines.map(line => line.cells.map(cell => {
+    sketch_cell(cell.map(span => Span { ..span, callout: none }))
+  }))
+}
+
+fn spans_of(figure: Figure) -> List<Span> {
+  figure.lines.flat_map(line => line.cells.flat_map(cell => cell))
+}
+
+// Reads the passage's words off its figure, each with the callout that it's under.
+fn read_words(passage: Passage, figure: Figure) -> List<(Text, Int?)> {
+  var shown = List<(Text, Int?)>()
+  for span in spans_of(figure) {
+    for token in tokens(span.text) { shown.push((token.text, span.callout)) }
+  }
+
+  // A list leaves out the bullets that open a line, so this goes through each line from its end.
+  var found = List<(Text, Int?)>()
+  for line in reverse passage.text.lines() {
+    drawn = plain_row(passage.kind, line).sum(cell => tokens(cell).size)
+    typed = tokens(line)
+      .filter(it => it.kind is not :tab and (it.kind, passage.kind) is not (:bar, :table))
+    for token in reverse typed[typed.size - drawn..] {
+      (text, callout) = shown.pop() else panic("the figure leaves out {token.text}")
+      if token.kind is :word { found.push((text, callout)) }
+    }
+  }
+
+  found.reversed()
+}
+
+// Returns the words that have no callout.
+fn check_figure(passage: Passage, change: Change, figure: Figure) -> List<Text> {
+  expect (figure.kind, figure.change) == (passage.kind, change)
+  expect shown_cells(figure) == plain_cells(passage)
+  shown = read_words(passage, figure)
+  expect shown.map(it => it.0) == words(passage.text)
+
+  // The key lists just what's marked, and only words are marked.
+  marked = spans_of(figure).filter_map(span => span.callout.map(number => Callout {
+    number,
+    change,
+    text: span.text,
+    word_count: tokens(span.text).size,
+  }))
+
+  expect figure.callouts == marked
+  expect figure.changed_word_count() == shown.count(it => it.1 is not none)
+  shown.filter(it => it.1 is none).map(it => it.0)
+}
+
+// Returns how many words of each passage have no callout.
+fn check_comparison(departure: Departure) -> Int {
+  shown = compare(departure)
+  unmarked = check_figure(departure.original, :lost, shown.original)
+  expect unmarked == check_figure(departure.replacement, :added, shown.replacement)
+  expect shown.callouts().is_empty() != route_for(departure).needs(:editor)
+  for index, callout in shown.callouts() { expect callout.number == index + 1 }
+  unmarked.size
+}
+
+// The most words that both lists have in the same order.
+fn most_in_common(before: [Text], after: [Text]) -> Int {
+  var most = List.filled(before.size + 1, List.filled(after.size + 1, 0))
+  for i, printed in before {
+    for j, reworked in after {
+      most[i + 1][j + 1] = if printed == reworked {
+        most[i][j] + 1
+      } else {
+        max(most[i][j + 1], most[i + 1][j])
+      }
+    }
+  }
+
+  most[before.size][after.size]
+}
+
+test "the figures show both passages whole, and call out just the words added or lost" (
+  printed_kind: Kind,
   printed: List<Scrap>,
+  reworked_kind: Kind,
   reworked: List<Scrap>,
 ) {
   before = PassageText.of(printed.map(scrap => scrap.text).join("")) else return
   after = PassageText.of(reworked.map(scrap => scrap.text).join("")) else return
-  departure = table_to(kind, before, after)
-  shown = compare(departure)
+  departure = Departure {
+    original: Passage { kind: printed_kind, text: before },
+    replacement: Passage { kind: reworked_kind, text: after },
+  }
 
-  expect unmarked_text(shown.original) == unmarked_text(shown.replacement)
-  expect words(before).size - shown.original.changed_word_count()
-    == words(after).size - shown.replacement.changed_word_count()
-  expect shown.callouts().is_empty() != route_for(departure).needs(:editor)
-  for index, callout in shown.callouts() { expect callout.number == index + 1 }
+  expect check_comparison(departure) == most_in_common(words(before), words(after))
+}
+
+fn numbers(count: Int, number_at: fn(Int) -> Int) -> PassageText {
+  text = List.filled_by(count, at => "{number_at(at)}").join(" ")
+  PassageText.of(text) else panic("that's too long for a passage")
+}
+
+test "one changed word in a long passage is the only one called out" {
+  (before, after) =
+    (numbers(2_000, at => at % 900), numbers(2_000, at => if at == 1_234 { 7 } else { at % 900 }))
+  expect check_comparison(table_to(:paragraph, before, after)) == 1_999
+}
+
+// Past 500 changes, the diff library takes a quicker way that may call out more than it has to.
+test "no word is added or lost without a callout in a long passage that's mostly rewritten" {
+  variety = each(7, 900, 2_003)
+  (before, after) = (numbers(2_000, at => at % variety), numbers(1_900, at => at * at % variety))
+  _ = check_comparison(table_to(:paragraph, before, after))
 }

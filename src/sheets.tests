@@ -1,6 +1,7 @@
 // Scenes on a request's screen.
 import test_tabs { BrowserTab, css }
 import server/scenarios { becomes_true, wait }
+import ../share/passage { Kind }
 import ./history
 import ./house { open_house }
 import ./main { play }
@@ -26,6 +27,18 @@ test "the figures call out each word that was lost or added" {
     expect tab.texts(css(".key h3")) == ["2 words and marks lost", "3 words and marks added"]
     expect tab.texts(css(".key li > *"))
       == ["1", "300", "2", "*", "Footnote", "3", "350", "4", "or less"]
+  })
+}
+
+test "each kind of figure draws every word and its callouts" {
+  play(() => {
+    house = open_house()
+    for kind in Kind.all {
+      tab = house.ed.open_tab("/requests/{house.submit(kind, "Rye 300 g*\nSalt\t9 g “émincé”")}")
+      expect tab.texts(css(".added .drawing :is(td, li, p)")).join(" ")
+        == "Rye 300 g* Salt 9 g 1 “émincé”"
+      expect tab.texts(css("ins")) == ["1 “émincé”"] and tab.count(css("del")) == 0
+    }
   })
 }
 
