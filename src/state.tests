@@ -1,31 +1,39 @@
 // These tests break each rule in `State.rules` on purpose. The mutations never do, so nothing else
-// would notice if a rule were weakened or removed.
+// would notice if a rule were weakened or removed. Each names the rule that has to refuse it, since
+// otherwise a later rule could refuse it too, and hide that.
 import ../share/route { Desk }
 import ./request { Signature, Verdict, fewer_words, other_words, proposing }
 
 const now = Moment.epoch()
 
-fn is_allowed(
+// Returns the first rule that the edit breaks.
+fn broken_by(
   user_id: Str,
   role: Role,
   before: State = State {},
   make_edit: fn(edit State),
-) -> Bool {
-  var after = copy before, tx = saved_state.fake_tx(user_id, Moment.epoch(), role.rank)
+) -> Text? {
+  var after = copy before, tx = saved_state.fake_tx(user_id, now, role.rank)
   make_edit(edit after)
   saved_state.run_rules(before, after, edit tx)
-  tx.broken_rule is none
+  tx.broken_rule.map(rule => "{rule}")
 }
 
 test "only a manager can set someone else's name" {
-  expect is_allowed("fay", :freelancer, db => db.names.put("fay", "Fay"))
-  expect not is_allowed("ed", :editor, db => db.names.put("fay", "Fay"))
-  expect is_allowed("max", :manager, db => db.names.put("fay", "Fay"))
+  expect broken_by("fay", :freelancer, db => db.names.put("fay", "Fay")) is none
+  expect broken_by("max", :manager, db => db.names.put("fay", "Fay")) is none
+  expect broken_by("ed", :editor, db => db.names.put("fay", "Fay"))
+    == "only a manager can set someone else's name"
 }
 
 test "only a manager can change the books" (role: Role) {
   book = Book { title: "Knots", editor_id: "eve" }
-  expect is_allowed("eve", role, db => db.books.put("knots", book)) == (role is :manager)
+  expect broken_by("eve", role, db => db.books.put("knots", book))
+    == unless(role is :manager, "only a manager can change the books")
+}
+
+fn unless(is_allowed: Bool, rule: Str) -> Text? {
+  if is_allowed { none } else { rule }
 }
 
 // ## Requests
@@ -34,6 +42,11 @@ test "only a manager can change the books" (role: Role) {
 fn signed_by(desks: [Desk]) -> Request {
   var request = Request("bread", proposing(:list, fewer_words), now)
   for desk in desks { request.approve(desk, signer_at(desk), now) }
+  request
+}
+
+fn revised(take request: Request, proposal: Proposal) -> Request {
+  request.revise(proposal, now)
   request
 }
 
@@ -49,61 +62,52 @@ table role_at(desk: Desk) -> Role {
   :production    => :manager
 }
 
-fn holding(request: Request, author_id: Str = "fay") -> State {
+fn holding(request: Request?, author_id: Str = "fay") -> State {
   var db = State {}
   db.books.put("bread", Book { title: "Bread", editor_id: "ed" })
-  db.requests.put("1", Private(author_id, request))
+  if request is some(saved) { db.requests.put("1", Private(author_id, saved)) }
   db
 }
 
-fn may_save(
+fn broken_by_saving(
   user_id: Str,
   role: Role,
-  before: Request,
+  before: Request?,
   after: Request,
   author_id: Str = "fay",
-) -> Bool {
-  is_allowed(
-    user_id,
-    role,
-    holding(before, author_id),
-    db => db.requests.put("1", Private(author_id, after)),
-  )
+) -> Text? {
+  broken_by(user_id, role, holding(before, author_id), db => {
+    db.requests.put("1", Private(author_id, after))
+  })
 }
 
 test "a request stays with its author and its book" {
-  request = signed_by([])
-  expect not is_allowed("fay", :manager, holding(request), db => db.requests.remove("1"))
-  expect not is_allowed(
-    "gus",
-    :manager,
-    holding(request),
-    db => db.requests.put("1", Private("gus", request)),
-  )
-  expect not may_save("fay", :freelancer, request, Request { ..request, book_id: "knots" })
+  (request, rule) = (signed_by([]), "a request stays with its author and its book")
+  saved = holding(request)
+  expect broken_by("fay", :manager, saved, db => db.requests.remove("1")) == rule
+  expect broken_by("gus", :manager, saved, db => db.requests.put("1", Private("gus", request)))
+    == rule
+  expect broken_by_saving("fay", :freelancer, request, Request { ..request, book_id: "knots" })
+    == rule
 }
 
 test "a released or withdrawn request is frozen" {
   closed = each(signed_by(Desk.all), Request { ..signed_by([]), is_withdrawn: true })
   var retitled = copy closed
   retitled.proposal.title = "Another title"
-  expect not may_save("fay", :freelancer, closed, retitled)
-  expect not may_save("fay", :freelancer, closed, Request {
-    ..closed,
-    production: :pending,
-    is_withdrawn: false,
-  })
+  reopened = Request { ..closed, production: :pending, is_withdrawn: false }
+  expect broken_by_saving("fay", :freelancer, closed, each(retitled, reopened))
+    == "a released or withdrawn request is frozen"
 }
 
 test "only its author makes, revises or withdraws a request" {
   (request, user_id) = (signed_by([]), each("fay", "max"))
-  revised = Request("bread", proposing(:list, other_words), now)
-  is_author = user_id == "fay"
-  expect is_allowed(user_id, :manager, db => db.requests.put("1", Private("fay", request)))
-    == is_author
-  expect may_save(user_id, :manager, request, revised) == is_author
-  expect may_save(user_id, :manager, request, Request { ..request, is_withdrawn: true })
-    == is_author
+  reworded = revised(request, proposing(:list, other_words))
+  withdrawn = Request { ..request, is_withdrawn: true }
+  expected = unless(user_id == "fay", "only its author makes, revises or withdraws a request")
+  expect broken_by_saving(user_id, :manager, none, request) == expected
+  expect broken_by_saving(user_id, :manager, request, reworded) == expected
+  expect broken_by_saving(user_id, :manager, request, withdrawn) == expected
 }
 
 test "a request's route follows what changed" {
@@ -114,61 +118,70 @@ test "a request's route follows what changed" {
     shortcut.route.has_changed_kind = false
   }
 
-  expect not is_allowed("fay", :freelancer, db => db.requests.put("1", Private("fay", shortcut)))
+  rule = "a request's route follows what changed"
+  expect broken_by_saving("fay", :freelancer, none, shortcut) == rule
+  expect broken_by_saving("fay", :freelancer, signed_by([]), shortcut) == rule
+
+  before = signed_by([])
+  old_route = Request { ..revised(before, proposing(:table, fewer_words)), route: before.route }
+  expect broken_by_saving("fay", :freelancer, before, old_route) == rule
 }
+
+const own_reviewer = "each desk is signed by its own reviewer"
 
 test "each desk is signed by its own reviewer, in their own name, and never by the author" {
   for at, desk in Desk.all {
     (before, after) = (signed_by(Desk.all[..at]), signed_by(Desk.all[..at + 1]))
+    signer_id = signer_at(desk)
     for role in Role.all {
-      expect may_save(signer_at(desk), role, before, after) == (role == role_at(desk))
+      expect broken_by_saving(signer_id, role, before, after)
+        == unless(role == role_at(desk), own_reviewer)
     }
 
-    expect not may_save("eve", role_at(desk), before, after)
-    expect not may_save(signer_at(desk), role_at(desk), before, after, author_id: signer_at(desk))
+    expect broken_by_saving("eve", role_at(desk), before, after) == own_reviewer
+    expect broken_by_saving(signer_id, role_at(desk), before, after, author_id: signer_id)
+      == "nobody approves their own request"
   }
 }
 
 test "an editor can't sign for another's book" {
   var signed = signed_by([])
   signed.approve(:editor, "eve", now)
-  expect not may_save("eve", :editor, signed_by([]), signed)
+  expect broken_by_saving("eve", :editor, signed_by([]), signed) == own_reviewer
 }
 
 test "a revision cancels just the approvals of what it alters" {
   approved = signed_by([:editor, :accessibility])
-  var revised = copy approved
-  revised.revise(each(proposing(:list, other_words), proposing(:paragraph, fewer_words)), now)
-  expect may_save("fay", :freelancer, approved, revised)
-  expect not may_save("fay", :freelancer, approved, Request {
-    ..approved,
-    proposal: revised.proposal,
-  })
+  fair = revised(approved, each(proposing(:list, other_words), proposing(:paragraph, fewer_words)))
+  expect broken_by_saving("fay", :freelancer, approved, fair) is none
 
-  expect not may_save("fay", :freelancer, approved, Request {
-    ..revised,
-    editor: :pending,
-    accessibility: :pending,
-  })
+  keeps_both = Request { ..fair, editor: approved.editor, accessibility: approved.accessibility }
+  keeps_neither = Request { ..fair, editor: :pending, accessibility: :pending }
+  expect broken_by_saving("fay", :freelancer, approved, each(keeps_both, keeps_neither))
+    == "a revision cancels just the approvals of what it alters"
 }
 
 test "a release has every approval that it needs" {
   waiting = signed_by([each(Desk.editor, Desk.accessibility)])
   release = Verdict.approved(Signature { signer_id: "max", at: now, revision: 1 })
-  expect not may_save("max", :manager, waiting, Request { ..waiting, production: release })
+  expect broken_by_saving("max", :manager, waiting, Request { ..waiting, production: release })
+    == "a release has every approval that it needs"
 }
+
+// ## Histories
 
 fn note(text: Note) -> Private<Event> {
   Private("fay", Event { user_id: "fay", at: now, revision: 1, happening: :noted(text) })
 }
 
 test "a history only grows, until its request is frozen" {
+  rule = "a history only grows, until its request is frozen"
   var before = holding(signed_by([]))
   before.history.put(("1", 0), note("First"))
-  expect is_allowed("fay", :manager, before, db => db.history.put(("1", 1), note("Second")))
-  expect not is_allowed("fay", :manager, before, db => db.history.put(("1", 0), note("Second")))
-  expect not is_allowed("fay", :manager, before, db => db.history.remove(("1", 0)))
+  expect broken_by("fay", :manager, before, db => db.history.put(("1", 1), note("Next"))) is none
+  expect broken_by("fay", :manager, before, db => db.history.put(("1", 0), note("Next"))) == rule
+  expect broken_by("fay", :manager, before, db => db.history.remove(("1", 0))) == rule
 
-  released = holding(signed_by(Desk.all))
-  expect not is_allowed("fay", :manager, released, db => db.history.put(("1", 0), note("Late")))
+  closed = holding(each(signed_by(Desk.all), Request { ..signed_by([]), is_withdrawn: true }))
+  expect broken_by("fay", :manager, closed, db => db.history.put(("1", 0), note("Late"))) == rule
 }
