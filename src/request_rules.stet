@@ -33,6 +33,20 @@ pub fn Change.is_proposed_by_its_author(self) -> Bool {
   is_same or @user_id == @author_id
 }
 
+fn Change.is_revision(self) -> Bool { @before is some(before) and before.proposal != @after.proposal }
+
+// A signer's screen sends back only the number, so two proposals must never share one.
+pub fn Change.numbers_its_revision(self) -> Bool {
+  before = @before else return @after.revision == 1
+  @after.revision == if @is_revision() { before.revision + 1 } else { before.revision }
+}
+
+pub fn Change.signs_the_current_revision(self) -> Bool {
+  @at_every_desk((before, after) => {
+    not is_newly_signed(before, after) or after.signature()?.revision == @after.revision
+  })
+}
+
 pub fn Change.has_no_self_approval(self) -> Bool {
   @user_id != @author_id
     or not (is_new_approval(@before?.editor, @after.editor)
@@ -88,6 +102,17 @@ pub fn Change.releases_only_what_is_approved(self) -> Bool {
   if @after.production is not :approved(_) { return true }
   (@after.editor is :approved(_) or not @after.route.has_changed_words)
     and (@after.accessibility is :approved(_) or not @after.route.has_changed_kind)
+}
+
+// Tests each desk's verdict before and after. A new request starts with none.
+fn Change.at_every_desk(self, is_fine: fn(Verdict?, Verdict) -> Bool) -> Bool {
+  is_fine(@before?.editor, @after.editor)
+    and is_fine(@before?.accessibility, @after.accessibility)
+    and is_fine(@before?.production, @after.production)
+}
+
+fn is_newly_signed(before: Verdict?, after: Verdict) -> Bool {
+  after is :approved(_) | :sent_back(_, _) and before != after
 }
 
 pub fn is_frozen(request: Request) -> Bool {

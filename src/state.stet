@@ -90,9 +90,17 @@ pub State is saved_state.Stored {
     kept_route = tx.keeps_rule("a request's route follows what changed", is_routed)
     proved require kept_route
 
+    is_numbered = all_changes(before, after, tx, it => it.numbers_its_revision())
+    kept_numbers = tx.keeps_rule("each revision gets the next number", is_numbered)
+    proved require kept_numbers
+
     is_signed = all_changes(before, after, tx, it => it.has_the_right_signers())
     kept_signers = tx.keeps_rule("each desk is signed by its own reviewer", is_signed)
     proved require kept_signers
+
+    is_dated = all_changes(before, after, tx, it => it.signs_the_current_revision())
+    kept_dated = tx.keeps_rule("a signature bears the current revision's number", is_dated)
+    proved require kept_dated
 
     by_another = all_changes(before, after, tx, it => it.has_no_self_approval())
     kept_apart = tx.keeps_rule("nobody approves their own request", by_another)

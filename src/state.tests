@@ -127,6 +127,19 @@ test "a request's route follows what changed" {
   expect broken_by_saving("fay", :freelancer, before, old_route) == rule
 }
 
+test "each revision gets the next number" {
+  (revision, rule) = (each(0..5), "each revision gets the next number")
+  first = signed_by([])
+  second = revised(first, proposing(:list, other_words))
+  third = revised(second, each(first.proposal, Proposal { ..second.proposal, page: "43" }))
+  expect broken_by_saving("fay", :freelancer, none, Request { ..first, revision })
+    == unless(revision == 1, rule)
+  expect broken_by_saving("fay", :freelancer, second, Request { ..second, revision })
+    == unless(revision == 2, rule)
+  expect broken_by_saving("fay", :freelancer, second, Request { ..third, revision })
+    == unless(revision == 3, rule)
+}
+
 const own_reviewer = "each desk is signed by its own reviewer"
 
 test "each desk is signed by its own reviewer, in their own name, and never by the author" {
@@ -148,6 +161,28 @@ test "an editor can't sign for another's book" {
   var signed = signed_by([])
   signed.approve(:editor, "eve", now)
   expect broken_by_saving("eve", :editor, signed_by([]), signed) == own_reviewer
+}
+
+fn with_verdict(request: Request, desk: Desk, verdict: Verdict) -> Request {
+  match desk {
+    :editor => Request { ..request, editor: verdict }
+    :accessibility => Request { ..request, accessibility: verdict }
+    :production => Request { ..request, production: verdict }
+  }
+}
+
+test "a signature bears the current revision's number" {
+  revision = each(1, 2, 3)
+  for at, desk in Desk.all {
+    first = signed_by(Desk.all[..at])
+    second = revised(first, Proposal { ..first.proposal, page: "43" })
+    signature = Signature { signer_id: signer_at(desk), at: now, revision }
+    for verdict in [Verdict.approved(signature), Verdict.sent_back(signature, "No.")] {
+      signed = with_verdict(second, desk, verdict)
+      expect broken_by_saving(signer_at(desk), role_at(desk), second, signed)
+        == unless(revision == 2, "a signature bears the current revision's number")
+    }
+  }
 }
 
 test "a revision cancels just the approvals of what it alters" {
