@@ -9,7 +9,7 @@
 ## Rules that always hold
 1. The server chooses the route. Changed words go to the book's editor, a changed kind goes to an accessibility reviewer, and a production manager always signs last.
 2. Only the book's editor signs for the words, only an accessibility reviewer for the kind, and only a production manager releases. Each signs in their own name, and for the revision that they saw: any change to the proposal gets the next number, and a signature bears the current one.
-3. Nobody approves or releases their own request.
+3. Nobody approves, sends back or releases their own request.
 4. Revising the words cancels the editor's approval, revising the kind cancels the accessibility approval, and each leaves the other standing.
 5. The manager can release a request exactly when every approval that it needs is current.
 6. A released or withdrawn request is frozen, and so is its history.
@@ -18,6 +18,7 @@
 9. What's in a request's history is never changed or removed.
 10. Only a production manager adds a book or chooses its editor, invites people or gives out roles.
 11. Each figure shows all of its passage's words in order, and every word that's added or lost has a numbered callout.
+12. A sending back lasts until the request is revised, or that desk signs again.
 
 | Who | Sees | Does, besides making requests and adding notes |
 |-|-|-|

@@ -47,15 +47,8 @@ pub fn Change.signs_the_current_revision(self) -> Bool {
   })
 }
 
-pub fn Change.has_no_self_approval(self) -> Bool {
-  @user_id != @author_id
-    or not (is_new_approval(@before?.editor, @after.editor)
-      or is_new_approval(@before?.accessibility, @after.accessibility)
-      or is_new_approval(@before?.production, @after.production))
-}
-
-fn is_new_approval(before: Verdict?, after: Verdict) -> Bool {
-  after is :approved(_) and before != after
+pub fn Change.has_no_signature_by_its_author(self) -> Bool {
+  @user_id != @author_id or @at_every_desk((before, after) => not is_newly_signed(before, after))
 }
 
 pub fn Change.has_the_right_signers(self) -> Bool {
@@ -75,7 +68,8 @@ fn Change.is_signed_rightly(self, before: Verdict?, after: Verdict, is_their_des
     :approved(signature) | :sent_back(signature, _) => {
       is_their_desk and signature.signer_id == @user_id and @before?.proposal == @after.proposal
     }
-    :pending | :cancelled(_) => true
+    :cancelled(signature) => before == Verdict.approved(signature)
+    :pending => true
   }
 }
 
@@ -96,6 +90,14 @@ fn Change.follows_revision(self, before: Verdict, after: Verdict, is_revised: Bo
   if is_revised { return after is not :approved(_) }
   is_signed_again = @user_id != @author_id and after is :approved(_) | :sent_back(_, _)
   before is not :approved(_) or after == before or is_signed_again
+}
+
+// A revision puts the request before that desk again. Otherwise only the desk can change its mind.
+pub fn Change.respects_each_sending_back(self) -> Bool {
+  @at_every_desk((before, after) => {
+    if before is not some(:sent_back(_, _)) { return true }
+    if @is_revision() { after is :pending } else { before == after or is_newly_signed(before, after) }
+  })
 }
 
 pub fn Change.releases_only_what_is_approved(self) -> Bool {

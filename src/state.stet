@@ -102,14 +102,19 @@ pub State is saved_state.Stored {
     kept_dated = tx.keeps_rule("a signature bears the current revision's number", is_dated)
     proved require kept_dated
 
-    by_another = all_changes(before, after, tx, it => it.has_no_self_approval())
-    kept_apart = tx.keeps_rule("nobody approves their own request", by_another)
+    by_another = all_changes(before, after, tx, it => it.has_no_signature_by_its_author())
+    kept_apart = tx.keeps_rule("nobody signs their own request", by_another)
     proved require kept_apart
 
     is_current = all_changes(before, after, tx, it => it.cancels_just_what_it_revises())
     kept_current =
       tx.keeps_rule("a revision cancels just the approvals of what it alters", is_current)
     proved require kept_current
+
+    is_answered = all_changes(before, after, tx, it => it.respects_each_sending_back())
+    kept_sent_back =
+      tx.keeps_rule("a sending back lasts until a revision or a new signature", is_answered)
+    proved require kept_sent_back
 
     is_approved = all_changes(before, after, tx, it => it.releases_only_what_is_approved())
     kept_release = tx.keeps_rule("a release has every approval that it needs", is_approved)

@@ -153,7 +153,7 @@ test "each desk is signed by its own reviewer, in their own name, and never by t
 
     expect broken_by_saving("eve", role_at(desk), before, after) == own_reviewer
     expect broken_by_saving(signer_id, role_at(desk), before, after, author_id: signer_id)
-      == "nobody approves their own request"
+      == "nobody signs their own request"
   }
 }
 
@@ -194,6 +194,46 @@ test "a revision cancels just the approvals of what it alters" {
   keeps_neither = Request { ..fair, editor: :pending, accessibility: :pending }
   expect broken_by_saving("fay", :freelancer, approved, each(keeps_both, keeps_neither))
     == "a revision cancels just the approvals of what it alters"
+}
+
+fn sent_back_by(desk: Desk) -> Request {
+  var request = signed_by([])
+  request.send_back(desk, signer_at(desk), now, "Not yet.")
+  request
+}
+
+test "a sending back is a signature too" (desk: Desk, role: Role) {
+  (before, after, signer_id) = (signed_by([]), sent_back_by(desk), signer_at(desk))
+  expect broken_by_saving(signer_id, role, before, after)
+    == unless(role == role_at(desk), own_reviewer)
+  expect broken_by_saving(signer_id, role_at(desk), before, after, author_id: signer_id)
+    == "nobody signs their own request"
+}
+
+test "a sending back lasts until a revision or a new signature" (desk: Desk, role: Role) {
+  (sent, rule) = (sent_back_by(desk), "a sending back lasts until a revision or a new signature")
+  for user_id in ["fay", "eve", signer_at(desk)] {
+    expect broken_by_saving(user_id, role, sent, with_verdict(sent, desk, :pending)) == rule
+  }
+
+  answered = revised(sent, Proposal { ..sent.proposal, reason: "It's far too wide." })
+  expect broken_by_saving("fay", role, sent, answered) is none
+  expect broken_by_saving("fay", role, sent, with_verdict(answered, desk, sent.verdict(desk)))
+    == rule
+
+  var reconsidered = copy sent
+  reconsidered.send_back(desk, signer_at(desk), now, "And another thing.")
+  expect broken_by_saving(signer_at(desk), role_at(desk), sent, reconsidered) is none
+}
+
+test "only an approval that was given can be shown as cancelled" (desk: Desk, role: Role) {
+  cancelled = Verdict.cancelled(Signature { signer_id: signer_at(desk), at: now, revision: 1 })
+  for before in [signed_by([]), sent_back_by(desk)] {
+    for user_id in ["fay", "eve", signer_at(desk)] {
+      expect broken_by_saving(user_id, role, before, with_verdict(before, desk, cancelled))
+        == own_reviewer
+    }
+  }
 }
 
 test "a release has every approval that it needs" {
