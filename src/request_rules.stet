@@ -33,7 +33,9 @@ pub fn Change.is_proposed_by_its_author(self) -> Bool {
   is_same or @user_id == @author_id
 }
 
-fn Change.is_revision(self) -> Bool { @before is some(before) and before.proposal != @after.proposal }
+fn Change.is_revision(self) -> Bool {
+  @before is some(before) and before.proposal != @after.proposal
+}
 
 // A signer's screen sends back only the number, so two proposals must never share one.
 pub fn Change.numbers_its_revision(self) -> Bool {
@@ -96,7 +98,11 @@ fn Change.follows_revision(self, before: Verdict, after: Verdict, is_revised: Bo
 pub fn Change.respects_each_sending_back(self) -> Bool {
   @at_every_desk((before, after) => {
     if before is not some(:sent_back(_, _)) { return true }
-    if @is_revision() { after is :pending } else { before == after or is_newly_signed(before, after) }
+    if @is_revision() {
+      after is :pending
+    } else {
+      before == after or is_newly_signed(before, after)
+    }
   })
 }
 

@@ -22,12 +22,21 @@ export mutation revise(edit db: State, edit tx: Tx, id: Text, change: Edit<Propo
   if proposal == found.request.proposal { return proposal }
 
   revised = update(edit db, found, request => request.revise(proposal, tx.now))
-  cancelled = Desk.all.filter(desk => {
-    found.request.verdict(desk) is :approved(_) and revised.request.verdict(desk) is :cancelled(_)
-  })
-
+  cancelled = cancelled_desks(found.request, revised.request)
   record(edit db, tx, revised, :proposed(proposal, cancelled))
   proposal
+}
+
+fn cancelled_desks(before: Request, after: Request) -> List<Desk> {
+  claim result.has(:editor) == (before.editor is :approved(_) and after.editor is :cancelled(_))
+  claim result.has(:accessibility)
+    == (before.accessibility is :approved(_) and after.accessibility is :cancelled(_))
+  claim result.has(:production)
+    == (before.production is :approved(_) and after.production is :cancelled(_))
+
+  Desk.all.filter(
+    desk => before.verdict(desk) is :approved(_) and after.verdict(desk) is :cancelled(_)
+  )
 }
 
 export mutation withdraw(edit db: State, edit tx: Tx, id: Text, seen_revision: Seen<Int>) {

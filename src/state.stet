@@ -6,6 +6,7 @@ import server/saved_state
 import server/store
 import ../share/roles { Role }
 import ../share/route { Desk }
+import ./history_rules { tells_the_step }
 import ./request { Note, Proposal, Request }
 import ./request_rules { Change, is_frozen }
 
@@ -126,6 +127,35 @@ pub State is saved_state.Stored {
 
     kept_history = tx.keeps_rule("a history only grows, until its request is frozen", only_grows)
     proved require kept_history
+
+    has_its_owner =
+      all_new_lines(before, after, (id, _, line) => requests.get(id)?.owner == line.owner)
+    kept_owner = tx.keeps_rule("a line of history belongs to its request's author", has_its_owner)
+    proved require kept_owner
+
+    names_its_caller = all_new_lines(before, after, (_, _, line) => {
+      inside(line).user_id == tx.user_id and inside(line).at == tx.now
+    })
+
+    kept_caller = tx.keeps_rule("a line of history says who saved it, and when", names_its_caller)
+    proved require kept_caller
+
+    is_true = all_new_lines(before, after, (id, _, line) => {
+      was = before.requests.get(id).map(it => inside(it))
+      requests.get(id) is some(row) and tells_the_step(inside(line), was, inside(row))
+    })
+
+    kept_truth = tx.keeps_rule("a line of history tells the step that was saved", is_true)
+    proved require kept_truth
+
+    comes_last = all_new_lines(before, after, (id, at, _) => at == before.history.count_under(id))
+    has_a_line = requests.all_changes(before.requests, (id, _, _) => {
+      history.count_under(id) > before.history.count_under(id)
+    })
+
+    kept_steps =
+      tx.keeps_rule("each step adds one line to the end of its history", comes_last and has_a_line)
+    proved require kept_steps
   }
 }
 
@@ -149,7 +179,19 @@ fn all_changes(
   })
 }
 
+// Tests each line of history that was written, with its request's id and its position.
+fn all_new_lines(
+  before: State,
+  after: State,
+  is_fine: fn(Str, Int, Private<Event>) -> Bool,
+) -> Bool {
+  after.history.all_changes(before.history, (key, _, new_row) => {
+    line = new_row else return true
+    is_fine(key.0, key.1, line)
+  })
+}
+
 // Only the rules may use this, by the claim in main.stet.
-fn inside(row: Private<Request>) -> Request {
+fn inside<T: Copy + Owned>(row: Private<T>) -> T {
   row.read(private_rows.read_as(row.owner)) else panic("its owner can read a row")
 }

@@ -2,6 +2,7 @@
 // would notice if a rule were weakened or removed. Each names the rule that has to refuse it, since
 // otherwise a later rule could refuse it too, and hide that.
 import ../share/route { Desk }
+import ./history_rules { with_verdict }
 import ./request { Signature, Verdict, fewer_words, other_words, proposing }
 
 const now = Moment.epoch()
@@ -69,6 +70,7 @@ fn holding(request: Request?, author_id: Str = "fay") -> State {
   db
 }
 
+// Saves a step, along with the line of history that tells of it.
 fn broken_by_saving(
   user_id: Str,
   role: Role,
@@ -77,8 +79,28 @@ fn broken_by_saving(
   author_id: Str = "fay",
 ) -> Text? {
   broken_by(user_id, role, holding(before, author_id), db => {
+    event = Event {
+      user_id,
+      at: now,
+      revision: after.revision,
+      happening: step_between(before, after),
+    }
+
     db.requests.put("1", Private(author_id, after))
+    db.history.put(("1", 0), Private(author_id, event))
   })
+}
+
+fn step_between(before: Request?, after: Request) -> Happening {
+  was = before else return :proposed(after.proposal, [])
+  desks = Desk.all.filter(desk => was.verdict(desk) != after.verdict(desk))
+  if was.proposal != after.proposal {
+    return :proposed(after.proposal, desks.filter(desk => after.verdict(desk) is :cancelled(_)))
+  }
+
+  if after.is_withdrawn { return :withdrawn }
+  desk = desks.first() else return :noted("Hello.")
+  if after.verdict(desk) is :sent_back(_, why) { :sent_back(desk, why) } else { :approved(desk) }
 }
 
 test "a request stays with its author and its book" {
@@ -161,14 +183,6 @@ test "an editor can't sign for another's book" {
   var signed = signed_by([])
   signed.approve(:editor, "eve", now)
   expect broken_by_saving("eve", :editor, signed_by([]), signed) == own_reviewer
-}
-
-fn with_verdict(request: Request, desk: Desk, verdict: Verdict) -> Request {
-  match desk {
-    :editor => Request { ..request, editor: verdict }
-    :accessibility => Request { ..request, accessibility: verdict }
-    :production => Request { ..request, production: verdict }
-  }
 }
 
 test "a signature bears the current revision's number" {
@@ -259,4 +273,101 @@ test "a history only grows, until its request is frozen" {
 
   closed = holding(each(signed_by(Desk.all), Request { ..signed_by([]), is_withdrawn: true }))
   expect broken_by("fay", :manager, closed, db => db.history.put(("1", 0), note("Late"))) == rule
+}
+
+fn broken_by_line(key: (Text, Int), line: Private<Event>, user_id: Str = "fay") -> Text? {
+  broken_by(user_id, :manager, holding(signed_by([])), db => db.history.put(key, line))
+}
+
+const greeting = Event { user_id: "max", at: now, revision: 1, happening: :noted("Hello.") }
+
+test "a line of history belongs to its request's author" {
+  rule = "a line of history belongs to its request's author"
+  expect broken_by_line(("1", 0), Private("fay", greeting), "max") is none
+  expect broken_by_line(("1", 0), Private(each("max", "gus"), greeting), "max") == rule
+  expect broken_by_line(("no such request", 0), Private("fay", greeting), "max") == rule
+}
+
+test "a line of history says who saved it, and when" {
+  forged = each(Event { ..greeting, user_id: "fay" }, Event { ..greeting, at: now + 1s })
+  expect broken_by_line(("1", 0), Private("fay", forged), "max")
+    == "a line of history says who saved it, and when"
+}
+
+data Step { user_id: Text, role: Role, before: Request?, after: Request, happening: Happening }
+
+// One of each kind, with what its line has to say.
+fn fair_steps() -> List<Step> {
+  (fresh, signed) = (signed_by([]), signed_by([:editor, :accessibility]))
+  var steps: List<Step> = [
+    by_author(none, fresh, :proposed(fresh.proposal, [])),
+    by_author(fresh, Request { ..fresh, is_withdrawn: true }, :withdrawn),
+    by_author(fresh, fresh, :noted("Hello.")),
+  ]
+
+  rework = proposing(:paragraph, other_words)
+  approvals: List<List<Desk>> = [[], [:editor], [:accessibility], [:editor, :accessibility]]
+  for desks in approvals {
+    steps.push(
+      by_author(signed_by(desks), revised(signed_by(desks), rework), :proposed(rework, desks))
+    )
+  }
+
+  for at, desk in Desk.all {
+    steps.push(
+      by_signer(desk, signed_by(Desk.all[..at]), signed_by(Desk.all[..at + 1]), :approved(desk))
+    )
+    steps.push(by_signer(desk, fresh, sent_back_by(desk), :sent_back(desk, "Not yet.")))
+  }
+
+  var reconsidered = copy signed
+  reconsidered.send_back(:editor, "ed", now, "On second thoughts, no.")
+  steps.push(
+    by_signer(:editor, signed, reconsidered, :sent_back(:editor, "On second thoughts, no."))
+  )
+  steps
+}
+
+fn by_author(before: Request?, after: Request, happening: Happening) -> Step {
+  Step { user_id: "fay", role: :freelancer, before, after, happening }
+}
+
+fn by_signer(desk: Desk, before: Request, after: Request, happening: Happening) -> Step {
+  Step { user_id: signer_at(desk), role: role_at(desk), before, after, happening }
+}
+
+fn Step.broken_by_telling(self, lines: [Happening], revision: Int) -> Text? {
+  broken_by(@user_id, @role, holding(@before), db => {
+    db.requests.put("1", Private("fay", @after))
+    for at, happening in lines {
+      db.history.put(("1", at), Private("fay", Event {
+        user_id: @user_id,
+        at: now,
+        revision,
+        happening,
+      }))
+    }
+  })
+}
+
+test "a line of history tells the step that was saved" {
+  (steps, rule) = (fair_steps(), "a line of history tells the step that was saved")
+  for step in steps {
+    expect step.broken_by_telling([step.happening], step.after.revision + 1) == rule
+    for told in steps {
+      expect step.broken_by_telling([told.happening], step.after.revision)
+        == unless(told == step, rule)
+    }
+  }
+}
+
+test "each step adds one line to the end of its history" {
+  rule = "each step adds one line to the end of its history"
+  for step in fair_steps() {
+    expect step.broken_by_telling([], step.after.revision)
+      == unless(step.before == step.after, rule)
+    expect step.broken_by_telling([step.happening, step.happening], step.after.revision) == rule
+  }
+
+  expect broken_by_line(("1", each(-1, 1)), note("Out of turn")) == rule
 }
