@@ -14,7 +14,7 @@
 5. The manager can release a request exactly when every approval that it needs is current.
 6. A released or withdrawn request is frozen, and so is its history.
 7. Freelance converters see only their own requests.
-8. A request is made in its author's own name, and only they can revise or withdraw it. It stays with its book, and is never deleted.
+8. A request is made in its author's own name, and only they can revise or withdraw it. It stays with its book, and neither is ever deleted.
 9. Each step adds one line to the end of its request's history, which says who did what, when, and to which revision. The line belongs to the request's author, and is never changed or removed.
 10. Only a production manager adds a book or chooses its editor, invites people or gives out roles.
 11. Each figure shows all of its passage's words in order, and every word that's added or lost has a numbered callout.

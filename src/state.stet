@@ -71,6 +71,13 @@ pub State is saved_state.Stored {
     kept_books = tx.keeps_rule("only a manager can change the books", same_books or is_manager)
     proved require kept_books
 
+    // A request with no book would make everyone's list of requests fail.
+    has_its_book = books.all_changes(before.books, (_, _, book) => book is not none)
+      and requests.all_new_values(before.requests, row => inside(row).book_id, id => books.has(id))
+
+    kept_book = tx.keeps_rule("a request's book exists, and is never removed", has_its_book)
+    proved require kept_book
+
     stays_put = requests.all_changes(before.requests, (_, old_row, new_row) => {
       was = old_row else return true
       new_row is some(now) and now.owner == was.owner and inside(now).book_id == inside(was).book_id

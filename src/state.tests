@@ -66,6 +66,7 @@ table role_at(desk: Desk) -> Role {
 fn holding(request: Request?, author_id: Str = "fay") -> State {
   var db = State {}
   db.books.put("bread", Book { title: "Bread", editor_id: "ed" })
+  db.books.put("knots", Book { title: "Knots", editor_id: "eve" })
   if request is some(saved) { db.requests.put("1", Private(author_id, saved)) }
   db
 }
@@ -101,6 +102,12 @@ fn step_between(before: Request?, after: Request) -> Happening {
   if after.is_withdrawn { return :withdrawn }
   desk = desks.first() else return :noted("Hello.")
   if after.verdict(desk) is :sent_back(_, why) { :sent_back(desk, why) } else { :approved(desk) }
+}
+
+test "a request's book exists, and is never removed" {
+  (request, rule) = (signed_by([]), "a request's book exists, and is never removed")
+  expect broken_by("max", :manager, holding(request), db => db.books.remove("bread")) == rule
+  expect broken_by_saving("fay", :freelancer, none, Request { ..request, book_id: "soup" }) == rule
 }
 
 test "a request stays with its author and its book" {
