@@ -42,6 +42,11 @@ pub type State {
 
 pub State is store.Tables
 
+// For claims, which may look inside any request.
+pub spec fn State.saved(self, id: Str) -> Request? { inside(try @requests.row(id)) }
+
+pub spec fn State.author_of(self, id: Str) -> Text? { @requests.row(id)?.owner }
+
 pub const database = saved_state.Database<State>.new()
 
 // Users sign in with an email address that they've shown is theirs. Their session is in a cookie.
@@ -198,7 +203,7 @@ fn all_new_lines(
   })
 }
 
-// Only the rules may use this, by the claim in main.stet.
+// Only the rules and claims may use this, by the claim in main.stet.
 fn inside<T: Copy + Owned>(row: Private<T>) -> T {
   row.read(private_rows.read_as(row.owner)) else panic("its owner can read a row")
 }
