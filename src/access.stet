@@ -3,6 +3,7 @@
 import calls
 import server/backend { Tx, User }
 import server/private_rows { Private }
+import server/store
 import ../share/roles { Role }
 import ../share/route { Desk }
 import ./request { Request }
@@ -44,8 +45,12 @@ pub fn Caller.find(self, db: State, id: Str) -> Found {
 }
 
 pub fn Caller.map_visible<T: Owned>(self, db: State, describe: fn(Found) -> T) -> List<T> {
+  claim every item in result { @is_about_a_visible_request(db, describe, item) }
+
   var described = List<T>()
   for row in db.requests.all() {
+    invariant every item in described { @is_about_a_visible_request(db, describe, item) }
+
     stored = row.value()
     request = @open(stored) else continue
     described.push(describe(Found(db, row.key(), stored.owner, request)))
@@ -54,9 +59,31 @@ pub fn Caller.map_visible<T: Owned>(self, db: State, describe: fn(Found) -> T) -
   described
 }
 
+spec fn Caller.is_about_a_visible_request<T>(
+  self,
+  db: State,
+  describe: fn(Found) -> T,
+  item: T,
+) -> Bool {
+  any id: Text {
+    db.requests.row(id) is some(stored)
+      and @open(stored) is some(request)
+      and db.books.row(request.book_id) is some(book)
+      and identical(item, describe(Found { id, author_id: stored.owner, request, book }))
+  }
+}
+
 pub fn Caller.events(self, db: State, id: Str) -> List<Event> {
-  rows = db.history.all().under(@find(db, id).id).values()
-  rows.filter_map(stored => copy @open(stored))
+  @lines_under(db.history, @find(db, id).id)
+}
+
+// This takes only the one table, so that a proof can see that no other matters.
+fn Caller.lines_under(
+  self,
+  history: store.Table<(Text, Int), Private<Event>>,
+  id: Str,
+) -> List<Event> {
+  history.all().under(id).values().filter_map(stored => copy @open(stored))
 }
 
 pub type Action = change | sign(Desk)

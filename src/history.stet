@@ -22,7 +22,12 @@ export query list(user: User, db: State, id: Text) -> List<Entry> {
 }
 
 export query proposal_at(user: User, db: State, id: Text, revision: Int) -> Proposal {
-  for event in access.reader(user).events(db, id) {
+  find_proposal(access.reader(user).events(db, id), revision)
+}
+
+// This doesn't take the State, since privacy.stet's proofs can't follow that through a loop.
+fn find_proposal(events: [Event], revision: Int) -> Proposal {
+  for event in events {
     if event.revision == revision and event.happening is :proposed(proposal, _) { return proposal }
   }
 
