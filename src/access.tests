@@ -1,15 +1,17 @@
-import calls { Edit }
+import calls { Edit, Seen }
 import server/access_test { Customer }
 import server/request_search
-import server/scenarios { anonymous }
+import server/scenarios { Reply, anonymous }
 import server/two_worlds
 import ./account { joined, signed_in }
 import ./books { BookDetails }
-import ./house { open_house }
+import ./history
+import ./house { House, open_house }
 import ./main { play }
 import ./people { invited }
-import ./request { Proposal, fewer_words, proposing }
+import ./request { Proposal, fewer_words, other_words, proposing }
 import ./requests
+import ./signing
 
 // This fails if a user can see or change what's another's, or use what's only for managers. It
 // finds each export by itself. What the app is meant to share is listed here.
@@ -52,6 +54,56 @@ test "a freelancer can't tell that another has made a request" with scenarios {
     id = gus.send(submitting)
     change = Edit.of(proposing(:list, fewer_words), proposing(:table, fewer_words))
     _ = gus.send(Server.requests.revise(id, change))
+  })
+}
+
+type Secret = note | revision | approval | sending_back | release | withdrawal
+
+// Takes that step on Fay's request, which the editor has to approve first for a release.
+fn take_step(house: House, id: Str, secret: Secret) -> Reply {
+  match secret {
+    :note => house.ed.post_call(Server.history.add_note(id, "Mind the asterisk."))
+    :revision => house.fay.post_call(Server.requests.revise(id, rewording()))
+    :approval => house.ed.post_call(Server.signing.approve(house.slip(id, :editor)))
+    :sending_back => house.ed.post_call(Server.signing.send_back(house.slip(id, :editor), "No."))
+    :release => house.manager.post_call(Server.signing.approve(house.slip(id, :production)))
+    :withdrawal => house.fay.post_call(Server.requests.withdraw(id, Seen.of(1)))
+  }
+}
+
+fn rewording() -> Edit<Proposal> {
+  Edit.of(proposing(:table, fewer_words), proposing(:table, other_words))
+}
+
+test "a freelancer can't tell what has happened to another's request" with scenarios {
+  set_time_limit(10m)
+  secret = each(Secret.note, :revision, :approval, :sending_back, :release, :withdrawal)
+  two_worlds.run(play, worlds => {
+    (house, (gus, _)) = (open_house(), invited("Gus"))
+    submitting = Server.requests.submit(house.book_id, proposing(:table, fewer_words))
+    (hers, his) = (house.submit(:table), gus.send(submitting))
+    if secret is :release { house.approve(hers, [:editor]) }
+    slips = [house.slip(hers, :editor), house.slip(his, :editor)]
+    _ = worlds.secretly(
+      owner: house.fay,
+      outsiders: [gus, anonymous()],
+      () => take_step(house, hers, secret),
+    )
+
+    // These arguments were right until the secret step, so a check that came too early would tell.
+    for slip in slips {
+      id = slip.value.request_id
+      _ = gus.post_call(Server.signing.approve(slip))
+      _ = gus.post_call(Server.signing.send_back(slip, "No."))
+      _ = gus.post_call(Server.history.add_note(id, "Hello."))
+      _ = gus.post_call(Server.requests.revise(id, rewording()))
+      for revision in [1, 2] {
+        _ = gus.post_call(Server.history.proposal_at(id, revision))
+        _ = gus.post_call(Server.requests.withdraw(id, Seen.of(revision)))
+      }
+    }
+
+    _ = gus.send(submitting)
   })
 }
 
