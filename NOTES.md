@@ -3,6 +3,7 @@
 ## Open questions for the owner
 - **Who signs when the usual signer wrote the request?** Nobody approves their own, and a release counts as an approval. So a manager's own request waits for a second manager, even with every approval current, and a reviewer's for a second reviewer. If a book's editor asks to change its words, that waits until a manager gives the book another editor. Should there be a stand-in?
 - **Is punctuation a word?** Here it is, and so are capitals, footnote marks and the order of the words, since each can change the sense. So a table that becomes a list and gains a colon goes to the editor too.
+- **Is a dash before a number a bullet or a minus?** Here `- 5 °C` at the start of a line with no cells is a list item, so dropping that dash doesn't go to the editor. `-5 °C`, `− 5 °C` with a true minus sign, and a dash in a row with `|` all keep theirs as a word.
 - **May a converter withdraw a request?** Here she may, until it's released. A withdrawn request can't be released, whatever approvals it had.
 - **Should freelancers see every book's title and editor?** They do, so that they can choose one.
 

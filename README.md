@@ -7,24 +7,45 @@ When a printed table or sidebar won't survive on a small screen, an ebook conver
 Open http://127.0.0.1:8080 and sign in as that first production manager. Then either invite people and add a book, or press **Try it with samples** for six accounts, three books and five requests. `stet run` prints its mail, so that's where an invitation's link will be.
 
 ## What's proved
-`stet prove` shows these of every change that the server can save, which is also checked against them as it runs:
-- A request needs the editor exactly when its words changed, and the accessibility reviewer exactly when its kind did.
+`stet prove` shows all that's in this section, for calls that don't panic. It takes Stet's word for the store and for who is signed in.
+
+**Every change that the server can save** follows these rules, and is also checked against them as it runs (src/state.stet). They cover the samples, and any route that's added later. They don't go back over rows that an earlier version saved.
+- When its passages are written, a request is routed to the editor exactly if its words changed, and to the accessibility reviewer exactly if its kind did.
 - Only the book's editor signs for the words, only an accessibility reviewer for the kind, and only a manager releases, each in their own name.
-- No account approves or releases its own request.
+- Any change to a proposal gets the next revision number, and a new signature bears the current one.
+- No account approves, sends back or releases its own request.
 - Revising the words cancels the editor's approval, revising the kind cancels the accessibility approval, and each leaves the other standing.
+- A sending back lasts until the request is revised, or that desk signs again.
 - A release has every approval that it needs. A released or withdrawn request never changes, and nor does its history.
-- Only its author makes, revises or withdraws a request. It stays with its book, and its history only grows.
+- Only its author makes, revises or withdraws a request. It stays with its book, and neither is ever removed.
+- Each step adds one line to the end of the request's history, which says who did what, when, and to which revision. The line belongs to the request's author, and never changes. No line tells of a step that wasn't saved.
 - Only a manager changes the books.
 
-It shows these of the functions that decide. That the server passes them the right request and caller is only tested.
-- Any manager but its author may release an open request, as soon as every approval that it needs is current.
-- A freelancer can open only their own saved requests and histories, and everyone else can open all. Nothing else can look inside those rows, apart from the rules above.
+**Today's calls about a request are accepted exactly when they should be** (src/promises.stet).
+- Anyone signed in can submit a request about any book. Its author can revise or withdraw it while it's open and as they saw it. The proposal that's saved is the one that they sent.
+- A desk's signer can approve or send back an open request that's routed there, unless they wrote it. A release also needs every approval on the route, and nothing more.
+- A signature is refused if it names any revision but the current one, or a standing that its desk no longer has. A screen is sent that number along with the proposal that it belongs to.
+- A freelancer can open only their own requests, and everyone else can open all. Whoever can open one can add a note, until it's frozen.
+
+**A freelancer isn't shown another's requests** (src/privacy.stet).
+- Each of today's calls that names another's request gets the same refusal as on an empty server.
+- Adding or changing another's request makes no difference to any sheet, history or earlier revision that they ask for.
+- Their lists have only their own requests, and the count for the tray that's shown is the length of its list.
+- No code can look inside a saved request or its history without passing that test of who is asking, apart from the rules above.
+
+**Dividing text into words loses nothing** but spaces, `|`, `•`, hyphens and byte order marks, and keeps the rest in order (share/passage.stet). So no other character can be added, lost or moved past another without the editor.
+
+## What's only checked as it runs
+- Only a manager sets someone else's name.
+- Only a manager invites people, gives out roles or disables an account.
 
 ## What's only tested
-- How text divides into words, on which every rule about words rests, and that each changed word gets a callout.
-- That a signature is refused if the request has been revised since the signer saw it.
-- That no list, count or refusal tells a freelancer of another's request.
-- That each step is written in the history, and is saved once through lost replies, races and crashes.
+- Where one word ends and the next begins, and which hyphens are bullets. Every rule about words rests on that, so it's compared with a plain version.
+- That each figure shows all of its passage, and calls out just the words that were added or lost.
+- That the page sends back the revision that its signer was looking at.
+- The rest of a freelancer's privacy: that another's lines of history change no reply, and that another's requests don't change the other counts, the order and details of their lists, or the replies to their own changes. Nothing checks how long a reply takes, and a list takes longer as the house has more requests.
+- That a list leaves out no request that belongs in it, and that a note added to the history is saved as it was typed.
+- That each step is saved once through lost replies, races and crashes.
 - Accounts, the samples, and all that the screens show.
 
 Run `stet test --scripts`, which needs Node 22.15 or later and Python 3.9 or later.
@@ -33,7 +54,7 @@ The app trusts a converter to copy the original faithfully, since it never sees 
 
 ## Finding your way
 - share/ divides passages into words, chooses the route and lays out the figures, for both the server and the page.
-- src/ is the server. Start at request.stet, and go on to access.stet, state.stet and request_rules.stet.
+- src/ is the server. Start at request.stet, and go on to access.stet, state.stet, request_rules.stet and history_rules.stet. promises.stet and privacy.stet have only proofs.
 - site/src/ is the page, with a file for each screen.
 
 The page uses Stet's look, data tables, dialogs, menus, tabs, toasts, combobox and icons. It leaves out these parts:
