@@ -33,3 +33,21 @@ test "a revision of either passage concerns just the desk whose part it alters" 
   expect Desk.all.filter(desk => is_revised_for(desk, before, new_kind)) == [:accessibility]
   expect not Desk.all.any(desk => is_revised_for(desk, before, from_table(:list, "Rye\n300 g")))
 }
+
+// ## Signs that look like bullets
+
+fn between_tables(printed: Str, reworked: Str) -> Departure {
+  Departure { original: table_of(printed), replacement: table_of(reworked) }
+}
+
+fn table_of(text: Str) -> Passage {
+  Passage { kind: :table, text: PassageText.of(text) else panic("that isn't a passage") }
+}
+
+test "a lost minus sign goes to the editor" {
+  expect route_for(between_tables("- 18 °C or colder", "18 °C or colder")).needs(:editor)
+}
+
+test "a table's lost tick goes to the editor" {
+  expect route_for(between_tables("Loaf | Nuts\nRye | •", "Loaf | Nuts\nRye |")).needs(:editor)
+}
