@@ -51,3 +51,34 @@ test "a lost minus sign goes to the editor" {
 test "a table's lost tick goes to the editor" {
   expect route_for(between_tables("Loaf | Nuts\nRye | •", "Loaf | Nuts\nRye |")).needs(:editor)
 }
+
+// A reader would take each of these for a different value.
+const values: List<Text> = [
+  "", "-", "•", "••", "•••", "• •", "*", "-*", "5", "-5", "- 5", "− 5", "5 -", "5•", "3 5", "3-5",
+  "3 - 5", "3•5", ".5", "- .5", "½", "- ½", "£5", "- £5", "٥", "- ٥", "N m", "N•m",
+]
+
+// Each puts the word "Rye" and then a value in a different layout.
+const layouts: List<Text> = [
+  "Rye _", "Rye\n_", "Rye\n\t_", "- Rye _", "• Rye _", "•\tRye _", "Rye | _", "Rye\t_",
+  "| Rye |_|", "Rye |\n_ |",
+]
+
+// This starts from what a passage means, and not from what counts as a bullet.
+test "in any two layouts, a value concerns the editor exactly if it has changed" {
+  (printed_layout, layout) = (layouts[each(0..layouts.size)], layouts[each(0..layouts.size)])
+  for printed_value in values {
+    printed = printed_layout.replace("_", printed_value)
+    var skips_the_editor = List<Text>(), keeps_the_approval = List<Text>()
+    for value in values {
+      departure = between_tables(printed, layout.replace("_", value))
+      if not route_for(departure).needs(:editor) { skips_the_editor.push(value) }
+      if not is_revised_for(:editor, between_tables(printed, printed), departure) {
+        keeps_the_approval.push(value)
+      }
+    }
+
+    expect skips_the_editor == [printed_value]
+    expect keeps_the_approval == [printed_value]
+  }
+}
