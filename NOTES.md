@@ -3,7 +3,7 @@
 ## Open questions for the owner
 - **Who signs when the usual signer wrote the request?** Nobody approves their own, and a release counts as an approval. So a manager's own request waits for a second manager, even with every approval current, and a reviewer's for a second reviewer. If a book's editor asks to change its words, that waits until a manager gives the book another editor. Should there be a stand-in?
 - **Is punctuation a word?** Here it is, and so are capitals, footnote marks and the order of the words, since each can change the sense. So a table that becomes a list and gains a colon goes to the editor too.
-- **Is a dash before a number a bullet or a minus?** Here `- 5 °C` at the start of a line with no cells is a list item, so dropping that dash doesn't go to the editor. `-5 °C`, `− 5 °C` with a true minus sign, and a dash in a row with `|` all keep theirs as a word.
+- **Is a dash before a number a bullet or a minus?** Here it's a word, so that `- 18 °C` can't lose its sign without the editor. The price is that a list item typed as `- 2 eggs` goes to the editor too, and shows its dash. `• 2 eggs` doesn't.
 - **May a converter withdraw a request?** Here she may, until it's released. A withdrawn request can't be released, whatever approvals it had.
 - **Should freelancers see every book's title and editor?** They do, so that they can choose one.
 
@@ -30,7 +30,8 @@
 | Production manager | Every request, and the accounts | Releases or sends back. Manages books and people |
 
 ## Other rules
-- Spaces, line breaks, the tab or `|` between cells, and bullets are layout, and not words. A bullet is `•`, or a lone `-` that opens a line which has words and no cells. Tabs before it are an indent, and it needs a space after it, so the dash in `-*` is a word.
+- Spaces, line breaks, the tab or `|` between cells, and bullets are layout, and not words. Tabs that open a line are an indent, and one tab after an opening `•` bullet doesn't divide cells.
+- A bullet comes before a word other than `•`. On a line with no cells, it's a `•` that opens the line or follows a space, or an opening `- ` with no numeral in the next word. In a row of cells, it's only an opening `• `. Any other `•` or `-` is a word, as in `Rye | •`, `•••`, `N•m` and `-*`.
 - As few words as possible are called out, and a word that moves counts as lost and added. If over 500 words are added or lost, some unchanged ones may be called out too.
 - A request that changes neither words nor kind goes straight to the manager. That includes moving a word to the next cell, if the order stays.
 - Correcting the original counts as a revision, just as changing the replacement does.

@@ -1,5 +1,6 @@
 // A passage, and how its text divides into words and layout. The words never depend on the kind, so
 // changing only the kind can't change them.
+import unicode
 
 pub table Kind  | label: Str {
   table         | "Table"
@@ -70,7 +71,7 @@ fn line_tokens(line: Str) -> List<Token> {
     }
 
     match c {
-      '•' => found.push(Token { kind: :bullet, text: "•", follows_space })
+      '•' => found.push(Token { kind: :word, text: "•", follows_space })
       '|' => found.push(Token { kind: :bar, text: "|", follows_space })
       '\t' => found.push(Token { kind: :tab, text: "", follows_space })
       else => {}
@@ -80,24 +81,54 @@ fn line_tokens(line: Str) -> List<Token> {
   }
 
   found.append(word_tokens(word, follows_space))
-  if hyphen_bullet(found) is some(at) {
-    spec unmarked = found
-    found[at].kind = :bullet
-    proof flat_map_same(unmarked, ink_if_word, found, ink_if_word)
-  }
-
-  found
+  mark_bullets(found)
 }
 
-// Finds a lone hyphen that opens the line. In a table's row that means "none", so it stays a word.
-// An asterisk always does, since it may open a footnote.
-fn hyphen_bullet(line: [Token]) -> Size? {
-  start = try line.find_where(token => token.kind is not :tab)
-  rest = line[start + 1..]
-  is_row = rest.any(token => token.kind is :bar | :tab)
-  is_lone = line[start].text == "-" and rest.first()?.follows_space == true
-  has_words = rest.any(token => token.kind is :word)
-  if is_lone and has_words and not is_row { start } else { none }
+// A hyphen or a • stays a word wherever it may mean something. An asterisk always does, since it
+// may open a footnote.
+fn mark_bullets(line: [Token]) -> List<Token> {
+  claim ink_in_words(result) == ink_in_words(line)
+
+  var marked = copy line
+  start = line.find_where(token => token.kind is not :tab) else return marked
+
+  // A word processor puts a tab after its bullet, which doesn't divide cells.
+  has_tabbed_bullet = line[start..] is [first, second, third, ..]
+    and first.text == "•"
+    and second.kind is :tab
+    and can_start_an_item(third)
+
+  body = if has_tabbed_bullet { start + 2 } else { start }
+  is_row = line[body..].any(token => token.kind is :bar | :tab)
+  for at, token in line {
+    invariant marked.size == line.size
+    invariant every i in 0..line.size { ink_if_word(marked[i]) == ink_if_word(line[i]) }
+
+    next = line.get(if at < body and not is_row { body } else { at + 1 }) else continue
+    if is_bullet(token, next, at == start, is_row) { marked[at].kind = :bullet }
+  }
+
+  proof flat_map_same(marked, ink_if_word, line, ink_if_word)
+  marked
+}
+
+// These aren't bullets: a cell's tick or "none", a rating's "•••", the dot in "N•m", and the minus
+// in "- 5 °C".
+fn is_bullet(token: Token, next: Token, opens_the_line: Bool, is_row: Bool) -> Bool {
+  if not can_start_an_item(next) { return false }
+  opens_an_item = opens_the_line and next.follows_space
+  match token.text {
+    "•" if is_row => opens_an_item
+    "•" => opens_the_line or token.follows_space
+    "-" => opens_an_item and not is_row and not has_numeral(next.text)
+    else => false
+  }
+}
+
+fn can_start_an_item(token: Token) -> Bool { token.kind is :word and token.text != "•" }
+
+fn has_numeral(word: Str) -> Bool {
+  word.chars.any(c => unicode.category(c) is :decimal_number | :other_number)
 }
 
 // Each mark at a word's end is a word of its own, so that a lost dagger gets its own callout.

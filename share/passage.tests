@@ -55,16 +55,15 @@ fn plain_tokens(text: Str) -> List<(TokenKind, Text)> {
   var found = List<(TokenKind, Text)>()
   for index, line in text.replace("\u{a0}", " ").lines() {
     if index > 0 { found.push((:line_break, "")) }
-    var awaits_bullet = opens_with_hyphen_bullet(line)
+    var from = 0
     for piece in line.replace("|", " | ").replace("•", " • ").replace("\t", " \t ").split(' ') {
+      start = from + (line[from..].find_bytes(piece) else panic("the pieces come in order"))
+      from = start + piece.size
       match piece {
         "|" => found.push((:bar, "|"))
         "\t" => found.push((:tab, ""))
-        "•" => found.push((:bullet, "•"))
-        "-" if awaits_bullet => {
-          found.push((:bullet, "-"))
-          awaits_bullet = false
-        }
+        "•" if is_plain_dot_bullet(line[..start], line[from..]) => found.push((:bullet, "•"))
+        "-" if is_plain_dash_bullet(line[..start], line[from..]) => found.push((:bullet, "-"))
         else => found.append(plain_words(piece).map(word => (TokenKind.word, copy word)))
       }
     }
@@ -73,10 +72,33 @@ fn plain_tokens(text: Str) -> List<(TokenKind, Text)> {
   found
 }
 
-fn opens_with_hyphen_bullet(line: Str) -> Bool {
-  rest = line.trim_start().strip_prefix("- ") else return false
-  not rest.has('|') and not rest.has('\t') and not rest.replace("•", "").is_blank()
+// These two take the rest of the line, on each side of the mark.
+fn is_plain_dot_bullet(left: Str, right: Str) -> Bool {
+  if is_plain_row("{left}•{right}") {
+    first_cell = right.cut('|').0.cut('\t').0
+    return left.is_blank() and right.starts_with(" ") and is_plain_item(first_cell)
+  }
+
+  (left.is_blank() or left.ends_with(" ")) and is_plain_item(right)
 }
+
+fn is_plain_dash_bullet(left: Str, right: Str) -> Bool {
+  first_word = right.trim_start().cut(' ').0.cut_text("•").0
+  if has_cells(right) or first_word.has('5') { return false }
+  left.is_blank() and right.starts_with(" ") and is_plain_item(right)
+}
+
+fn is_plain_row(line: Str) -> Bool {
+  (opening, rest) = line.trim_start().cut('\t')
+  if opening.trim() == "•" and rest is some(item) and is_plain_item(item) { return has_cells(item) }
+  has_cells(line.trim_start())
+}
+
+fn is_plain_item(text: Str) -> Bool {
+  not text.is_blank() and not text.trim_start().starts_with("•")
+}
+
+fn has_cells(text: Str) -> Bool { text.has('|') or text.has('\t') }
 
 fn plain_words(piece: Str) -> List<Text> {
   for mark in plain_marks {
@@ -99,7 +121,7 @@ test "text divides into words and layout as the plain version does" (scraps: Lis
 
 // Drawn text seldom has a hyphen just where it could be a bullet.
 test "so does every line of up to five characters" {
-  alphabet: List<Scrap> = [:letter, :space, :tab, :bar, :bullet, :hyphen, :dagger]
+  alphabet: List<Scrap> = [:letter, :digit, :space, :tab, :bar, :bullet, :hyphen, :dagger]
   var lines: List<List<Scrap>> = [[]]
   for _ in 0..5 {
     lines = lines.flat_map(line => alphabet.map(scrap => line + [scrap]))

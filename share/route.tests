@@ -54,8 +54,8 @@ test "a table's lost tick goes to the editor" {
 
 // A reader would take each of these for a different value.
 const values: List<Text> = [
-  "", "-", "•", "••", "•••", "• •", "*", "-*", "5", "-5", "- 5", "− 5", "5 -", "5•", "3 5", "3-5",
-  "3 - 5", "3•5", ".5", "- .5", "½", "- ½", "£5", "- £5", "٥", "- ٥", "N m", "N•m",
+  "", "-", "•", "••", "•••", "• • • •", "*", "-*", "5", "-5", "- 5", "− 5", "5 -", "5•", "3 5",
+  "3-5", "3 - 5", "3•5", ".5", "- .5", "½", "- ½", "£5", "- £5", "٥", "- ٥", "N m", "N•m",
 ]
 
 // Each puts the word "Rye" and then a value in a different layout.
