@@ -1,9 +1,9 @@
 // Scenes on a request's screen.
 import test_tabs { BrowserTab, css }
 import server/scenarios { becomes_true, wait }
-import ../share/passage { Kind }
+import ../share/passage { Kind, Passage, PassageText }
 import ./history
-import ./house { open_house }
+import ./house { House, open_house }
 import ./main { play }
 import ./people { invited }
 import ./request { other_words, proposing, same_words }
@@ -162,5 +162,34 @@ test "a manager's own request waits for a second manager" {
     colleague.click("Release")
     colleague.click("Release and freeze")
     expect stamps(colleague) == ["Not needed", "Not needed", "Released"]
+  })
+}
+
+// ## On paper
+
+const timetable: PassageText = """
+  Station | Monday | Tuesday | Wednesday | Thursday | Friday | Saturday | Sunday | Holidays
+  Aberystwyth | 10:00 | 10:00 | 10:00 | 10:00 | 10:00 | 10:00 | none | 11:30*
+  """
+
+// Opens a request whose two passages are the same.
+fn open_figures(house: House, passage: Passage) -> BrowserTab {
+  var proposal = proposing(passage.kind, passage.text)
+  proposal.departure.original = passage
+  id = house.fay.send(Server.requests.submit(house.book_id, proposal))
+  house.ed.open_tab("/requests/{id}")
+}
+
+// An A4 sheet is this wide inside its margins.
+fn start_printing(tab: BrowserTab) {
+  tab.resize(718, 1_047)
+  tab.set_printing(true)
+}
+
+test "a wide table is printed with all of its columns" {
+  play(() => {
+    tab = open_figures(open_house(), Passage { kind: :table, text: timetable })
+    start_printing(tab)
+    expect not tab.overflows_horizontally(css(".lost .drawing"))
   })
 }
