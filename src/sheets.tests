@@ -1,12 +1,12 @@
 // Scenes on a request's screen.
 import test_tabs { BrowserTab, css }
 import server/scenarios { becomes_true, wait }
-import ../share/passage { Kind, Passage, PassageText }
+import ../share/passage { Departure, Kind, Passage, PassageText }
 import ./history
 import ./house { House, open_house }
 import ./main { play }
 import ./people { invited }
-import ./request { other_words, proposing, same_words }
+import ./request { Proposal, other_words, proposing, same_words }
 import ./requests
 
 with scenarios, test_tabs
@@ -192,4 +192,36 @@ test "a wide table is printed with all of its columns" {
     start_printing(tab)
     expect not tab.overflows_horizontally(css(".lost .drawing"))
   })
+}
+
+test "nothing runs off a printed sheet, whatever the kind, the width or the callouts" {
+  set_time_limit(2m)
+  play(() => {
+    house = open_house()
+    tab = house.ed.open_tab("/")
+    start_printing(tab)
+    for kind in Kind.all {
+      for (columns, letters) in [(1, 500), (5, 30), (12, 9), (40, 4)] {
+        id = house.fay.send(Server.requests.submit(house.book_id, widest(kind, columns, letters)))
+        tab.visit("/requests/{id}")
+        expect tab.count(css("del")) > 0 and tab.count(css("ins")) > 0
+        cut_off =
+          ["html", "main", ".drawing", ".key"].filter(it => tab.overflows_horizontally(css(it)))
+        expect (kind, columns, cut_off) == (kind, columns, [])
+      }
+    }
+  })
+}
+
+// Every word is called out, and nothing else has a space to break at.
+fn widest(kind: Kind, columns: Int, letters: Int) -> Proposal {
+  Proposal {
+    title: "W".repeat(120),
+    page: "W".repeat(20),
+    reason: "W".repeat(2_000),
+    departure: Departure {
+      original: Passage { kind, text: List.filled(columns, "W".repeat(letters)).join(" | ") },
+      replacement: Passage { kind, text: List.filled(columns, "M".repeat(letters)).join(" | ") },
+    },
+  }
 }
