@@ -48,7 +48,7 @@ Open http://127.0.0.1:8080 and sign in as that first production manager. Then ei
 - That each step is saved once through lost replies, races and crashes.
 - Accounts, the samples, and all that the screens show.
 
-Run `stet test --scripts`, which needs Node 22.15 or later and Python 3.9 or later.
+Run `stet test --scripts`, which needs Node 22.15 or later, Python 3.9 or later, and Chromium.
 
 The app trusts a converter to copy the original faithfully, since it never sees the printed page. It also trusts managers, who give out roles and can demote or disable each other. One could invite a second account of their own, and sign with that.
 

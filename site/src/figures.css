@@ -68,3 +68,11 @@ ins { border-bottom: 2px solid }
 .key li { display: flex; align-items: baseline; gap: 0.6rem; margin: 0; padding-block: 0.35rem; border-bottom: 1px solid var(--border) }
 .key q { flex: 1; min-width: 0; font: 1rem var(--font-book); overflow-wrap: anywhere }
 .key q::before, .key q::after { color: var(--muted-foreground) }
+
+/* Paper can't scroll, so a wide table gets smaller type, and then its words are broken. */
+@media print {
+  .plate { grid-template-columns: minmax(0, 1fr) }
+  .drawing table { font-size: clamp(0.5rem, 7rem / var(--columns), 1em) }
+  .drawing td { padding-inline: 0.3em; overflow-wrap: anywhere }
+  td .leader { white-space: normal }
+}

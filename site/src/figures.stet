@@ -62,7 +62,7 @@ view Drawing(figure: Figure, lit: Int?) {
 
   match figure.kind {
     :table => {
-      <table>
+      <table style.--columns="{@column_count}">
         <tbody>
           for row, line in figure.lines key row {
             <tr>
