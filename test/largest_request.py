@@ -56,6 +56,18 @@ def approve(signer, request_id):
     signer.call("signing/approve", seen=next(stop["slip"] for stop in stops if stop["may_approve"]))
 
 
+def check_long_history(converter, editor, book_id, versions):
+    """Together these revisions are more than one call has the memory for."""
+    request_id = converter.call("requests/submit", book_id=book_id, proposal=versions[0])
+    for count in range(2_000):
+        change = {"was": versions[count % 2], "now": versions[1 - count % 2]}
+        converter.call("requests/revise", id=request_id, change=change)
+    assert editor.call("history/list", id=request_id)[-1]["deed"] == "made revision 2001"
+    for revision in (1, 1_000, 2_001):
+        earlier = editor.call("history/proposal_at", id=request_id, revision=revision)
+        assert earlier == versions[(revision - 1) % 2]
+
+
 def run():
     manager = Client("manager@example.com")
     manager.call("samples/load", password=PASSWORD)
@@ -71,6 +83,8 @@ def run():
         approve(manager, request_id)
         sheet = converter.call("sheets/get", id=request_id)
         assert sheet["stage"] == "released" and sheet["proposal"] == second
+
+    check_long_history(converter, editor, book_id, most_bytes)
 
 
 settings = {"ADMIN_EMAIL": "manager@example.com", "ADMIN_PASSWORD": PASSWORD}
