@@ -83,6 +83,9 @@ fn Caller.lines_under(
   history: store.Table<(Text, Int), Private<Event>>,
   id: Str,
 ) -> List<Event> {
+  // However long a history grows, a call holds at most some 9 MB of it.
+  claim result.size <= 100
+
   history.all().under(id).values().filter_map(stored => copy @open(stored))
 }
 
