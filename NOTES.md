@@ -39,6 +39,7 @@
 - Revising only the title, the page, the reason or the layout cancels nothing. Saving with no change makes no revision.
 - The editor and the accessibility reviewer may sign in either order.
 - Sending a request back takes a note. Any revision puts it before that reviewer again, and the note stays in the history.
+- A request's screen shows the last 100 steps of its history, and each press of a button shows 100 more.
 - Until the release, a reviewer can change their mind either way. A manager's own sending back doesn't stop a release.
 - An approval stands if its signer later leaves, changes role or hands over the book.
 - If a book's editor leaves or changes role, its changes of words wait until a manager chooses another. The Books screen flags such a book. An invitation can't be withdrawn while its editor has books.

@@ -73,8 +73,24 @@ spec fn Caller.is_about_a_visible_request<T>(
   }
 }
 
-pub fn Caller.events(self, db: State, id: Str) -> List<Event> {
-  @lines_under(db.history, @find(db, id).id)
+// A line of a request's history. The first is at position 0.
+pub data Line { position: Int, event: Event }
+
+pub type WantedLines = latest | before(position: Int) | proposal(revision: Int)
+
+fn WantedLines.has(self, position: Int, event: Event) -> Bool {
+  match self {
+    :latest => true
+    :before(end) => position < end
+    :proposal(revision) => event.revision == revision and event.happening is :proposed(_, _)
+  }
+}
+
+const lines_at_once = 100
+
+// Returns the last few of the wanted lines, with the oldest first.
+pub fn Caller.lines(self, db: State, id: Str, wanted: WantedLines) -> List<Line> {
+  @lines_under(db.history, @find(db, id).id, wanted)
 }
 
 // This takes only the one table, so that a proof can see that no other matters.
@@ -82,11 +98,24 @@ fn Caller.lines_under(
   self,
   history: store.Table<(Text, Int), Private<Event>>,
   id: Str,
-) -> List<Event> {
+  wanted: WantedLines,
+) -> List<Line> {
   // However long a history grows, a call holds at most some 9 MB of it.
   claim result.size <= 100
 
-  history.all().under(id).values().filter_map(stored => copy @open(stored))
+  var lines = List<Line>()
+  for row in history.all().under(id).reversed() {
+    invariant lines.size < lines_at_once
+
+    (position, stored) = (row.key().1, row.value())
+    if @open(stored) is some(event) and wanted.has(position, event) {
+      lines.push(Line { position, event })
+      if lines.size == lines_at_once { break }
+    }
+  }
+
+  lines.reverse()
+  lines
 }
 
 pub type Action = change | sign(Desk)

@@ -2,35 +2,38 @@
 import calls
 import server/backend { Tx, User }
 import ../share/route { Desk }
-import ./access
+import ./access { Line }
 import ./account { name_of }
 import ./request { Note, Proposal }
 import ./requests
 import ./state { Event, State }
 
 // `deed` follows `who` in a sentence.
-pub data Entry { who: Text, at: Moment, deed: Text, note: Text? }
+pub data Entry { key position: Int, who: Text, at: Moment, deed: Text, note: Text? }
 
-// The oldest comes first.
-export query list(user: User, db: State, id: Text) -> List<Entry> {
-  access.reader(user).events(db, id).map(event => Entry {
+fn Entry.new(db: State, line: Line) -> Entry {
+  Line { position, event } = line
+  Entry {
+    position,
     who: name_of(db, event.user_id),
     at: event.at,
     deed: describe(event),
     note: if event.happening is :sent_back(_, note) | :noted(note) { note } else { none },
-  })
+  }
+}
+
+// The latest entries, with the oldest first. If that one isn't at position 0, `earlier` has more.
+export query list(user: User, db: State, id: Text) -> List<Entry> {
+  access.reader(user).lines(db, id, :latest).map(line => Entry(db, line))
+}
+
+export query earlier(user: User, db: State, id: Text, position: Int) -> List<Entry> {
+  access.reader(user).lines(db, id, :before(position)).map(line => Entry(db, line))
 }
 
 export query proposal_at(user: User, db: State, id: Text, revision: Int) -> Proposal {
-  find_proposal(access.reader(user).events(db, id), revision)
-}
-
-// This doesn't take the State, since privacy.stet's proofs can't follow that through a loop.
-fn find_proposal(events: [Event], revision: Int) -> Proposal {
-  for event in events {
-    if event.revision == revision and event.happening is :proposed(proposal, _) { return proposal }
-  }
-
+  lines = access.reader(user).lines(db, id, :proposal(revision))
+  if lines is [line] and line.event.happening is :proposed(proposal, _) { return proposal }
   fail calls.not_found("This request has no such revision.")
 }
 

@@ -47,6 +47,7 @@ test "another freelancer can't read a request's history, or add to it" {
   play(() => {
     (id, (gus, _)) = (open_house().submit(), invited("Gus"))
     expect gus.send(Server.history.list(id)) fails e and e.kind is :not_found
+    expect gus.send(Server.history.earlier(id, 1)) fails e and e.kind is :not_found
     expect gus.send(Server.history.proposal_at(id, 1)) fails e and e.kind is :not_found
     expect gus.send(Server.history.add_note(id, "Hello.")) fails e and e.kind is :not_found
   })
@@ -61,6 +62,27 @@ test "a note reaches a colleague's open screen" with test_tabs {
     ed.click("Add note")
     expect becomes_true(2s, () => fay.is_visible("Where did the asterisk go?"))
     expect fay.texts(css(".history p")) == ["Fay submitted the request", "Ed added a note"]
+  })
+}
+
+test "a long history opens at its end, and all of it can be read as it grows" with test_tabs {
+  set_time_limit(2m)
+  play(() => {
+    house = open_house()
+    (id, notes) = (house.submit(), List.filled_by(202, at => "Note {at}"))
+    for note in notes[..200] { house.ed.send(Server.history.add_note(id, note)) }
+    tab = house.fay.open_tab("/requests/{id}")
+    expect tab.texts(css("blockquote")) == notes[100..200]
+    tab.click("Show earlier steps (101)")
+    expect tab.texts(css("blockquote")) == notes[..200]
+    tab.click("Show earlier steps (1)")
+
+    for note in notes[200..] { house.ed.send(Server.history.add_note(id, note)) }
+    expect becomes_true(5s, () => tab.texts(css("blockquote")) == notes)
+    expect tab.texts(css(".history p"))[0] == "Fay submitted the request"
+    expect tab.count(css(".history button")) == 0
+    expect house.ed.send(Server.history.proposal_at(id, 1)) == proposing(:list, fewer_words)
+    expect house.ed.send(Server.history.proposal_at(id, 2)) fails e and e.kind is :not_found
   })
 }
 

@@ -14,7 +14,7 @@ import ./signing
 import ./state { State }
 
 // Every export that names a request. Add a case for each new one.
-pub type Read = sheet | history | proposal_at(revision: Int)
+pub type Read = sheet | history | earlier(position: Int) | proposal_at(revision: Int)
 
 pub type Write =
   | revise(id: Text, change: Edit<Proposal>)
@@ -34,6 +34,7 @@ fn Read.run(self, user: User, db: State, id: Str) -> Reply {
   match self {
     :sheet => :sheet(sheets.get(user, db, id))
     :history => :history(history.list(user, db, id))
+    :earlier(position) => :history(history.earlier(user, db, id, position))
     :proposal_at(revision) => :proposal(history.proposal_at(user, db, id, revision))
   }
 }
