@@ -8,9 +8,10 @@ import ./books { BookDetails }
 import ./history
 import ./house { House, open_house }
 import ./main { play }
-import ./people { invited }
+import ./people { id_of, invited }
 import ./request { Proposal, fewer_words, other_words, proposing }
 import ./requests
+import ./samples
 import ./signing
 
 // This fails if a user can see or change what's another's, or use what's only for managers. It
@@ -31,13 +32,17 @@ test "each route keeps users apart" with scenarios {
 test "only a manager can tell what a member's email address is" with scenarios {
   set_time_limit(5m)
   two_worlds.run(play, worlds => {
-    (admin, (bo, _)) = (signed_in("admin"), invited("bo"))
+    house = open_house()
+    (admin, fay) = (copy house.manager, copy house.fay)
     _ = worlds.secretly_either(
       owner: admin,
-      outsiders: [bo, anonymous()],
+      outsiders: [fay, anonymous()],
       () => admin.post_call(Server.people.invite("Ann", "ann@example.com", :freelancer)),
       () => admin.post_call(Server.people.invite("Ann", "amy@example.com", :freelancer)),
     )
+    _ = house.submit()
+    _ = fay.post_call(Server.books.add(BookDetails { title: "Knots", editor_id: house.ed_id }))
+    _ = fay.post_call(Server.samples.load("a-password"))
   })
 }
 
@@ -99,6 +104,7 @@ test "a freelancer can't tell what has happened to another's request" with scena
       _ = gus.post_call(Server.requests.revise(id, rewording()))
       for revision in [1, 2] {
         _ = gus.post_call(Server.history.proposal_at(id, revision))
+        _ = gus.post_call(Server.history.earlier(id, revision))
         _ = gus.post_call(Server.requests.withdraw(id, Seen.of(revision)))
       }
     }
@@ -124,6 +130,13 @@ fn set_up_users(name: Str) -> Customer {
   book_id = admin.send(Server.books.add(BookDetails { title, editor_id }))
   proposal = Proposal { ..proposing(:list, fewer_words), title: "A table of {name}'s" }
   _ = user.send(Server.requests.submit(book_id, proposal))
+
+  // These leave the search an invitation to withdraw, and show it how.
+  for guest in ["gone", "late"] {
+    admin.send(Server.people.invite("Guest", "{guest}-{name}@example.com", :freelancer))
+  }
+
+  admin.send(Server.people.withdraw(id_of(admin, "gone-{name}")))
   Customer {
     people: [user],
     staff: [copy admin, copy editor],  // They may see every user's data.

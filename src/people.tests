@@ -14,7 +14,7 @@ pub fn invited(name: Str, role: Role = :freelancer) -> (TestClient, Text) {
   (signed_in(name), id_of(admin, name))
 }
 
-fn id_of(staff: TestClient, name: Str) -> Text {
+pub fn id_of(staff: TestClient, name: Str) -> Text {
   everyone = staff.send(Server.people.list())
   email: Text = "{name}@example.com"
   copy (everyone.first_where(it => it.email.equals_no_case_ascii(email))
@@ -76,5 +76,17 @@ test "a manager can disable another, even the first, but not themselves" with sc
     ann.send(Server.people.set_disabled(id_of(ann, "admin"), true))
     expect first.send(Server.people.list()) fails e and e.kind is :signed_out
     expect ann.send(Server.people.set_disabled(ann_id, true)) fails e and e.kind is :forbidden
+  })
+}
+
+test "a withdrawn invitation's link no longer works" with scenarios {
+  play(() => {
+    (manager, since) = (signed_in("admin"), checkpoint())
+    manager.send(Server.people.invite("cy", "cy@example.com", :manager))
+    code = mailed_code("cy", since)
+    manager.send(Server.people.withdraw(id_of(manager, "cy")))
+    expect anonymous().send(Server.reset.set_password(code, "a-password")) fails e
+      and e.kind is :invalid
+    expect manager.send(Server.people.list()).map(person => person.name) == ["Admin"]
   })
 }
