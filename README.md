@@ -7,7 +7,7 @@ When a printed table or sidebar won't survive on a small screen, an ebook conver
 Open http://127.0.0.1:8080 and sign in as that first production manager. Then either invite people and add a book, or press **Try it with samples** for six accounts, three books and five requests. `stet run` prints its mail, so that's where an invitation's link will be.
 
 ## What's proved
-`stet prove` shows all that's in this section, for calls that don't panic. It takes Stet's word for the store and for who is signed in.
+`stet prove` shows all that's in this section, for calls that don't panic or run out of memory. It takes Stet's word for the store and for who is signed in.
 
 **Every change that the server can save** follows these rules, and is also checked against them as it runs (src/state.stet). They cover the samples, and any route that's added later. They don't go back over rows that an earlier version saved.
 - When its passages are written, a request is routed to the editor exactly if its words changed, and to the accessibility reviewer exactly if its kind did.
@@ -33,18 +33,20 @@ Open http://127.0.0.1:8080 and sign in as that first production manager. Then ei
 - Their lists have only their own requests, and the count for the tray that's shown is the length of its list.
 - No code can look inside a saved request or its history without passing that test of who is asking, apart from the rules above.
 
-**Dividing text into words loses nothing** but spaces, `|`, `•`, hyphens and byte order marks, and keeps the rest in order (share/passage.stet). So no other character can be added, lost or moved past another without the editor.
+**Dividing text into words loses nothing** but spaces, `|`, `•`, hyphens and byte order marks, and keeps the rest in order (share/passage.stet). So no other character can be added, lost or moved past another without the editor. That says nothing of which cell a word is in.
+
+**A request's history is read at most 100 lines at a time,** however long it grows (src/access.stet).
 
 ## What's only checked as it runs
 - Only a manager sets someone else's name.
 - Only a manager invites people, gives out roles or disables an account.
 
 ## What's only tested
-- Where one word ends and the next begins, and which hyphens are bullets. Every rule about words rests on that, so it's compared with a plain version.
-- That each figure shows all of its passage, and calls out just the words that were added or lost.
+- Where one word ends and the next begins, and that a hyphen or a `•` is kept unless it's a bullet. Every rule about words rests on that, so it's compared with a plain version, and tried on signs and ticks in ten layouts.
+- That each figure shows all of its passage, and calls out just the words that were added or lost. A table of up to 40 columns fits a printed sheet.
 - That the page sends back the revision that its signer was looking at.
 - The rest of a freelancer's privacy: that another's lines of history change no reply, and that another's requests don't change the other counts, the order and details of their lists, or the replies to their own changes. Nothing checks how long a reply takes, and a list takes longer as the house has more requests.
-- That a list leaves out no request that belongs in it, and that a note added to the history is saved as it was typed.
+- That a list leaves out no request that belongs in it, that all of a history can be read, and that a note added to the history is saved as it was typed.
 - That each step is saved once through lost replies, races and crashes.
 - Accounts, the samples, and all that the screens show.
 
