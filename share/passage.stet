@@ -70,6 +70,7 @@ fn line_tokens(line: Str) -> List<Token> {
       follows_space = false
     }
 
+    spec ink_so_far = ink_in_words(found)
     match c {
       '•' => found.push(Token { kind: :word, text: "•", follows_space })
       '|' => found.push(Token { kind: :bar, text: "|", follows_space })
@@ -77,6 +78,7 @@ fn line_tokens(line: Str) -> List<Token> {
       else => {}
     }
 
+    prove ink_in_words(found) == ink_so_far
     follows_space = c.is_space()
   }
 
