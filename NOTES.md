@@ -1,17 +1,9 @@
 # Notes
 
 ## Open questions for the owner
-The first four let harm through, so please answer them before this goes live.
+These let harm through, so please answer them before this goes live.
 - **Should moving a value to another cell go to the editor?** Here it doesn't, if the words keep their order. So `5 mg` can move from the Adult column to an empty Child column with no callout, even after the editor has approved. The bars in `|x|` can be lost in the same way. If cells counted, every reshaped table would go to the editor.
 - **May a converter correct the original once someone has signed?** Here she may. If the editor sends her words back and she makes the original match them, the editor drops off the route, and the manager reads "The words are unchanged". Only Compare with shows what she did. The original could be locked, or any change to its words could go to the editor.
-- **How much may one account save?** There's no limit, nothing is ever deleted, and only its author can withdraw a request. A script with a freelancer's password can add 500 MB, or 19,000 requests to the house's Open tray, in ten seconds. A manager can only disable the account. There could be a daily quota, and a way for a manager to clear requests.
-- **When a new version changes what counts as a word, should open requests be routed again?** Here each keeps its route until it's revised. So an older one can have callouts and still not need the editor. A manager who sees that should send it back, since any revision routes it afresh.
-- **Who signs when the usual signer wrote the request?** Nobody approves their own, and a release counts as an approval. So a manager's own request waits for a second manager, even with every approval current, and a reviewer's for a second reviewer. If a book's editor asks to change its words, that waits until a manager gives the book another editor. Should there be a stand-in?
-- **Is punctuation a word?** Here it is, and so are capitals, footnote marks and the order of the words, since each can change the sense. So a table that becomes a list and gains a colon goes to the editor too. So does an added soft hyphen, or an accent that's encoded differently, though the two callouts then look alike.
-- **Is a dash before a number a bullet or a minus?** Here it's a word, so that `- 18 °C` can't lose its sign without the editor. The price is that a list item typed as `- 2 eggs` goes to the editor too, and shows its dash. `• 2 eggs` doesn't.
-- **May a converter withdraw a request?** Here she may, until it's released. A withdrawn request can't be released, whatever approvals it had.
-- **Should the sample accounts be able to sign real requests?** They're ordinary accounts, and whoever loaded them knows their password. Disable them before real work begins.
-- **Should freelancers see every book's title and editor?** They do, so that they can choose one.
 
 ## Rules that always hold
 1. The server chooses the route. Changed words go to the book's editor, a changed kind goes to an accessibility reviewer, and a production manager always signs last.
@@ -38,10 +30,15 @@ The first four let harm through, so please answer them before this goes live.
 ## Other rules
 - Spaces, line breaks, the tab or `|` between cells, and bullets are layout, and not words. Tabs that open a line are an indent, and one tab after an opening `•` bullet doesn't divide cells.
 - A bullet comes before a word other than `•`. On a line with no cells, it's a `•` that opens the line or follows a space, or an opening `- ` with no numeral in the next word. In a row of cells, it's only an opening `• `. Any other `•` or `-` is a word, as in `Rye | •`, `•••`, `N•m` and `-*`.
+- Punctuation, capitals, footnote marks and order count as words. So a table that becomes a list and gains a colon goes to the editor. So does an added soft hyphen, or an accent that's encoded differently, though the two callouts then look alike.
+- A dash before a number is a word, so a list item typed as `- 2 eggs` goes to the editor, and shows its dash. `• 2 eggs` doesn't.
 - The footnote marks `*`, `†` and `‡` at a word's end are words of their own. Any other, such as `¹`, is called out together with its word.
 - As few words as possible are called out, and a word that moves counts as lost and added. If over 500 words are added or lost, some unchanged ones may be called out too.
 - A request that changes neither words nor kind goes straight to the manager.
 - Correcting the original counts as a revision, just as changing the replacement does.
+- A request that an earlier version saved keeps its route until it's revised, so it can have callouts and still not need the editor. Any revision routes it afresh.
+- A converter may withdraw her request until it's released. It then can't be released, whatever approvals it had.
+- Nobody stands in for a signer who wrote the request. A manager's own request waits for a second manager, and a reviewer's for a second reviewer. If a book's editor asks to change its words, that waits until a manager gives the book another editor.
 - A cancelled approval stays cancelled, even if a later revision puts the old words or kind back.
 - Revising only the title, the page, the reason or the layout cancels nothing. Saving with no change makes no revision.
 - The editor and the accessibility reviewer may sign in either order.
@@ -50,6 +47,8 @@ The first four let harm through, so please answer them before this goes live.
 - Until the release, a reviewer can change their mind either way. A manager's own sending back doesn't stop a release.
 - An approval stands if its signer later leaves, changes role or hands over the book. A reviewer who is made a manager can release what they approved.
 - If a book's editor leaves or changes role, its changes of words wait until a manager chooses another. The Books screen flags such a book. An invitation can't be withdrawn while its editor has books.
-- The samples can be loaded only while there are no books, and can't be removed.
+- The samples can be loaded only while there are no books, and can't be removed. Their accounts are ordinary accounts, which can sign real requests.
+- Freelancers see every book's title and editor.
+- There's no quota, since every account is invited and can be disabled.
 - A wide table scrolls on a screen. On paper it gets smaller type, and its words may be broken.
 - A passage has up to 10,000 characters. No two books have the same title.

@@ -52,7 +52,12 @@ Open http://127.0.0.1:8080 and sign in as that first production manager. Then ei
 
 Run `stet test --scripts`, which needs Node 22.15 or later, Python 3.9 or later, and Chromium.
 
-The app trusts a converter to copy the original faithfully, since it never sees the printed page. It also trusts managers, who give out roles and can demote or disable each other. One could invite a second account of their own, and sign with that.
+## Limits
+- There's no quota, and nothing is ever deleted. Every account is invited, and a manager can disable one that saves too much.
+- Disable the sample accounts before real work. They're ordinary accounts, and whoever loaded them knows their password.
+- A `|` is never a word, even in `|x|`, so losing one isn't a change of words.
+- The app trusts a converter to copy the original faithfully, since it never sees the printed page.
+- It also trusts managers, who give out roles and can demote or disable each other. One could invite a second account of their own, and sign with that.
 
 ## Finding your way
 - share/ divides passages into words, chooses the route and lays out the figures, for both the server and the page.
