@@ -2,13 +2,13 @@
 // reviews accessibility, and the manager is the first account, whose name is Admin.
 import calls { Edit, Seen }
 import server/scenarios { TestClient }
-import ../share/passage { Kind, PassageText }
+import ../share/passage { Kind, Passage, PassageText }
 import ../share/route { Desk }
 import ../share/status { Standing }
 import ./account { signed_in }
 import ./books { BookDetails }
 import ./people { invited }
-import ./request { fewer_words, proposing }
+import ./request { fewer_words, proposing, replacing }
 import ./requests
 import ./sheets { Sheet, Slip }
 import ./signing
@@ -40,6 +40,10 @@ pub fn House.submit(self, kind: Kind = :list, text: PassageText = fewer_words) -
   @fay.send(Server.requests.submit(@book_id, proposing(kind, text)))
 }
 
+pub fn House.submit_both(self, original: Passage, replacement: Passage) -> Text {
+  @fay.send(Server.requests.submit(@book_id, replacing(original, replacement)))
+}
+
 pub fn House.sheet(self, id: Str) -> Sheet { @manager.send(Server.sheets.get(id)) }
 
 pub fn House.standings(self, id: Str) -> List<Standing> {
@@ -66,4 +70,9 @@ pub fn House.approve(self, id: Str, desks: [Desk]) {
 
 pub fn House.revise(self, id: Str, kind: Kind, text: PassageText) {
   _ = @fay.send(Server.requests.revise(id, Edit.of(@sheet(id).proposal, proposing(kind, text))))
+}
+
+pub fn House.revise_both(self, id: Str, original: Passage, replacement: Passage) {
+  change = Edit.of(@sheet(id).proposal, replacing(original, replacement))
+  _ = @fay.send(Server.requests.revise(id, change))
 }
