@@ -81,3 +81,73 @@ test "nothing happens to a request once it's released or withdrawn" {
     expect request.send_back(desk, "max", now, "Wait.") fails e and e == why
   }
 }
+
+// ## Whatever steps a request takes
+
+// Each puts the dose at the _. The columns were counted by hand.
+table Layout | pattern: Str                              | column: Int? {
+  adult      | "Drug | Adult | Child\nAspirin | _ |"     | 2
+  child      | "Drug | Adult | Child\nAspirin | | _"     | 3
+  adult_tabs | "Drug\tAdult\tChild\nAspirin\t_"          | 2
+  child_tabs | "Drug\tAdult\tChild\nAspirin\t\t_"        | 3
+  indented   | "Drug | Adult | Child\nAspirin\n\t\t_"    | 3
+  run_in     | "Drug | Adult | Child\nAspirin _"         | 1
+  flat       | "Drug Adult Child\nAspirin _"             | none
+  bulleted   | "•\tDrug Adult Child\n•\tAspirin\n\t•\t_" | none
+}
+
+data Sketch { layout: Layout, is_table: Bool, is_doubled: Bool }
+
+fn Sketch.passage(self) -> Passage {
+  text = @layout.pattern.replace("_", if @is_doubled { "10 mg" } else { "5 mg" })
+  Passage {
+    kind: if @is_table { :table } else { :list },
+    text: PassageText.of(text) else panic("that isn't a passage"),
+  }
+}
+
+type Alteration = layout(Layout) | kind | dose
+
+fn Sketch.alter(edit self, alteration: Alteration) {
+  match alteration {
+    :layout(layout) => @layout = layout
+    :kind => @is_table = not @is_table
+    :dose => @is_doubled = not @is_doubled
+  }
+}
+
+fn is_moved(printed: Sketch, proposed: Sketch) -> Bool {
+  printed.layout.column is some(from) and proposed.layout.column is some(to) and from != to
+}
+
+type Step = approve(Desk) | send_back(Desk) | correct(Alteration) | rework(Alteration)
+
+test "a moved dose can be released only in the column where the editor approved it" (
+  first: Sketch,
+  steps: List<Step>,
+) {
+  var printed = first, proposed = first, approved: Sketch? = none
+  var request = Request("drugs", replacing(first.passage(), first.passage()), now)
+  for step in steps {
+    match step {
+      :approve(desk) | :send_back(desk) if not request.route.needs(desk) => continue
+      :approve(:production) => continue  // Nothing could follow that.
+      :approve(desk) => request.approve(desk, "signer", now)
+      :send_back(desk) => request.send_back(desk, "signer", now, "No.")
+      :correct(alteration) => printed.alter(alteration)
+      :rework(alteration) => proposed.alter(alteration)
+    }
+
+    match step {
+      :approve(:editor) => approved = proposed
+      :send_back(:editor) => approved = none
+      :correct(_) | :rework(_) =>
+        request.revise(replacing(printed.passage(), proposed.passage()), now)
+      else => {}
+    }
+
+    if request.has_its_approvals() and is_moved(printed, proposed) {
+      expect approved is some(seen) and seen.layout.column == proposed.layout.column
+    }
+  }
+}
