@@ -1,12 +1,11 @@
 # Notes
 
 ## Open questions for the owner
-These let harm through, so please answer them before this goes live.
-- **Should moving a value to another cell go to the editor?** Here it doesn't, if the words keep their order. So `5 mg` can move from the Adult column to an empty Child column with no callout, even after the editor has approved. The bars in `|x|` can be lost in the same way. If cells counted, every reshaped table would go to the editor.
+This lets harm through, so please answer it before this goes live.
 - **May a converter correct the original once someone has signed?** Here she may. If the editor sends her words back and she makes the original match them, the editor drops off the route, and the manager reads "The words are unchanged". Only Compare with shows what she did. The original could be locked, or any change to its words could go to the editor.
 
 ## Rules that always hold
-1. The server chooses the route. Changed words go to the book's editor, a changed kind goes to an accessibility reviewer, and a production manager always signs last.
+1. The server chooses the route. Changed or moved words go to the book's editor, a changed kind goes to an accessibility reviewer, and a production manager always signs last.
 2. Only the book's editor signs for the words, only an accessibility reviewer for the kind, and only a production manager releases. Each signs in their own name, and for the revision that they saw: any change to the proposal gets the next number, and a signature bears the current one.
 3. Nobody approves, sends back or releases their own request.
 4. Revising the words cancels the editor's approval, revising the kind cancels the accessibility approval, and each leaves the other standing.
@@ -16,8 +15,9 @@ These let harm through, so please answer them before this goes live.
 8. A request is made in its author's own name, and only they can revise or withdraw it. It stays with its book, and neither is ever deleted.
 9. Each step adds one line to the end of its request's history, which says who did what, when, and to which revision. The line belongs to the request's author, and is never changed or removed.
 10. Only a production manager adds a book or chooses its editor, invites people or gives out roles.
-11. Each figure shows all of its passage's words in order, and every word that's added or lost has a numbered callout.
+11. Each figure shows all of its passage's words in order, and every word that's added or lost has a numbered callout. So has every moved word, in both figures, unless its column shifts whole while other words are lost or added.
 12. A sending back lasts until the request is revised, or that desk signs again.
+13. No request is released with a word moved to another column unless the editor approved it in that column, however many revisions it took to move it.
 
 | Who | Sees | Does, besides making requests and adding notes |
 |-|-|-|
@@ -28,19 +28,22 @@ These let harm through, so please answer them before this goes live.
 | Production manager | Every request, and the accounts | Releases or sends back. Manages books and people |
 
 ## Other rules
-- Spaces, line breaks, the tab or `|` between cells, and bullets are layout, and not words. Tabs that open a line are an indent, and one tab after an opening `•` bullet doesn't divide cells.
+- Spaces, line breaks, the tab or `|` between cells, and bullets are layout, and not words. A line with a tab or a `|` is a row of cells, but tabs that open it, and one tab after an opening `•` bullet, don't make it one.
 - A bullet comes before a word other than `•`. On a line with no cells, it's a `•` that opens the line or follows a space, or an opening `- ` with no numeral in the next word. In a row of cells, it's only an opening `• `. Any other `•` or `-` is a word, as in `Rye | •`, `•••`, `N•m` and `-*`.
 - Punctuation, capitals, footnote marks and order count as words. So a table that becomes a list and gains a colon goes to the editor. So does an added soft hyphen, or an accent that's encoded differently, though the two callouts then look alike.
 - A dash before a number is a word, so a list item typed as `- 2 eggs` goes to the editor, and shows its dash. `• 2 eggs` doesn't.
 - The footnote marks `*`, `†` and `‡` at a word's end are words of their own. Any other, such as `¹`, is called out together with its word.
-- As few words as possible are called out, and a word that moves counts as lost and added. If over 500 words are added or lost, some unchanged ones may be called out too.
+- If a passage has any row of cells, each of its words has a column, whatever the kind. It's where a table's figure would draw the word, so every tab or `|` before it on its line counts, even an indent. Otherwise its words have no columns.
+- A word that both passages keep has moved if it has a column in each, and those differ. That's a change of words, even in a harmlessly reshaped table. Its callouts name both columns, and it isn't counted as lost or added.
+- A revision cancels the editor's approval if it puts a word of either passage in a column where it wasn't in the revision before, even one that had no column. Taking all the cells away cancels nothing.
+- As few words as possible are called out as lost or added, and a word that changes its place in the order counts as both. If over 500 words are added or lost, some unchanged ones may be called out too.
 - A request that changes neither words nor kind goes straight to the manager.
 - Correcting the original counts as a revision, just as changing the replacement does.
 - A request that an earlier version saved keeps its route until it's revised, so it can have callouts and still not need the editor. Any revision routes it afresh.
 - A converter may withdraw her request until it's released. It then can't be released, whatever approvals it had.
 - Nobody stands in for a signer who wrote the request. A manager's own request waits for a second manager, and a reviewer's for a second reviewer. If a book's editor asks to change its words, that waits until a manager gives the book another editor.
 - A cancelled approval stays cancelled, even if a later revision puts the old words or kind back.
-- Revising only the title, the page, the reason or the layout cancels nothing. Saving with no change makes no revision.
+- Revising only the title, the page, the reason, or layout that puts no word in a new column, cancels nothing. Saving with no change makes no revision.
 - The editor and the accessibility reviewer may sign in either order.
 - Sending a request back takes a note. Any revision puts it before that reviewer again, and the note stays in the history.
 - A request's screen shows the last 100 steps of its history, and each press of a button shows 100 more.

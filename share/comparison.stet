@@ -1,51 +1,63 @@
 // Lays out the two passages as figures, with a numbered callout on each run of words that was lost
-// from the first or added to the second.
+// from the first, added to the second, or moved to another column.
 import diff
-import ./passage { Departure, Kind, Passage, Token, is_footnote_mark, tokens, words }
+import ./passage { Departure, Kind, Passage, Token, columns, is_footnote_mark, tokens, words }
 
-pub type Change = lost | added
+pub type Change = lost | added | moved(from: Int, to: Int)
 
 pub data Callout { key number: Int, change: Change, text: Text, word_count: Int }
 
 // A run of text within one cell. All of it is under the same callout, or under none.
-pub data Span { text: Text, follows_space: Bool, callout: Int? }
+pub data Span { text: Text, follows_space: Bool, callout: Callout? }
 
 // Only a table's lines have more than one cell.
 pub data Line { cells: List<List<Span>> }
 
-pub data Figure { kind: Kind, change: Change, lines: List<Line>, callouts: List<Callout> }
+pub data Figure { kind: Kind, lines: List<Line>, callouts: List<Callout> }
 pub data Comparison { original: Figure, replacement: Figure }
 
 pub fn compare(departure: Departure) -> Comparison {
   (before, after) = (words(departure.original.text), words(departure.replacement.text))
-  var lost = Set<Int>(), added = Set<Int>()
+  (was_in, now_in) = (columns(departure.original.text), columns(departure.replacement.text))
+  var in_original = Map<Int, Change>(), in_replacement = Map<Int, Change>()
   for change in diff.items(before, after) {
     match change {
-      :removed(at) => _ = lost.add(at)
-      :added(at) => _ = added.add(at)
-      :same(_, _) => {}
+      :removed(at) => in_original[at] = :lost
+      :added(at) => in_replacement[at] = :added
+      :same(was, now) => {
+        if was_in.get(was) is some(from) and now_in.get(now) is some(to) and from != to {
+          in_original[was] = :moved(from, to)
+          in_replacement[now] = :moved(from, to)
+        }
+      }
     }
   }
 
-  original = draw(departure.original, :lost, lost, 1)
-  replacement = draw(departure.replacement, :added, added, original.callouts.size + 1)
+  original = draw(departure.original, in_original, 1)
+  replacement = draw(departure.replacement, in_replacement, original.callouts.size + 1)
   Comparison { original, replacement }
 }
 
 pub fn Comparison.callouts(self) -> List<Callout> { @original.callouts + @replacement.callouts }
 
-pub fn Figure.changed_word_count(self) -> Int { @callouts.sum(callout => callout.word_count) }
+pub fn Figure.lost_or_added_count(self) -> Int {
+  @callouts.filter(it => it.change is :lost | :added).sum(it => it.word_count)
+}
+
+pub fn Figure.moved_count(self) -> Int {
+  @callouts.filter(it => it.change is :moved(_, _)).sum(it => it.word_count)
+}
 
 pub fn Callout.has_footnote_mark(self) -> Bool { @text.chars.any(c => is_footnote_mark(c)) }
 
-// Neighboring tokens that are all changed words, or that have none.
-data Run { tokens: List<Token>, is_changed: Bool }
+// Neighboring tokens that all have the same change, or none.
+data Run { tokens: List<Token>, change: Change? }
 
-// `changed` has the positions of the words to call out.
-fn draw(passage: Passage, change: Change, changed: Set<Int>, first_number: Int) -> Figure {
-  var figure = Figure { kind: passage.kind, change, lines: [], callouts: [] }
+// `changes` has the words to call out, by their positions.
+fn draw(passage: Passage, changes: Map<Int, Change>, first_number: Int) -> Figure {
+  var figure = Figure { kind: passage.kind, lines: [], callouts: [] }
   var cells = List<List<Span>>(), spans = List<Span>()
-  for run in runs(passage.text, changed) {
+  for run in runs(passage.text, changes) {
     match (run.tokens[0].kind, passage.kind) {
       (:line_break, _) => figure.add_line(replace(edit cells, []), replace(edit spans, []))
       (:bar | :tab, :table) => cells.push(replace(edit spans, []))
@@ -60,17 +72,17 @@ fn draw(passage: Passage, change: Change, changed: Set<Int>, first_number: Int) 
 }
 
 // Each token of layout gets a run to itself, so no callout crosses a cell's edge.
-fn runs(text: Str, changed: Set<Int>) -> List<Run> {
+fn runs(text: Str, changes: Map<Int, Change>) -> List<Run> {
   var found = List<Run>(), position = 0
   for token in tokens(text) {
     is_word = token.kind is :word
-    is_changed = is_word and changed.has(position)
+    change: Change? = if is_word { changes.get(position) } else { none }
     if is_word { position += 1 }
     continues = is_word
       and found.last() is some(last)
       and last.tokens[0].kind is :word
-      and last.is_changed == is_changed
-    if not continues { found.push(Run { tokens: [], is_changed }) }
+      and last.change == change
+    if not continues { found.push(Run { tokens: [], change }) }
     found[found.size - 1].tokens.push(token)
   }
 
@@ -92,9 +104,10 @@ fn Figure.span_for(edit self, run: Run, first_number: Int) -> Span {
   }
 
   follows_space = run.tokens[0].follows_space
-  if not run.is_changed { return Span { text, follows_space, callout: none } }
+  change = run.change else return Span { text, follows_space, callout: none }
 
   number = first_number + @callouts.size
-  @callouts.push(Callout { number, change: @change, text, word_count: run.tokens.size })
-  Span { text, follows_space, callout: number }
+  callout = Callout { number, change, text, word_count: run.tokens.size }
+  @callouts.push(callout)
+  Span { text, follows_space, callout }
 }

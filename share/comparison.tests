@@ -17,7 +17,7 @@ fn sketch_cell(spans: [Span]) -> Text {
   var text = ""
   for span in spans {
     if span.follows_space { text.add(" ") }
-    text.add(if span.callout is some(number) { "[{number} {span.text}]" } else { "{span.text}" })
+    text.add(if span.callout is some(it) { "[{it.number} {span.text}]" } else { "{span.text}" })
   }
 
   text.trim()
@@ -31,7 +31,7 @@ test "a dropped footnote gets a callout on its mark and on its text" {
   expect sketch(shown.replacement) == ["Rye [4 350] g", "Salt 9 g"]
   expect shown.callouts().map(it => it.change) == [:lost, :lost, :lost, :added]
   expect shown.callouts().map(it => it.has_footnote_mark()) == [false, true, true, false]
-  expect shown.original.changed_word_count() == 8 and shown.replacement.changed_word_count() == 1
+  expect shown.original.lost_or_added_count() == 8 and shown.replacement.lost_or_added_count() == 1
 }
 
 test "a word gets a callout even if the other passage has it somewhere else" {
@@ -42,9 +42,20 @@ test "a word gets a callout even if the other passage has it somewhere else" {
 
 test "a table keeps its empty cells, and layout that a kind has no use for is shown as typed" {
   shown = compare(table_to(:paragraph, "\tHot\nRye | | 5", "- Hot\n• Rye | 5"))
-  expect sketch(shown.original) == [" / Hot", "Rye /  / 5"]
-  expect sketch(shown.replacement) == ["- Hot", "• Rye | 5"]
-  expect shown.callouts().is_empty()
+  expect sketch(shown.original) == [" / [1 Hot]", "Rye /  / [2 5]"]
+  expect sketch(shown.replacement) == ["- [3 Hot]", "• Rye | [4 5]"]
+  expect shown.callouts().map(it => it.change)
+    == [:moved(2, 1), :moved(3, 2), :moved(2, 1), :moved(3, 2)]
+}
+
+test "words that move have a callout in each figure, and aren't counted as lost or added" {
+  shown = compare(table_to(:table, "Rye | 300 g | Salt | 9 g", "Rye | 300 g\nSalt 9 g"))
+  expect sketch(shown.original) == ["Rye / 300 g / [1 Salt] / [2 9 g]"]
+  expect sketch(shown.replacement) == ["Rye / 300 g", "[3 Salt] [4 9 g]"]
+  for figure in [shown.original, shown.replacement] {
+    expect figure.callouts.map(it => it.change) == [:moved(3, 1), :moved(4, 1)]
+    expect figure.lost_or_added_count() == 0 and figure.moved_count() == 3
+  }
 }
 
 // ## For any two passages
@@ -98,14 +109,14 @@ fn spans_of(figure: Figure) -> List<Span> {
 }
 
 // Reads the passage's words off its figure, each with the callout that it's under.
-fn read_words(passage: Passage, figure: Figure) -> List<(Text, Int?)> {
-  var shown = List<(Text, Int?)>()
+fn read_words(passage: Passage, figure: Figure) -> List<(Text, Callout?)> {
+  var shown = List<(Text, Callout?)>()
   for span in spans_of(figure) {
     for token in tokens(span.text) { shown.push((token.text, span.callout)) }
   }
 
   // A list leaves out the bullets that open a line, so this goes through each line from its end.
-  var found = List<(Text, Int?)>()
+  var found = List<(Text, Callout?)>()
   for line in reverse passage.text.lines() {
     drawn = plain_row(passage.kind, line).sum(cell => tokens(cell).size)
     typed = tokens(line)
@@ -119,34 +130,55 @@ fn read_words(passage: Passage, figure: Figure) -> List<(Text, Int?)> {
   found.reversed()
 }
 
-// Returns the words that have no callout.
-fn check_figure(passage: Passage, change: Change, figure: Figure) -> List<Text> {
-  expect (figure.kind, figure.change) == (passage.kind, change)
+data ShownWord { text: Text, column: Int?, change: Change? }
+
+// Returns the words that aren't called out as lost or added.
+fn check_figure(passage: Passage, change: Change, figure: Figure) -> List<ShownWord> {
+  expect figure.kind == passage.kind
   expect shown_cells(figure) == plain_cells(passage)
   shown = read_words(passage, figure)
   expect shown.map(it => it.0) == words(passage.text)
 
   // The key lists just what's marked, and only words are marked.
-  marked = spans_of(figure).filter_map(span => span.callout.map(number => Callout {
-    number,
-    change,
+  marked = spans_of(figure).filter_map(span => span.callout.map(callout => Callout {
+    number: callout.number,
+    change: if callout.change is :moved(_, _) { callout.change } else { change },
     text: span.text,
     word_count: tokens(span.text).size,
   }))
 
   expect figure.callouts == marked
-  expect figure.changed_word_count() == shown.count(it => it.1 is not none)
-  shown.filter(it => it.1 is none).map(it => it.0)
+  expect figure.lost_or_added_count() == shown.count(it => it.1?.change == change)
+  expect figure.moved_count() == shown.count(it => it.1?.change is some(:moved(_, _)))
+  drawn_in = columns(passage.text)
+  all = List.filled_by(shown.size, at => ShownWord {
+    text: shown[at].0,
+    column: drawn_in.get(at),
+    change: shown[at].1?.change,
+  })
+
+  all.filter(word => word.change != change)
 }
 
-// Returns how many words of each passage have no callout.
+// Returns how many words both passages keep.
 fn check_comparison(departure: Departure) -> Int {
   shown = compare(departure)
-  unmarked = check_figure(departure.original, :lost, shown.original)
-  expect unmarked == check_figure(departure.replacement, :added, shown.replacement)
+  printed = check_figure(departure.original, :lost, shown.original)
+  reworked = check_figure(departure.replacement, :added, shown.replacement)
+  expect printed.map(word => word.text) == reworked.map(word => word.text)
+  for at, was in printed {
+    now = reworked[at]
+    expect was.change == now.change
+    if was.column is some(from) and now.column is some(to) and from != to {
+      expect was.change == Change.moved(from, to)
+    } else {
+      expect was.change is none
+    }
+  }
+
   expect shown.callouts().is_empty() != route_for(departure).needs(:editor)
   for index, callout in shown.callouts() { expect callout.number == index + 1 }
-  unmarked.size
+  printed.size
 }
 
 // The most words that both lists have in the same order.
@@ -165,7 +197,7 @@ fn most_in_common(before: [Text], after: [Text]) -> Int {
   most[before.size][after.size]
 }
 
-test "the figures show both passages whole, and call out just the words added or lost" (
+test "the figures show both passages whole, and call out just the words added, lost or moved" (
   printed_kind: Kind,
   printed: List<Scrap>,
   reworked_kind: Kind,

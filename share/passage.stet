@@ -1,5 +1,5 @@
-// A passage, and how its text divides into words and layout. The words never depend on the kind, so
-// changing only the kind can't change them.
+// A passage, and how its text divides into words and layout. The words and their columns never
+// depend on the kind, so changing only the kind can't change them.
 import unicode
 
 pub table Kind  | label: Str {
@@ -31,6 +31,23 @@ pub fn words(text: Str) -> List<Text> {
 
   proof ink_of_words(tokens(text))
   tokens(text).filter(token => token.kind is :word).map(token => token.text)
+}
+
+// The column where a table's figure would draw each word, counting from 1. This is empty if the
+// text has no row of cells, since its words then have no columns.
+pub fn columns(text: Str) -> List<Int> {
+  var found = List<Int>(), has_a_row = false
+  for typed in text.lines() {
+    line = line_tokens(typed)
+    if is_row_of_cells(line) { has_a_row = true }
+    var column = 1
+    for token in line {
+      if token.kind is :bar | :tab { column += 1 }
+      if token.kind is :word { found.push(column) }
+    }
+  }
+
+  if has_a_row { found } else { [] }
 }
 
 // Everything in the text but its spaces.
@@ -93,15 +110,7 @@ fn mark_bullets(line: [Token]) -> List<Token> {
 
   var marked = copy line
   start = line.find_where(token => token.kind is not :tab) else return marked
-
-  // A word processor puts a tab after its bullet, which doesn't divide cells.
-  has_tabbed_bullet = line[start..] is [first, second, third, ..]
-    and first.text == "•"
-    and second.kind is :tab
-    and can_start_an_item(third)
-
-  body = if has_tabbed_bullet { start + 2 } else { start }
-  is_row = line[body..].any(token => token.kind is :bar | :tab)
+  (body, is_row) = (body_start(line, start), is_row_of_cells(line))
   for at, token in line {
     invariant marked.size == line.size
     invariant every i in 0..line.size { ink_if_word(marked[i]) == ink_if_word(line[i]) }
@@ -112,6 +121,22 @@ fn mark_bullets(line: [Token]) -> List<Token> {
 
   proof flat_map_same(marked, ink_if_word, line, ink_if_word)
   marked
+}
+
+// Tabs that open a line are only an indent.
+fn is_row_of_cells(line: [Token]) -> Bool {
+  start = line.find_where(token => token.kind is not :tab) else return false
+  line[body_start(line, start)..].any(token => token.kind is :bar | :tab)
+}
+
+// A word processor puts a tab after its bullet, which doesn't make the line a row.
+fn body_start(line: [Token], start: Int) -> Int {
+  has_tabbed_bullet = line[start..] is [first, second, third, ..]
+    and first.text == "•"
+    and second.kind is :tab
+    and can_start_an_item(third)
+
+  if has_tabbed_bullet { start + 2 } else { start }
 }
 
 // These aren't bullets: a cell's tick or "none", a rating's "•••", the dot in "N•m", and the minus

@@ -31,6 +31,13 @@ test "a change that could alter the sense changes the words" {
   expect words(printed) != words(reworked)
 }
 
+test "a word's column is where a table would draw it, if any line is a row of cells" {
+  expect columns("Drug | Adult | Child\nAspirin | | 5 mg*") == [1, 2, 3, 1, 3, 3, 3]
+  expect columns("| Rye\t300\n\tHot\n•\tSalt\nNote") == [2, 3, 2, 2, 1]
+  expect columns("Rye\t") == [1] and columns("Rye\n|") == [1]
+  expect columns("Rye 300\n\tHot\n•\tSalt\n\t•\tFine\n\t") == []
+}
+
 // ## Against a plain version
 
 table Scrap  | text: Str {
@@ -108,11 +115,25 @@ fn plain_words(piece: Str) -> List<Text> {
   if piece.is_empty() { [] } else { [piece] }
 }
 
+fn plain_columns(text: Str) -> List<Int> {
+  if not text.replace("\u{a0}", " ").lines().any(line => is_plain_row(line)) { return [] }
+  var found = List<Int>()
+  for line in text.lines() {
+    kinds = plain_tokens(line).map(it => it.0)
+    for at, kind in kinds {
+      if kind is :word { found.push(1 + kinds[..at].count(it => it is :bar | :tab)) }
+    }
+  }
+
+  found
+}
+
 fn check_division(scraps: [Scrap]) {
   text = scraps.map(scrap => scrap.text).join("")
   expected = plain_tokens(text)
   expect tokens(text).map(token => (token.kind, copy token.text)) == expected
   expect words(text) == expected.filter(it => it.0 is :word).map(it => it.1)
+  expect columns(text) == plain_columns(text)
 }
 
 test "text divides into words and layout as the plain version does" (scraps: List<Scrap>) {

@@ -1,6 +1,6 @@
 // Who has to sign a request. The server chooses, and the form uses the same code to say what the
 // server will choose.
-import ./passage { Departure, ink, words }
+import ./passage { Departure, columns, ink, words }
 
 pub table Desk  | label: Str {
   editor        | "Editor"
@@ -8,11 +8,13 @@ pub table Desk  | label: Str {
   production    | "Production"
 }
 
+// Moving a word to another column is a change of words.
 pub data Route { has_changed_words: Bool, has_changed_kind: Bool }
 
 pub fn route_for(departure: Departure) -> Route {
   claim result.needs(:editor)
-    == (words(departure.original.text) != words(departure.replacement.text))
+    == (words(departure.original.text) != words(departure.replacement.text)
+      or moves_a_word(departure.original.text, departure.replacement.text))
   claim result.needs(:accessibility) == (departure.original.kind != departure.replacement.kind)
 
   // However text divides into words, no letter, digit or mark is changed without the editor.
@@ -20,9 +22,16 @@ pub fn route_for(departure: Departure) -> Route {
 
   Departure { original, replacement } = departure
   Route {
-    has_changed_words: words(original.text) != words(replacement.text),
+    has_changed_words: words(original.text) != words(replacement.text)
+      or moves_a_word(original.text, replacement.text),
     has_changed_kind: original.kind != replacement.kind,
   }
+}
+
+// This is for two texts that have the same words.
+fn moves_a_word(before: Str, after: Str) -> Bool {
+  (was, now) = (columns(before), columns(after))
+  not was.is_empty() and not now.is_empty() and was != now
 }
 
 pub fn Route.needs(self, desk: Desk) -> Bool {
@@ -44,10 +53,17 @@ pub fn is_revised_for(desk: Desk, before: Departure, after: Departure) -> Bool {
   }
 
   match desk {
-    :editor => words(before.original.text) != words(after.original.text)
-      or words(before.replacement.text) != words(after.replacement.text)
+    :editor => revises_words(before.original.text, after.original.text)
+      or revises_words(before.replacement.text, after.replacement.text)
     :accessibility => before.original.kind != after.original.kind
       or before.replacement.kind != after.replacement.kind
     :production => false
   }
+}
+
+// Giving columns to words that had none counts, or a word could be moved by way of a list.
+fn revises_words(before: Str, after: Str) -> Bool {
+  if words(before) != words(after) { return true }
+  now = columns(after)
+  not now.is_empty() and now != columns(before)
 }

@@ -58,15 +58,17 @@ const values: List<Text> = [
   "3-5", "3 - 5", "3•5", ".5", "- .5", "½", "- ½", "£5", "- £5", "٥", "- ٥", "N m", "N•m",
 ]
 
-// Each puts the word "Rye" and then a value in a different layout.
-const layouts: List<Text> = [
-  "Rye _", "Rye\n_", "Rye\n\t_", "- Rye _", "• Rye _", "•\tRye _", "Rye | _", "Rye\t_",
-  "| Rye |_|", "Rye |\n_ |",
+// Each puts the word "Rye" and then a value in a different layout, and gives their columns.
+const layouts: List<(Text, List<Int>)> = [
+  ("Rye _", []), ("Rye\n_", []), ("Rye\n\t_", []), ("- Rye _", []), ("• Rye _", []),
+  ("•\tRye _", []), ("Rye | _", [1, 2]), ("Rye\t_", [1, 2]), ("| Rye |_|", [2, 3]),
+  ("Rye |\n_ |", [1, 1]),
 ]
 
 // This starts from what a passage means, and not from what counts as a bullet.
-test "in any two layouts, a value concerns the editor exactly if it has changed" {
-  (printed_layout, layout) = (layouts[each(0..layouts.size)], layouts[each(0..layouts.size)])
+test "in any two layouts, a value concerns the editor exactly if it has changed or moved" {
+  (printed_layout, was_in) = layouts[each(0..layouts.size)]
+  (layout, now_in) = layouts[each(0..layouts.size)]
   for printed_value in values {
     printed = printed_layout.replace("_", printed_value)
     var skips_the_editor = List<Text>(), keeps_the_approval = List<Text>()
@@ -78,7 +80,10 @@ test "in any two layouts, a value concerns the editor exactly if it has changed"
       }
     }
 
-    expect skips_the_editor == [printed_value]
-    expect keeps_the_approval == [printed_value]
+    is_in_place = now_in.is_empty()
+      or if printed_value.is_empty() { now_in.first() == was_in.first() } else { now_in == was_in }
+    unchanged: List<Text> = [printed_value]
+    expect skips_the_editor == if is_in_place or was_in.is_empty() { unchanged } else { [] }
+    expect keeps_the_approval == if is_in_place { unchanged } else { [] }
   }
 }

@@ -1,6 +1,8 @@
 // Scenes in which a word moves to another column.
+import test_tabs { css }
 import server/scenarios
 import ../share/passage { Kind, Passage }
+import ../share/status { Standing }
 import ./house { open_house }
 import ./main { play }
 import ./request { adult, adult_with_food, child, flat }
@@ -29,5 +31,39 @@ test "a revision that moves a dose cancels the editor's approval, even by way of
 
     house.revise_both(id, adult_with_food, child)
     expect house.standings(id) == [:cancelled, :not_needed, :not_yet]
+  })
+}
+
+test "each figure says where the dose moved, apart from what was lost" with test_tabs {
+  play(() => {
+    (house, move) = (open_house(), "moved from column 2 to column 3")
+    tab = house.ed.open_tab("/requests/{house.submit_both(adult, child)}")
+    expect tab.texts(css(".drawing mark")) == ["1 5 mg", "2 5 mg"]
+    expect tab.texts(css(".key li > *")) == ["1", "5 mg", move, "2", "5 mg", move]
+    expect tab.texts(css(".key h3")) == ["No words lost, 2 moved", "No words added, 2 moved"]
+
+    tab.visit("/requests/{house.submit_both(adult_with_food, child)}")
+    expect tab.texts(css(".lost .key li > *")) == ["1", "5 mg", move, "2", "Take with food"]
+    expect tab.texts(css(".added .key li > *")) == ["3", "5 mg", move]
+    expect tab.texts(css(".key h3"))[0] == "3 words and marks lost, 2 moved"
+  })
+}
+
+test "taking the cells away, or typing them as tabs, moves nothing" with test_tabs {
+  play(() => {
+    house = open_house()
+    bulleted = Passage { kind: :list, text: "•\tDrug Adult Child\n•\tAspirin 5 mg" }
+    tabbed = Passage { kind: :table, text: "Drug \t Adult \t Child\nAspirin \t 5 mg \t" }
+    cases: List<(Passage, List<Standing>)> = [
+      (flat, [:not_needed, :waiting, :not_yet]),
+      (bulleted, [:not_needed, :waiting, :not_yet]),
+      (tabbed, [:not_needed, :not_needed, :waiting]),
+    ]
+
+    for (replacement, standings) in cases {
+      id = house.submit_both(adult, replacement)
+      expect house.standings(id) == standings
+      expect house.ed.open_tab("/requests/{id}").count(css(".balloon")) == 0
+    }
   })
 }

@@ -1,6 +1,6 @@
 // One request, and each thing that can happen to it. These are plain functions on values. They
 // don't ask who is calling, which is up to access.stet.
-import ../share/passage { Departure, words }
+import ../share/passage { Departure, columns, words }
 import ../share/route { Desk, Route, is_revised_for, route_for }
 
 // A form shows the message that follows each `where`.
@@ -115,6 +115,8 @@ fn Request.decide(edit self, desk: Desk, take verdict: Verdict) {
 
 pub fn Request.revise(edit self, proposal: Proposal, now: Moment) {
   spec keeps_words = both_words(proposal.departure) == both_words(old @proposal.departure)
+    and has_no_new_columns(old @proposal.departure.original, proposal.departure.original)
+    and has_no_new_columns(old @proposal.departure.replacement, proposal.departure.replacement)
   spec keeps_kinds = both_kinds(proposal.departure) == both_kinds(old @proposal.departure)
   claim succeeds == old @is_open()
   claim if succeeds {
@@ -138,6 +140,10 @@ pub fn Request.revise(edit self, proposal: Proposal, now: Moment) {
 
 spec fn both_words(departure: Departure) -> (List<Text>, List<Text>) {
   (words(departure.original.text), words(departure.replacement.text))
+}
+
+spec fn has_no_new_columns(before: passage.Passage, after: passage.Passage) -> Bool {
+  columns(after.text).is_empty() or columns(after.text) == columns(before.text)
 }
 
 spec fn both_kinds(departure: Departure) -> (passage.Kind, passage.Kind) {

@@ -111,9 +111,9 @@ const brake_caption = Proposal {
 const tide_heights = Proposal {
   title: "Spring and neap ranges",
   page: "xii",
-  reason: "One long row becomes two short ones.",
+  reason: "One long line becomes two short ones.",
   departure: Departure {
-    original: Passage { kind: :table, text: "Springs | 8.4 m | Neaps | 4.5 m" },
-    replacement: Passage { kind: :table, text: "Springs | 8.4 m\nNeaps | 4.5 m" },
+    original: Passage { kind: :sidebar, text: "Springs 8.4 m • Neaps 4.5 m" },
+    replacement: Passage { kind: :sidebar, text: "Springs 8.4 m\nNeaps 4.5 m" },
   },
 }

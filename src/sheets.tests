@@ -36,8 +36,9 @@ test "each kind of figure draws every word and its callouts" {
     for kind in Kind.all {
       tab = house.ed.open_tab("/requests/{house.submit(kind, "Rye 300 g*\nSalt\t9 g “émincé”")}")
       expect tab.texts(css(".added .drawing :is(td, li, p)")).join(" ")
-        == "Rye 300 g* Salt 9 g 1 “émincé”"
-      expect tab.texts(css("ins")) == ["1 “émincé”"] and tab.count(css("del")) == 0
+        == "Rye 2 300 g* Salt 9 g 3 “émincé”"
+      expect tab.texts(css("mark")) == ["1 300 g*", "2 300 g*"]
+      expect tab.texts(css("ins")) == ["3 “émincé”"] and tab.count(css("del")) == 0
     }
   })
 }

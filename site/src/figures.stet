@@ -1,6 +1,6 @@
 // Two passages as numbered figures in a workshop manual. Each change has a balloon on a leader
 // line, and an entry in the key under its figure.
-import ../../share/comparison { Callout, Change, Figure, Span, compare }
+import ../../share/comparison { Callout, Figure, Span, compare }
 import ../../share/passage { Departure, Passage }
 
 pub view Plate(
@@ -13,19 +13,21 @@ pub view Plate(
   live figures = compare(Departure { original: first, replacement: second })
 
   <div class="plate">
-    <FigureWithKey figure={@figures.original} number={first_number} caption={first_caption}/>
+    <FigureWithKey figure={@figures.original} change="lost" number={first_number} caption={first_caption}/>
     <FigureWithKey
       figure={@figures.replacement}
+      change="added"
       number={first_number + 1}
       caption={second_caption}
     />
   </div>
 }
 
-view FigureWithKey(figure: Figure, number: Int, caption: Str) {
+// `change` is what has happened to the words that only this figure has.
+view FigureWithKey(figure: Figure, change: Literal, number: Int, caption: Str) {
   var pointed_at: Int? = none
 
-  <div class="column {figure.change.name}">
+  <div class="column {change}">
     <figure>
       <div class="drawing kind-{figure.kind.name}" dir="auto">
         <Drawing figure={figure} lit={@pointed_at}/>
@@ -33,10 +35,10 @@ view FigureWithKey(figure: Figure, number: Int, caption: Str) {
       <figcaption><b>"Fig. {number}"</b>" {caption}: {figure.kind.label.lower_ascii()}"</figcaption>
     </figure>
     <div class="key">
-      <h3>{count_line(figure)}</h3>
+      <h3>{count_line(figure, change)}</h3>
       <ol>
         for callout in figure.callouts {
-          <li on.pointerenter={@pointed_at = callout.number} on.pointerleave={@pointed_at = none}>
+          <li class.moved={callout.change is :moved(_, _)} on.pointerenter={@pointed_at = callout.number} on.pointerleave={@pointed_at = none}>
             <KeyEntry callout={callout}/>
           </li>
         }
@@ -45,15 +47,16 @@ view FigureWithKey(figure: Figure, number: Int, caption: Str) {
   </div>
 }
 
-fn count_line(figure: Figure) -> Text {
-  count = figure.changed_word_count()
+fn count_line(figure: Figure, change: Str) -> Text {
+  (count, moved) = (figure.lost_or_added_count(), figure.moved_count())
   amount = if count == 0 { "No words" } else { count.with_noun("word or mark", "words and marks") }
-  "{amount} {figure.change.name}"
+  if moved == 0 { "{amount} {change}" } else { "{amount} {change}, {moved.with_commas()} moved" }
 }
 
 view KeyEntry(callout: Callout) {
   <span class="balloon">"{callout.number}"</span>
   <q>{callout.text}</q>
+  if callout.change is :moved(from, to) { <small>"moved from column {from} to column {to}"</small> }
   if callout.has_footnote_mark() { <small class="badge warning">"Footnote"</small> }
 }
 
@@ -69,7 +72,7 @@ view Drawing(figure: Figure, lit: Int?) {
               for at, cell in line.cells key at {
                 // A short row, such as a footnote, runs to the table's edge.
                 span = if at == line.cells.size - 1 { @column_count - at } else { 1 }
-                <td colspan={span}><Words spans={cell} change={figure.change} lit={lit}/></td>
+                <td colspan={span}><Words spans={cell} lit={lit}/></td>
               }
             </tr>
           }
@@ -80,7 +83,7 @@ view Drawing(figure: Figure, lit: Int?) {
     :numbered_list => <ol><Items figure={figure} lit={lit}/></ol>
     else => {
       for row, line in figure.lines key row {
-        <p><Words spans={line.cells[0]} change={figure.change} lit={lit}/></p>
+        <p><Words spans={line.cells[0]} lit={lit}/></p>
       }
     }
   }
@@ -88,18 +91,19 @@ view Drawing(figure: Figure, lit: Int?) {
 
 view Items(figure: Figure, lit: Int?) {
   for row, line in figure.lines key row {
-    <li><Words spans={line.cells[0]} change={figure.change} lit={lit}/></li>
+    <li><Words spans={line.cells[0]} lit={lit}/></li>
   }
 }
 
-view Words(spans: [Span], change: Change, lit: Int?) {
+view Words(spans: [Span], lit: Int?) {
   for at, span in spans key at {
     if span.follows_space { " " }
-    if span.callout is some(number) {
-      if change is :lost {
-        <del class.lit={lit == number}><CalledOut number={number} text={span.text}/></del>
-      } else {
-        <ins class.lit={lit == number}><CalledOut number={number} text={span.text}/></ins>
+    if span.callout is some(callout) {
+      is_lit = lit == callout.number
+      match callout.change {
+        :lost => <del class.lit={is_lit}><CalledOut callout={callout}/></del>
+        :added => <ins class.lit={is_lit}><CalledOut callout={callout}/></ins>
+        :moved(_, _) => <mark class="moved" class.lit={is_lit}><CalledOut callout={callout}/></mark>
       }
     } else {
       {span.text}
@@ -108,7 +112,8 @@ view Words(spans: [Span], change: Change, lit: Int?) {
 }
 
 // The balloon is tied to the first few letters, so a line can't break between them.
-view CalledOut(number: Int, text: Str) {
+view CalledOut(callout: Callout) {
+  Callout { number, text, .. } = callout
   start = text.first_bytes(4)
 
   <span class="leader"><span class="balloon">"{number}"</span>{start}</span>

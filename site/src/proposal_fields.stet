@@ -37,7 +37,7 @@ pub view ProposalFields(edit proposal: Draft<Proposal>, children: view()) {
     </div>
   </div>
   <small class="muted">
-    "Give each row or item a line, and put a tab or | between cells. Those don't count as words, and nor do bullets. A dash before a number may be a minus, so start such an item with •. A numbered list numbers itself."
+    "Give each row or item a line, and put a tab or | between cells. Those don't count as words, and nor do bullets, but moving a word to another column is a change of words. A dash before a number may be a minus, so start such an item with •. A numbered list numbers itself."
   </small>
   <div>
     <label>
