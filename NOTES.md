@@ -35,6 +35,7 @@ This lets harm through, so please answer it before this goes live.
 - The footnote marks `*`, `†` and `‡` at a word's end are words of their own. Any other, such as `¹`, is called out together with its word.
 - If a passage has any row of cells, each of its words has a column, whatever the kind. It's where a table's figure would draw the word, so every tab or `|` before it on its line counts, even an indent. Otherwise its words have no columns.
 - A word that both passages keep has moved if it has a column in each, and those differ. That's a change of words, even in a harmlessly reshaped table. Its callouts name both columns, and it isn't counted as lost or added.
+- A column shifts whole if all the words that it keeps land in one column, and no word from another column is there too. So a value that lands under another heading is called out. A title or a footnote, on a line with no tab or `|`, doesn't stop a column from shifting whole into the first.
 - A revision cancels the editor's approval if it puts a word of either passage in a column where it wasn't in the revision before, even one that had no column. Taking all the cells away cancels nothing.
 - As few words as possible are called out as lost or added, and a word that changes its place in the order counts as both. If over 500 words are added or lost, some unchanged ones may be called out too.
 - A request that changes neither words nor kind goes straight to the manager.

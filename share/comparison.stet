@@ -1,9 +1,7 @@
 // Lays out the two passages as figures, with a numbered callout on each run of words that was lost
 // from the first, added to the second, or moved to another column.
-import diff
-import ./passage { Departure, Kind, Passage, Token, columns, is_footnote_mark, tokens, words }
-
-pub type Change = lost | added | moved(from: Int, to: Int)
+import ./changes { Change, changes_between }
+import ./passage { Departure, Kind, Passage, Token, is_footnote_mark, tokens }
 
 pub data Callout { key number: Int, change: Change, text: Text, word_count: Int }
 
@@ -17,24 +15,9 @@ pub data Figure { kind: Kind, lines: List<Line>, callouts: List<Callout> }
 pub data Comparison { original: Figure, replacement: Figure }
 
 pub fn compare(departure: Departure) -> Comparison {
-  (before, after) = (words(departure.original.text), words(departure.replacement.text))
-  (was_in, now_in) = (columns(departure.original.text), columns(departure.replacement.text))
-  var in_original = Map<Int, Change>(), in_replacement = Map<Int, Change>()
-  for change in diff.items(before, after) {
-    match change {
-      :removed(at) => in_original[at] = :lost
-      :added(at) => in_replacement[at] = :added
-      :same(was, now) => {
-        if was_in.get(was) is some(from) and now_in.get(now) is some(to) and from != to {
-          in_original[was] = :moved(from, to)
-          in_replacement[now] = :moved(from, to)
-        }
-      }
-    }
-  }
-
-  original = draw(departure.original, in_original, 1)
-  replacement = draw(departure.replacement, in_replacement, original.callouts.size + 1)
+  found = changes_between(departure.original.text, departure.replacement.text)
+  original = draw(departure.original, found.original, 1)
+  replacement = draw(departure.replacement, found.replacement, original.callouts.size + 1)
   Comparison { original, replacement }
 }
 
@@ -53,11 +36,11 @@ pub fn Callout.has_footnote_mark(self) -> Bool { @text.chars.any(c => is_footnot
 // Neighboring tokens that all have the same change, or none.
 data Run { tokens: List<Token>, change: Change? }
 
-// `changes` has the words to call out, by their positions.
-fn draw(passage: Passage, changes: Map<Int, Change>, first_number: Int) -> Figure {
+// `changed` has the words to call out, by their positions.
+fn draw(passage: Passage, changed: Map<Int, Change>, first_number: Int) -> Figure {
   var figure = Figure { kind: passage.kind, lines: [], callouts: [] }
   var cells = List<List<Span>>(), spans = List<Span>()
-  for run in runs(passage.text, changes) {
+  for run in runs(passage.text, changed) {
     match (run.tokens[0].kind, passage.kind) {
       (:line_break, _) => figure.add_line(replace(edit cells, []), replace(edit spans, []))
       (:bar | :tab, :table) => cells.push(replace(edit spans, []))
@@ -72,11 +55,11 @@ fn draw(passage: Passage, changes: Map<Int, Change>, first_number: Int) -> Figur
 }
 
 // Each token of layout gets a run to itself, so no callout crosses a cell's edge.
-fn runs(text: Str, changes: Map<Int, Change>) -> List<Run> {
+fn runs(text: Str, changed: Map<Int, Change>) -> List<Run> {
   var found = List<Run>(), position = 0
   for token in tokens(text) {
     is_word = token.kind is :word
-    change: Change? = if is_word { changes.get(position) } else { none }
+    change: Change? = if is_word { changed.get(position) } else { none }
     if is_word { position += 1 }
     continues = is_word
       and found.last() is some(last)

@@ -1,4 +1,4 @@
-import ./passage { PassageText }
+import ./passage { PassageText, Place, places, words }
 import ./route { route_for }
 
 fn table_to(kind: Kind, printed: PassageText, reworked: PassageText) -> Departure {
@@ -56,6 +56,33 @@ test "words that move have a callout in each figure, and aren't counted as lost 
     expect figure.callouts.map(it => it.change) == [:moved(3, 1), :moved(4, 1)]
     expect figure.lost_or_added_count() == 0 and figure.moved_count() == 3
   }
+}
+
+fn called_out(printed: PassageText, reworked: PassageText) -> List<Text> {
+  compare(table_to(:table, printed, reworked)).callouts().map(it => match it.change {
+    :lost => "-{it.text}"
+    :added => "+{it.text}"
+    :moved(from, to) => "{it.text} {from}>{to}"
+  })
+}
+
+test "a column that shifts whole has no callouts, if words are also lost or added" {
+  wide: PassageText = "Loaf | Salt | Oven\nRye | 20 | 220\nSpelt | 18 | 230"
+  narrow: PassageText = "Loaf | Oven\nRye | 220\nSpelt | 230"
+  expect called_out(wide, narrow) == ["-Salt", "-20", "-18"]
+  expect called_out(narrow, wide) == ["+Salt", "+20", "+18"]
+  expect called_out(wide, "Loaf | Oven\nRye | 220\nSpelt | 200")
+    == ["-Salt", "-20", "-18", "-230", "+200"]
+  expect called_out("Loaf | Salt | Oven\n* Fan", "Salt | Oven\n* Fan") == ["-Loaf"]
+  expect called_out("Rye | 220", "Rye | | 220") == ["220 2>3", "220 2>3"]
+}
+
+test "a column that splits, or joins another, hasn't shifted whole" {
+  doses: PassageText = "Drug | Adult | Child\nAspirin | 5 mg |"
+  expect called_out(doses, "Drug | Adult\nAspirin | | 5 mg") == ["-Child", "5 mg 2>3", "5 mg 2>3"]
+  expect called_out(doses, "Drug | Adults | Child\nAspirin | | 5 mg")
+    == ["-Adult", "5 mg 2>3", "+Adults", "5 mg 2>3"]
+  expect called_out(doses, "Drug | Child\nAspirin | 5 mg") == ["-Adult", "Child 3>2", "Child 3>2"]
 }
 
 // ## For any two passages
@@ -130,7 +157,7 @@ fn read_words(passage: Passage, figure: Figure) -> List<(Text, Callout?)> {
   found.reversed()
 }
 
-data ShownWord { text: Text, column: Int?, change: Change? }
+data ShownWord { text: Text, place: Place?, change: Change? }
 
 // Returns the words that aren't called out as lost or added.
 fn check_figure(passage: Passage, change: Change, figure: Figure) -> List<ShownWord> {
@@ -150,14 +177,25 @@ fn check_figure(passage: Passage, change: Change, figure: Figure) -> List<ShownW
   expect figure.callouts == marked
   expect figure.lost_or_added_count() == shown.count(it => it.1?.change == change)
   expect figure.moved_count() == shown.count(it => it.1?.change is some(:moved(_, _)))
-  drawn_in = columns(passage.text)
+  drawn_in = places(passage.text)
   all = List.filled_by(shown.size, at => ShownWord {
     text: shown[at].0,
-    column: drawn_in.get(at),
+    place: drawn_in.get(at),
     change: shown[at].1?.change,
   })
 
   all.filter(word => word.change != change)
+}
+
+fn shifts_whole(printed: [ShownWord], reworked: [ShownWord], from: Int, to: Int) -> Bool {
+  for at, word in printed {
+    (some(was), some(now)) = (word.place, reworked[at].place) else panic("every word has a place")
+    if was.column == from and now.column != to { return false }
+    is_aside = was.spans_the_table and now.spans_the_table
+    if was.column != from and now.column == to and not is_aside { return false }
+  }
+
+  true
 }
 
 // Returns how many words both passages keep.
@@ -166,10 +204,14 @@ fn check_comparison(departure: Departure) -> Int {
   printed = check_figure(departure.original, :lost, shown.original)
   reworked = check_figure(departure.replacement, :added, shown.replacement)
   expect printed.map(word => word.text) == reworked.map(word => word.text)
+  has_same_words = words(departure.original.text) == words(departure.replacement.text)
   for at, was in printed {
     now = reworked[at]
     expect was.change == now.change
-    if was.column is some(from) and now.column is some(to) and from != to {
+    if was.place?.column is some(from)
+        and now.place?.column is some(to)
+        and from != to
+        and (has_same_words or not shifts_whole(printed, reworked, from, to)) {
       expect was.change == Change.moved(from, to)
     } else {
       expect was.change is none
