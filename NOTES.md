@@ -37,7 +37,7 @@ This lets harm through, so please answer it before this goes live.
 - A word that both passages keep has moved if it has a column in each, and those differ. That's a change of words, even in a harmlessly reshaped table. Its callouts name both columns, and it isn't counted as lost or added.
 - A column shifts whole if all the words that it keeps land in one column, and no word from another column is there too. So a value that lands under another heading is called out. A title or a footnote, on a line with no tab or `|`, doesn't stop a column from shifting whole into the first.
 - A revision cancels the editor's approval if it puts a word of either passage in a column where it wasn't in the revision before, even one that had no column. Taking all the cells away cancels nothing.
-- As few words as possible are called out as lost or added, and a word that changes its place in the order counts as both. If over 500 words are added or lost, some unchanged ones may be called out too.
+- As few words as possible are called out as lost or added, and a word that changes its place in the order counts as both. Where a row repeats a value, columns are matched by their words or their first words, to tell which one was kept. If over 500 words are added or lost, some unchanged ones may be called out too.
 - A request that changes neither words nor kind goes straight to the manager.
 - Correcting the original counts as a revision, just as changing the replacement does.
 - A request that an earlier version saved keeps its route until it's revised, so it can have callouts and still not need the editor. Any revision routes it afresh.

@@ -7,18 +7,74 @@ pub type Change = lost | added | moved(from: Int, to: Int)
 // Each Map is by a word's position in its passage.
 pub data Changes { original: Map<Int, Change>, replacement: Map<Int, Change> }
 
+data Wording { words: List<Text>, places: List<Place> }
+
+fn Wording.new(text: Str) -> Wording { Wording { words: words(text), places: places(text) } }
+
+// Each word in a column, with its row.
+type Column = List<(Int, Text)>
+
+fn Wording.by_column(self) -> List<Column> {
+  var columns = List<Column>()
+  for at, place in @places {
+    while columns.size < place.column { columns.push([]) }
+    columns[place.column - 1].push((place.row, @words[at]))
+  }
+
+  columns
+}
+
+fn first_words(columns: [Column]) -> List<Text> {
+  columns.map(column => if column.first() is some((_, word)) { word } else { "" })
+}
+
+// Each word, with its column's tag if that has one.
+fn Wording.tagged(self, tags: Map<Int, Int>) -> List<(Text, Int?)> {
+  List.filled_by(@words.size, at => (copy @words[at], tags.get(@places[at].column)))
+}
+
+pub fn changes_between(original: Str, replacement: Str) -> Changes {
+  (before, after) = (Wording(original), Wording(replacement))
+  plain = from_diff(before, after, diff.items(before.words, after.words))
+  if plain.moved_count() == 0 { return plain }
+
+  // Where a row repeats a value, the diff may keep the wrong one, which then seems to have moved.
+  // So this also tries matching the columns first, by all of their words and by their headings.
+  (was, now) = (before.by_column(), after.by_column())
+  by_contents = within_columns(before, after, diff.items(was, now))
+  by_headings = within_columns(before, after, diff.items(first_words(was), first_words(now)))
+  best = [plain, by_contents, by_headings].min_by(it => (it.lost_count(), it.moved_count()))
+  best else panic("there are three")
+}
+
+fn Changes.lost_count(self) -> Int { @original.count((_, change) => change is :lost) }
+
+fn Changes.moved_count(self) -> Int { @original.size - @lost_count() }
+
+// A word in a matched column can be kept only in that column's match.
+fn within_columns(before: Wording, after: Wording, columns: [diff.ItemChange]) -> Changes {
+  var was_matched = Map<Int, Int>(), now_matched = Map<Int, Int>()
+  for pair, column in columns {
+    if column is :same(was, now) {
+      was_matched[was + 1] = pair
+      now_matched[now + 1] = pair
+    }
+  }
+
+  from_diff(before, after, diff.items(before.tagged(was_matched), after.tagged(now_matched)))
+}
+
 // A word that both passages keep, with its position and its place in each.
 data Kept { was_at: Int, now_at: Int, was: Place, now: Place }
 
-pub fn changes_between(original: Str, replacement: Str) -> Changes {
-  (was_in, now_in) = (places(original), places(replacement))
+fn from_diff(before: Wording, after: Wording, items: [diff.ItemChange]) -> Changes {
   var found = Changes { original: Map(), replacement: Map() }, kept = List<Kept>()
-  for change in diff.items(words(original), words(replacement)) {
+  for change in items {
     match change {
       :removed(at) => found.original[at] = :lost
       :added(at) => found.replacement[at] = :added
       :same(was_at, now_at) => {
-        (some(was), some(now)) = (was_in.get(was_at), now_in.get(now_at)) else continue
+        (some(was), some(now)) = (before.places.get(was_at), after.places.get(now_at)) else continue
         kept.push(Kept { was_at, now_at, was, now })
       }
     }

@@ -85,6 +85,42 @@ test "a column that splits, or joins another, hasn't shifted whole" {
   expect called_out(doses, "Drug | Child\nAspirin | 5 mg") == ["-Adult", "Child 3>2", "Child 3>2"]
 }
 
+test "a lost value isn't taken for a move when the next cell has the same one" {
+  expect called_out("Adult | Child\n5 mg | 5 mg", "Adult | Child\n| 5 mg") == ["-5 mg"]
+  expect called_out("Rye | 5 |\nOat | | 5\nBap | 9 | 9", "Rye |\nOat | 5\nBap | 9") == ["-5", "-9"]
+  expect called_out(
+    "Loaf | Nuts | Soy\nRye | yes | yes\nOat | no | yes",
+    "Loaf | Soy\nRye | yes\nOat | some",
+  ) == ["-Nuts", "-yes", "-no", "-yes", "+some"]
+}
+
+table Cell | text: Str {
+  empty    | ""
+  tick     | "•"
+  five     | "5 mg"
+  ten      | "10 mg"
+}
+
+fn grid_text(rows: [[Cell; 4]], without: Int?) -> PassageText? {
+  lines =
+    rows.map(row => [0, 1, 2, 3].filter(at => at != without).map(at => row[at].text).join("|"))
+  PassageText.of(lines.join("\n"))
+}
+
+test "dropping or adding a column of words moves nothing, however its values repeat" (
+  rows: List<[Cell; 4]>,
+) {
+  few = rows[..min(rows.size, 100)]  // Past 500 changed words, a diff may not be the shortest.
+  for column in 0..4 {
+    (some(wide), some(narrow)) = (grid_text(few, none), grid_text(few, column)) else return
+
+    // With no word lost, a shift is called out.
+    if few.all(row => row[column] is :empty) { continue }
+    expect called_out(wide, narrow).filter(it => not it.starts_with("-")) == []
+    expect called_out(narrow, wide).filter(it => not it.starts_with("+")) == []
+  }
+}
+
 // ## For any two passages
 
 table Scrap | text: Str {

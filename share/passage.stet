@@ -35,19 +35,19 @@ pub fn words(text: Str) -> List<Text> {
 
 // Where a table's figure would draw a word. Columns count from 1. A line with no tab or |, such as
 // a title or a footnote, spans the table.
-pub data Place { column: Int, spans_the_table: Bool }
+pub data Place { row: Int, column: Int, spans_the_table: Bool }
 
 // Each word's place. This is empty if the text has no row of cells, since its words then have none.
 pub fn places(text: Str) -> List<Place> {
   var found = List<Place>(), has_a_row = false
-  for typed in text.lines() {
+  for row, typed in text.lines() {
     line = line_tokens(typed)
     if is_row_of_cells(line) { has_a_row = true }
     spans_the_table = not line.any(token => token.kind is :bar | :tab)
     var column = 1
     for token in line {
       if token.kind is :bar | :tab { column += 1 }
-      if token.kind is :word { found.push(Place { column, spans_the_table }) }
+      if token.kind is :word { found.push(Place { row, column, spans_the_table }) }
     }
   }
 

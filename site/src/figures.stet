@@ -13,7 +13,12 @@ pub view Plate(
   live figures = compare(Departure { original: first, replacement: second })
 
   <div class="plate">
-    <FigureWithKey figure={@figures.original} change="lost" number={first_number} caption={first_caption}/>
+    <FigureWithKey
+      figure={@figures.original}
+      change="lost"
+      number={first_number}
+      caption={first_caption}
+    />
     <FigureWithKey
       figure={@figures.replacement}
       change="added"
@@ -38,7 +43,11 @@ view FigureWithKey(figure: Figure, change: Literal, number: Int, caption: Str) {
       <h3>{count_line(figure, change)}</h3>
       <ol>
         for callout in figure.callouts {
-          <li class.moved={callout.change is :moved(_, _)} on.pointerenter={@pointed_at = callout.number} on.pointerleave={@pointed_at = none}>
+          <li
+            class.moved={callout.change is :moved(_, _)}
+            on.pointerenter={@pointed_at = callout.number}
+            on.pointerleave={@pointed_at = none}
+          >
             <KeyEntry callout={callout}/>
           </li>
         }
