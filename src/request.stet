@@ -1,6 +1,6 @@
 // One request, and each thing that can happen to it. These are plain functions on values. They
 // don't ask who is calling, which is up to access.stet.
-import ../share/passage { Departure, columns, words }
+import ../share/passage { Departure, Passage, columns, words }
 import ../share/route { Desk, Route, is_revised_for, route_for }
 
 // A form shows the message that follows each `where`.
@@ -142,7 +142,7 @@ spec fn both_words(departure: Departure) -> (List<Text>, List<Text>) {
   (words(departure.original.text), words(departure.replacement.text))
 }
 
-spec fn has_no_new_columns(before: passage.Passage, after: passage.Passage) -> Bool {
+spec fn has_no_new_columns(before: Passage, after: Passage) -> Bool {
   columns(after.text).is_empty() or columns(after.text) == columns(before.text)
 }
 
@@ -164,31 +164,35 @@ pub fn Request.withdraw(edit self) {
   @is_withdrawn = true
 }
 
-// The harm that all this is meant to prevent: an ebook goes out with words or a kind that weren't
-// printed, and that no reviewer was shown. Here both reviewers approve, and the converter then
-// revises twice before the manager releases. Nothing calls this, since it's only there to be
-// proved.
-pub fn releases_nothing_unseen(
-  shown: Proposal,
-  second: Proposal,
-  last: Proposal,
-  now: Moment,
-) -> Bool {
+// The harm that all this is meant to prevent: an ebook goes out with words, columns or a kind that
+// weren't printed, and that no reviewer was shown. Here both reviewers approve, and the converter
+// then revises any number of times before the manager releases. Either original may be what was
+// printed. Nothing calls this, since it's only there to be proved.
+pub fn releases_nothing_unseen(shown: Proposal, revisions: [Proposal], now: Moment) -> Bool {
   claim result
 
+  Departure { original: first, replacement: seen } = shown.departure
   var request = Request("book", shown, now)
   request.approve(:editor, "editor", now) catch _ {}  // Either desk may be off the route.
   request.approve(:accessibility, "reviewer", now) catch _ {}
-  {
-    request.revise(second, now)
-    request.revise(last, now)
-    request.approve(:production, "manager", now)
-  } catch _ {
-    return true
+  for proposal in revisions {
+    request.revise(proposal, now) catch _ { return true }
   }
 
-  Departure { original: printed, replacement: released } = request.proposal.departure
-  seen = shown.departure.replacement
-  (words(released.text) == words(printed.text) or words(released.text) == words(seen.text))
+  request.approve(:production, "manager", now) catch _ { return true }
+  Departure { original, replacement: released } = request.proposal.departure
+  is_printed_or_seen(released, first, seen) and is_printed_or_seen(released, original, seen)
+}
+
+fn is_printed_or_seen(released: Passage, printed: Passage, seen: Passage) -> Bool {
+  (reads_as(released, printed)
+      or reads_as(released, seen)
+      or (words(released.text) == words(printed.text) and columns(printed.text).is_empty()))
     and (released.kind == printed.kind or released.kind == seen.kind)
+}
+
+// It has the other's words, and has none in a column where the other doesn't.
+fn reads_as(one: Passage, other: Passage) -> Bool {
+  words(one.text) == words(other.text)
+    and (columns(one.text).is_empty() or columns(one.text) == columns(other.text))
 }

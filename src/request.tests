@@ -122,11 +122,11 @@ fn is_moved(printed: Sketch, proposed: Sketch) -> Bool {
 
 type Step = approve(Desk) | send_back(Desk) | correct(Alteration) | rework(Alteration)
 
-test "a moved dose can be released only in the column where the editor approved it" (
+test "whatever differs from the first or the current original is released only as it was approved" (
   first: Sketch,
   steps: List<Step>,
 ) {
-  var printed = first, proposed = first, approved: Sketch? = none
+  var printed = first, proposed = first, approved = Map<Desk, Sketch>()
   var request = Request("drugs", replacing(first.passage(), first.passage()), now)
   for step in steps {
     match step {
@@ -139,15 +139,26 @@ test "a moved dose can be released only in the column where the editor approved 
     }
 
     match step {
-      :approve(:editor) => approved = proposed
-      :send_back(:editor) => approved = none
+      :approve(desk) => approved[desk] = proposed
+      :send_back(desk) => _ = approved.swap_remove(desk)
       :correct(_) | :rework(_) =>
         request.revise(replacing(printed.passage(), proposed.passage()), now)
       else => {}
     }
 
-    if request.has_its_approvals() and is_moved(printed, proposed) {
-      expect approved is some(seen) and seen.layout.column == proposed.layout.column
+    if not request.has_its_approvals() { continue }
+    for original in [first, printed] {
+      if is_moved(original, proposed) {
+        expect approved.get(:editor) is some(seen) and seen.layout.column == proposed.layout.column
+      }
+
+      if original.is_doubled != proposed.is_doubled {
+        expect approved.get(:editor)?.is_doubled == proposed.is_doubled
+      }
+
+      if original.is_table != proposed.is_table {
+        expect approved.get(:accessibility)?.is_table == proposed.is_table
+      }
     }
   }
 }
