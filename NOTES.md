@@ -1,8 +1,7 @@
 # Notes
 
 ## Open questions for the owner
-This lets harm through, so please answer it before this goes live.
-- **May a converter correct the original once someone has signed?** Here she may. If the editor sends her words back and she makes the original match them, the editor drops off the route, and the manager reads "The words are unchanged". Only Compare with shows what she did. The original could be locked, or any change to its words could go to the editor.
+- **Should open requests that an earlier version saved be checked again?** Each keeps its route until it's revised, as you asked, and it keeps its approvals too. So one whose word had already moved, or whose original had already been rewritten, can still be released, in spite of rules 13 and 14. Its screen shows the move or the changed original. A manager can send it back, and any revision routes it afresh. But if the editor approved before the word moved, her approval stands until she sends it back, or the words or columns are revised again.
 
 ## Rules that always hold
 1. The server chooses the route. Changed or moved words go to the book's editor, a changed kind goes to an accessibility reviewer, and a production manager always signs last.
@@ -18,6 +17,7 @@ This lets harm through, so please answer it before this goes live.
 11. Each figure shows all of its passage's words in order, and every word that's added or lost has a numbered callout. So has every moved word, in both figures, unless its column shifts whole while other words are lost or added.
 12. A sending back lasts until the request is revised, or that desk signs again.
 13. No request is released with a word moved to another column unless the editor approved it in that column, however many revisions it took to move it.
+14. Editing the original never spares a replacement a reviewer that it needs against the original first submitted.
 
 | Who | Sees | Does, besides making requests and adding notes |
 |-|-|-|
@@ -39,7 +39,7 @@ This lets harm through, so please answer it before this goes live.
 - A revision cancels the editor's approval if it puts a word of either passage in a column where it wasn't in the revision before, even one that had no column. Taking all the cells away cancels nothing.
 - As few words as possible are called out as lost or added, and a word that changes its place in the order counts as both. Where a row repeats a value, columns are matched by their words or their first words, to tell which one was kept. If over 500 words are added or lost, some unchanged ones may be called out too.
 - A request that changes neither words nor kind goes straight to the manager.
-- Correcting the original counts as a revision, just as changing the replacement does.
+- Correcting the original counts as a revision, just as changing the replacement does. The replacement is compared both with the current original and with that of revision 1, and needs every desk that either comparison calls for.
 - A request that an earlier version saved keeps its route until it's revised, so it can have callouts and still not need the editor. Any revision routes it afresh.
 - A converter may withdraw her request until it's released. It then can't be released, whatever approvals it had.
 - Nobody stands in for a signer who wrote the request. A manager's own request waits for a second manager, and a reviewer's for a second reviewer. If a book's editor asks to change its words, that waits until a manager gives the book another editor.

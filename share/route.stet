@@ -1,6 +1,6 @@
 // Who has to sign a request. The server chooses, and the form uses the same code to say what the
 // server will choose.
-import ./passage { Departure, columns, ink, words }
+import ./passage { Departure, Passage, columns, ink, words }
 
 pub table Desk  | label: Str {
   editor        | "Editor"
@@ -25,6 +25,24 @@ pub fn route_for(departure: Departure) -> Route {
     has_changed_words: words(original.text) != words(replacement.text)
       or moves_a_word(original.text, replacement.text),
     has_changed_kind: original.kind != replacement.kind,
+  }
+}
+
+// A revision's route. Correcting the original can add a desk, but can't take away one that the
+// replacement needs against the original first submitted.
+pub fn route_since(first_original: Passage, departure: Departure) -> Route {
+  claim every desk: Desk {
+    result.needs(desk)
+      == (route_for(departure).needs(desk)
+        or route_for(Departure { ..departure, original: first_original }).needs(desk))
+  }
+
+  current = route_for(departure)
+  if first_original == departure.original { return current }
+  first = route_for(Departure { original: first_original, replacement: departure.replacement })
+  Route {
+    has_changed_words: current.has_changed_words or first.has_changed_words,
+    has_changed_kind: current.has_changed_kind or first.has_changed_kind,
   }
 }
 

@@ -4,6 +4,7 @@ import calls
 import server/backend { Tx, User }
 import server/private_rows { Private }
 import server/store
+import ../share/passage { Passage }
 import ../share/roles { Role }
 import ../share/route { Desk }
 import ./request { Request }
@@ -116,6 +117,17 @@ fn Caller.lines_under(
 
   lines.reverse()
   lines
+}
+
+// The original of revision 1, which only the history keeps.
+pub fn Caller.first_original(self, db: State, found: Found) -> Passage {
+  if db.history.get((found.id, 0)) is some(stored)
+      and @open(stored) is some(event)
+      and event.happening is :proposed(proposal, _) {
+    return proposal.departure.original
+  }
+
+  panic("a request's history begins with its submission")
 }
 
 pub type Action = change | sign(Desk)

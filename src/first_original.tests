@@ -1,4 +1,5 @@
 // Scenes in which a converter changes the original after submitting it.
+import test_tabs { css }
 import server/scenarios
 import ../share/passage { Passage }
 import ./house { House, open_house }
@@ -37,5 +38,25 @@ test "changing the original's kind doesn't get a refused kind past accessibility
     house.ada.send(Server.signing.send_back(house.slip(id, :accessibility), "Keep the table."))
     house.revise_both(id, Passage { ..adult, kind: :list }, flat)
     expect house.standings(id) == [:not_needed, :waiting, :not_yet]
+  })
+}
+
+test "the form's forecast goes by both originals, as the server does" with test_tabs {
+  play(() => {
+    house = open_house()
+    tab = house.fay.open_tab("/requests/{refused_by_the_editor(house)}")
+    for (original, replacement, needs_the_editor) in [
+      (copy add_850, copy add_850, false),
+      (copy add_580, copy add_580, true),
+      (copy add_580, copy add_850, true),
+      (copy add_850, copy add_850, false),
+    ] {
+      tab.click("Revise")
+      tab.type("Original text", original.text)
+      tab.type("Replacement text", replacement.text)
+      expect tab.has_text(css(".forecast"), "the editor signs") == needs_the_editor
+      tab.click("Save revision")
+      expect tab.texts(css(".stamp"))[0] == if needs_the_editor { "Waiting" } else { "Not needed" }
+    }
   })
 }

@@ -1,7 +1,7 @@
 // One request, and each thing that can happen to it. These are plain functions on values. They
 // don't ask who is calling, which is up to access.stet.
 import ../share/passage { Departure, Passage, columns, words }
-import ../share/route { Desk, Route, is_revised_for, route_for }
+import ../share/route { Desk, Route, is_revised_for, route_for, route_since }
 
 // A form shows the message that follows each `where`.
 pub type Title = Text
@@ -113,7 +113,7 @@ fn Request.decide(edit self, desk: Desk, take verdict: Verdict) {
   }
 }
 
-pub fn Request.revise(edit self, proposal: Proposal, now: Moment) {
+pub fn Request.revise(edit self, proposal: Proposal, first_original: Passage, now: Moment) {
   spec keeps_words = both_words(proposal.departure) == both_words(old @proposal.departure)
     and has_no_new_columns(old @proposal.departure.original, proposal.departure.original)
     and has_no_new_columns(old @proposal.departure.replacement, proposal.departure.replacement)
@@ -132,7 +132,7 @@ pub fn Request.revise(edit self, proposal: Proposal, now: Moment) {
   @editor = @editor.after_revision(is_revised_for(:editor, before, after))
   @accessibility = @accessibility.after_revision(is_revised_for(:accessibility, before, after))
   @production = :pending
-  @route = route_for(after)
+  @route = route_since(first_original, after)
   @proposal = proposal
   @revision += 1
   @revised_at = now
@@ -176,7 +176,7 @@ pub fn releases_nothing_unseen(shown: Proposal, revisions: [Proposal], now: Mome
   request.approve(:editor, "editor", now) catch _ {}  // Either desk may be off the route.
   request.approve(:accessibility, "reviewer", now) catch _ {}
   for proposal in revisions {
-    request.revise(proposal, now) catch _ { return true }
+    request.revise(proposal, first, now) catch _ { return true }
   }
 
   request.approve(:production, "manager", now) catch _ { return true }

@@ -1,8 +1,10 @@
 import ../share/passage { Kind, Passage, PassageText }
 
-// Proposes a replacement for a small table, whose words are "Rye 300 g* Salt 9 g".
+pub const rye_table = Passage { kind: :table, text: "Rye | 300 g*\nSalt | 9 g" }
+
+// Proposes a replacement for that table, whose words are "Rye 300 g* Salt 9 g".
 pub fn proposing(kind: Kind, text: PassageText) -> Proposal {
-  replacing(Passage { kind: :table, text: "Rye | 300 g*\nSalt | 9 g" }, Passage { kind, text })
+  replacing(rye_table, Passage { kind, text })
 }
 
 pub fn replacing(original: Passage, replacement: Passage) -> Proposal {
@@ -36,7 +38,7 @@ fn approvals(request: Request) -> List<Desk> {
 
 fn approvals_after(revisions: [Proposal]) -> List<Desk> {
   var request = fully_approved()
-  for proposal in revisions { request.revise(proposal, now) }
+  for proposal in revisions { request.revise(proposal, rye_table, now) }
   approvals(request)
 }
 
@@ -53,11 +55,11 @@ test "putting the old words or kind back doesn't bring an approval back" {
 
 test "a revision can take a desk off the route, or put one on it" {
   var request = fully_approved()
-  request.revise(proposing(:list, same_words), now)
+  request.revise(proposing(:list, same_words), rye_table, now)
   expect request.has_its_approvals()
   expect request.approve(:editor, "ed", now) fails Obstacle.off_route
 
-  request.revise(proposing(:list, other_words), now)
+  request.revise(proposing(:list, other_words), rye_table, now)
   expect request.approve(:production, "max", now) fails Obstacle.approvals_missing
 }
 
@@ -65,7 +67,11 @@ test "sending back takes an approval away, and any revision asks for it again" {
   var request = fully_approved()
   request.send_back(:editor, "ed", now, "Where's the footnote?")
   expect request.approve(:production, "max", now) fails Obstacle.approvals_missing
-  request.revise(Proposal { ..request.proposal, reason: "The footnote is in the endnotes." }, now)
+  request.revise(
+    Proposal { ..request.proposal, reason: "The footnote is in the endnotes." },
+    rye_table,
+    now,
+  )
   expect request.editor is :pending and approvals(request) == [:accessibility]
 }
 
@@ -74,7 +80,7 @@ test "nothing happens to a request once it's released or withdrawn" {
   why = each(Obstacle.released, Obstacle.withdrawn)
   if why is :released { request.approve(:production, "max", now) } else { request.withdraw() }
 
-  expect request.revise(proposing(:list, other_words), now) fails e and e == why
+  expect request.revise(proposing(:list, other_words), rye_table, now) fails e and e == why
   expect request.withdraw() fails e and e == why
   for desk in Desk.all {
     expect request.approve(desk, "max", now) fails e and e == why
@@ -142,7 +148,7 @@ test "whatever differs from the first or the current original is released only a
       :approve(desk) => approved[desk] = proposed
       :send_back(desk) => _ = approved.swap_remove(desk)
       :correct(_) | :rework(_) =>
-        request.revise(replacing(printed.passage(), proposed.passage()), now)
+        request.revise(replacing(printed.passage(), proposed.passage()), first.passage(), now)
       else => {}
     }
 

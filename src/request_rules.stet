@@ -1,12 +1,14 @@
 // The rules that every saved change to a request has to follow. `State.rules` applies them. They
 // don't share code with the mutations or with access.stet, apart from how passages are compared, so
 // a slip there breaks a rule here.
+import ../share/passage { Passage }
 import ../share/roles { Role }
-import ../share/route { Desk, is_revised_for, route_for }
+import ../share/route { Desk, is_revised_for, route_for, route_since }
 import ./request { Request, Verdict }
 
 // One change to one request. `before` is none for a new one.
 pub data Change {
+  id: Text,
   before: Request?,
   after: Request,
   author_id: Text,
@@ -15,14 +17,12 @@ pub data Change {
   user_rank: Int,
 }
 
-// The route is chosen whenever the passages are written, and stays until they're next revised.
-pub fn Change.has_the_right_route(self) -> Bool {
+// The route is chosen whenever the proposal is written, and stays until that's next revised.
+pub fn Change.has_the_right_route(self, first_original: Passage?) -> Bool {
   departure = @after.proposal.departure
-  is_same = @before is some(before)
-    and before.route == @after.route
-    and before.proposal.departure == departure
-
-  is_same or @after.route == route_for(departure)
+  before = @before else return @after.route == route_for(departure)
+  if not @is_revision() { return @after.route == before.route }
+  first_original is some(first) and @after.route == route_since(first, departure)
 }
 
 pub fn Change.is_proposed_by_its_author(self) -> Bool {

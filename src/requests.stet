@@ -16,12 +16,14 @@ export mutation submit(edit db: State, edit tx: Tx, book_id: Text, proposal: Pro
 }
 
 export mutation revise(edit db: State, edit tx: Tx, id: Text, change: Edit<Proposal>) -> Proposal {
-  found = access.writer(tx).find_to(:change, db, id)
+  caller = access.writer(tx)
+  found = caller.find_to(:change, db, id)
   check_open(found)
   proposal = change.over(found.request.proposal)
   if proposal == found.request.proposal { return proposal }
 
-  revised = update(edit db, found, request => request.revise(proposal, tx.now))
+  first_original = caller.first_original(db, found)
+  revised = update(edit db, found, request => request.revise(proposal, first_original, tx.now))
   cancelled = cancelled_desks(found.request, revised.request)
   record(edit db, tx, revised, :proposed(proposal, cancelled))
   proposal

@@ -1,5 +1,6 @@
 // A request's sheet, which is all that its screen shows.
 import server/backend { User }
+import ../share/passage { Passage }
 import ../share/route { Desk }
 import ../share/status { Stage, Standing }
 import ./access { Caller, Found }
@@ -15,6 +16,7 @@ pub data Sheet {
   editor_name: Text,
   is_by_its_editor: Bool,
   proposal: Proposal,
+  first_original: Passage,
   revision: Int,
   stage: Stage,
   stops: List<Stop>,
@@ -62,6 +64,7 @@ export query get(user: User, db: State, id: Text) -> Sheet {
     editor_name: name_of(db, found.book.editor_id),
     is_by_its_editor: found.author_id == found.book.editor_id,
     proposal: found.request.proposal,
+    first_original: caller.first_original(db, found),
     revision: found.request.revision,
     stage: progress.stage(found.request),
     stops: Desk.all.map(desk => stop_at(db, caller, found, desk)),

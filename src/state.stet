@@ -4,6 +4,7 @@ import server/members
 import server/private_rows { Private }
 import server/saved_state
 import server/store
+import ../share/passage { Passage }
 import ../share/roles { Role }
 import ../share/route { Desk }
 import ./history_rules { tells_the_step }
@@ -99,7 +100,8 @@ pub State is saved_state.Stored {
     kept_author = tx.keeps_rule("only its author makes, revises or withdraws a request", by_author)
     proved require kept_author
 
-    is_routed = all_changes(before, after, tx, it => it.has_the_right_route())
+    is_routed =
+      all_changes(before, after, tx, it => it.has_the_right_route(first_original(before, it.id)))
     kept_route = tx.keeps_rule("a request's route follows what changed", is_routed)
     proved require kept_route
 
@@ -178,9 +180,10 @@ fn all_changes(
   tx: saved_state.Tx,
   is_fine: fn(Change) -> Bool,
 ) -> Bool {
-  after.requests.all_changes(before.requests, (_, old_row, new_row) => {
+  after.requests.all_changes(before.requests, (id, old_row, new_row) => {
     row = new_row else return true
     is_fine(Change {
+      id,
       before: old_row.map(it => inside(it)),
       after: inside(row),
       author_id: row.owner,
@@ -189,6 +192,12 @@ fn all_changes(
       user_rank: tx.role,
     })
   })
+}
+
+// The original in the first line of a request's history.
+fn first_original(db: State, id: Str) -> Passage? {
+  event = inside(try db.history.get((id, 0)))
+  if event.happening is :proposed(proposal, _) { proposal.departure.original } else { none }
 }
 
 // Tests each line of history that was written, with its request's id and its position.

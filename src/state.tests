@@ -1,9 +1,9 @@
 // These tests break each rule in `State.rules` on purpose. The mutations never do, so nothing else
 // would notice if a rule were weakened or removed. Each names the rule that has to refuse it, since
 // otherwise a later rule could refuse it too, and hide that.
-import ../share/route { Desk }
+import ../share/route { Desk, Route }
 import ./history_rules { with_verdict }
-import ./request { Signature, Verdict, fewer_words, other_words, proposing }
+import ./request { Signature, Verdict, fewer_words, other_words, proposing, replacing, rye_table }
 
 const now = Moment.epoch()
 
@@ -47,7 +47,7 @@ fn signed_by(desks: [Desk]) -> Request {
 }
 
 fn revised(take request: Request, proposal: Proposal) -> Request {
-  request.revise(proposal, now)
+  request.revise(proposal, rye_table, now)
   request
 }
 
@@ -67,7 +67,13 @@ fn holding(request: Request?, author_id: Str = "fay") -> State {
   var db = State {}
   db.books.put("bread", Book { title: "Bread", editor_id: "ed" })
   db.books.put("knots", Book { title: "Knots", editor_id: "eve" })
-  if request is some(saved) { db.requests.put("1", Private(author_id, saved)) }
+  if request is some(saved) {
+    happening = Happening.proposed(signed_by([]).proposal, [])
+    submission = Event { user_id: author_id, at: now, revision: 1, happening }
+    db.requests.put("1", Private(author_id, saved))
+    db.history.put(("1", 0), Private(author_id, submission))
+  }
+
   db
 }
 
@@ -88,7 +94,7 @@ fn broken_by_saving(
     }
 
     db.requests.put("1", Private(author_id, after))
-    db.history.put(("1", 0), Private(author_id, event))
+    db.history.put(("1", db.history.size()), Private(author_id, event))
   })
 }
 
@@ -154,6 +160,29 @@ test "a request's route follows what changed" {
   before = signed_by([])
   old_route = Request { ..revised(before, proposing(:table, fewer_words)), route: before.route }
   expect broken_by_saving("fay", :freelancer, before, old_route) == rule
+}
+
+test "a revision's route has the desks that the first original calls for" {
+  before = signed_by([])
+  replacement = before.proposal.departure.replacement
+  pasted = revised(before, replacing(replacement, replacement))
+  route = Route { has_changed_words: each(true, false), has_changed_kind: each(true, false) }
+  expect broken_by_saving("fay", :freelancer, before, Request { ..pasted, route })
+    == unless(route == before.route, "a request's route follows what changed")
+}
+
+test "a route that an earlier version chose lasts just until the next revision" {
+  (fair, rule) = (signed_by([]), "a request's route follows what changed")
+  saved = Request { ..fair, route: Route { has_changed_words: false, has_changed_kind: false } }
+  var released = copy saved
+  released.approve(:production, "max", now)
+  expect broken_by_saving("max", :manager, saved, released) is none
+  expect broken_by_saving("fay", :freelancer, saved, fair) == rule
+
+  repaged = revised(saved, Proposal { ..saved.proposal, page: "43" })
+  expect repaged.route == fair.route
+  expect broken_by_saving("fay", :freelancer, saved, Request { ..repaged, route: saved.route })
+    == rule
 }
 
 test "each revision gets the next number" {
@@ -273,13 +302,13 @@ fn note(text: Note) -> Private<Event> {
 test "a history only grows, until its request is frozen" {
   rule = "a history only grows, until its request is frozen"
   var before = holding(signed_by([]))
-  before.history.put(("1", 0), note("First"))
-  expect broken_by("fay", :manager, before, db => db.history.put(("1", 1), note("Next"))) is none
-  expect broken_by("fay", :manager, before, db => db.history.put(("1", 0), note("Next"))) == rule
+  before.history.put(("1", 1), note("First"))
+  expect broken_by("fay", :manager, before, db => db.history.put(("1", 2), note("Next"))) is none
+  expect broken_by("fay", :manager, before, db => db.history.put(("1", 1), note("Next"))) == rule
   expect broken_by("fay", :manager, before, db => db.history.remove(("1", 0))) == rule
 
   closed = holding(each(signed_by(Desk.all), Request { ..signed_by([]), is_withdrawn: true }))
-  expect broken_by("fay", :manager, closed, db => db.history.put(("1", 0), note("Late"))) == rule
+  expect broken_by("fay", :manager, closed, db => db.history.put(("1", 1), note("Late"))) == rule
 }
 
 fn broken_by_line(key: (Text, Int), line: Private<Event>, user_id: Str = "fay") -> Text? {
@@ -290,14 +319,14 @@ const greeting = Event { user_id: "max", at: now, revision: 1, happening: :noted
 
 test "a line of history belongs to its request's author" {
   rule = "a line of history belongs to its request's author"
-  expect broken_by_line(("1", 0), Private("fay", greeting), "max") is none
-  expect broken_by_line(("1", 0), Private(each("max", "gus"), greeting), "max") == rule
+  expect broken_by_line(("1", 1), Private("fay", greeting), "max") is none
+  expect broken_by_line(("1", 1), Private(each("max", "gus"), greeting), "max") == rule
   expect broken_by_line(("no such request", 0), Private("fay", greeting), "max") == rule
 }
 
 test "a line of history says who saved it, and when" {
   forged = each(Event { ..greeting, user_id: "fay" }, Event { ..greeting, at: now + 1s })
-  expect broken_by_line(("1", 0), Private("fay", forged), "max")
+  expect broken_by_line(("1", 1), Private("fay", forged), "max")
     == "a line of history says who saved it, and when"
 }
 
@@ -346,8 +375,8 @@ fn by_signer(desk: Desk, before: Request, after: Request, happening: Happening) 
 fn Step.broken_by_telling(self, lines: [Happening], revision: Int) -> Text? {
   broken_by(@user_id, @role, holding(@before), db => {
     db.requests.put("1", Private("fay", @after))
-    for at, happening in lines {
-      db.history.put(("1", at), Private("fay", Event {
+    for happening in lines {
+      db.history.put(("1", db.history.size()), Private("fay", Event {
         user_id: @user_id,
         at: now,
         revision,
@@ -376,5 +405,5 @@ test "each step adds one line to the end of its history" {
     expect step.broken_by_telling([step.happening, step.happening], step.after.revision) == rule
   }
 
-  expect broken_by_line(("1", each(-1, 1)), note("Out of turn")) == rule
+  expect broken_by_line(("1", each(-1, 2)), note("Out of turn")) == rule
 }

@@ -4,6 +4,7 @@ import editing { Draft }
 import router
 import text_search
 import widgets/combobox
+import ../../share/route { route_for }
 import ../../src/books { ListedBook }
 import ../../src/request { Proposal }
 import ../../src/requests
@@ -56,7 +57,7 @@ view NewRequestForm(shelf: [ListedBook]) {
     </ProposalFields>
     <drafts.Autosave name="new request"/>
     <footer>
-      <RouteForecast departure={@draft.departure.value()}/>
+      <RouteForecast forecast={@draft.departure.value().map(it => route_for(it))}/>
       <button class="primary">"Send for approval"</button>
     </footer>
   </form>

@@ -2,7 +2,7 @@
 import editing { Draft }
 import icons { Icon }
 import ../../share/passage { Departure, Kind, Passage }
-import ../../share/route { route_for }
+import ../../share/route { Route }
 import ../../src/request { Proposal }
 import ./figures { Plate }
 import ./layout { Field }
@@ -65,10 +65,10 @@ view PassageFields(side: Str, edit passage: Draft<Passage>) {
   </div>
 }
 
-pub view RouteForecast(departure: Departure?) {
+pub view RouteForecast(forecast: Route?) {
   <p class="forecast" role="status">
     <Icon name={icons.route}/>
-    if departure.map(it => route_for(it)) is some(route) {
+    if forecast is some(route) {
       {describe_route(route.has_changed_words, route.has_changed_kind)}
     } else {
       "Fill in both passages to see who will sign."

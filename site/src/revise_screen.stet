@@ -3,7 +3,7 @@ import drafts
 import editing { Draft }
 import router
 import ../../share/passage { Departure }
-import ../../share/route { is_revised_for }
+import ../../share/route { is_revised_for, route_since }
 import ../../src/requests
 import ../../src/sheets { Sheet }
 import ./layout { Shell }
@@ -14,6 +14,7 @@ import ./request_screen { Alerts }
 view ReviseScreen(id: Text) at "/requests/{id}/revise" in Shell {
   live sheet = await Server.sheets.get(id)
   var draft = Draft.of(@sheet.proposal)
+  live forecast = @draft.departure.value().map(it => route_since(@sheet.first_original, it))
 
   <title>"Revise a request"</title>
   <hgroup>
@@ -41,7 +42,7 @@ view ReviseScreen(id: Text) at "/requests/{id}/revise" in Shell {
     }
     <drafts.Autosave name="revision"/>
     <footer>
-      <RouteForecast departure={@draft.departure.value()}/>
+      <RouteForecast forecast={@forecast}/>
       <button
         type="button"
         on.click={
