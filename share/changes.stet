@@ -35,16 +35,20 @@ fn Wording.tagged(self, tags: Map<Int, Int>) -> List<(Text, Int?)> {
 
 pub fn changes_between(original: Str, replacement: Str) -> Changes {
   (before, after) = (Wording(original), Wording(replacement))
-  plain = from_diff(before, after, diff.items(before.words, after.words))
-  if plain.moved_count() == 0 { return plain }
+  var best = from_diff(before, after, diff.items(before.words, after.words))
+  if best.moved_count() == 0 { return best }
 
   // Where a row repeats a value, the diff may keep the wrong one, which then seems to have moved.
   // So this also tries matching the columns first, by all of their words and by their headings.
   (was, now) = (before.by_column(), after.by_column())
-  by_contents = within_columns(before, after, diff.items(was, now))
-  by_headings = within_columns(before, after, diff.items(first_words(was), first_words(now)))
-  best = [plain, by_contents, by_headings].min_by(it => (it.lost_count(), it.moved_count()))
-  best else panic("there are three")
+  for columns in [diff.items(was, now), diff.items(first_words(was), first_words(now))] {
+    other = within_columns(before, after, columns)
+    if (other.lost_count(), other.moved_count()) < (best.lost_count(), best.moved_count()) {
+      best = other
+    }
+  }
+
+  best
 }
 
 fn Changes.lost_count(self) -> Int { @original.count((_, change) => change is :lost) }
