@@ -40,6 +40,7 @@
 - As few words as possible are called out as lost or added, and a word that changes its place in the order counts as both. Where a row repeats a value, columns are matched by their words or their first words, to tell which one was kept. If over 500 words are added or lost, some unchanged ones may be called out too.
 - A request that changes neither words nor kind goes straight to the manager.
 - Correcting the original counts as a revision, just as changing the replacement does. The replacement is compared both with the current original and with that of revision 1, and needs every desk that either comparison calls for.
+- While the original's words, columns or kind differ from those first submitted, the request's screen says so above the figures, and one press shows the first original. The figures still compare the current passages.
 - A request that an earlier version saved keeps its route until it's revised, so it can have callouts and still not need the editor. Any revision routes it afresh.
 - A converter may withdraw her request until it's released. It then can't be released, whatever approvals it had.
 - Nobody stands in for a signer who wrote the request. A manager's own request waits for a second manager, and a reviewer's for a second reviewer. If a book's editor asks to change its words, that waits until a manager gives the book another editor.

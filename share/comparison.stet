@@ -21,6 +21,8 @@ pub fn compare(departure: Departure) -> Comparison {
   Comparison { original, replacement }
 }
 
+pub fn without_callouts(passage: Passage) -> Figure { draw(passage, Map(), 1) }
+
 pub fn Comparison.callouts(self) -> List<Callout> { @original.callouts + @replacement.callouts }
 
 pub fn Figure.lost_or_added_count(self) -> Int {

@@ -56,6 +56,11 @@ pub fn places(text: Str) -> List<Place> {
 
 pub fn columns(text: Str) -> List<Int> { places(text).map(place => place.column) }
 
+// Whether two passages differ in more than their layout.
+pub fn Passage.differs_from(self, other: Passage) -> Bool {
+  @kind != other.kind or words(@text) != words(other.text) or columns(@text) != columns(other.text)
+}
+
 // Everything in the text but its spaces.
 pub fn tokens(text: Str) -> List<Token> {
   claim ink_in_words(result) == ink(text)

@@ -1,12 +1,15 @@
-/* The two columns share their rows, so the captions and the keys line up. */
-.plate {
+.plate, .changed-original {
   --ink: var(--foreground);
   --paper: var(--card);
+  margin-top: 1.5rem;
+  print-color-adjust: exact;
+}
+
+/* The two columns share their rows, so the captions and the keys line up. */
+.plate {
   display: grid;
   grid-template-columns: repeat(auto-fit, minmax(min(var(--figure-width, 22rem), 100%), 1fr));
   gap: 1.25rem 2rem;
-  margin-top: 1.5rem;
-  print-color-adjust: exact;
 }
 .column { display: grid; grid-row: span 2; grid-template-rows: subgrid; grid-template-columns: minmax(0, 1fr) }
 .lost { --mark: var(--destructive); --wash: var(--destructive-soft) }

@@ -1,6 +1,6 @@
 // Two passages as numbered figures in a workshop manual. Each change has a balloon on a leader
 // line, and an entry in the key under its figure.
-import ../../share/comparison { Callout, Figure, Span, compare }
+import ../../share/comparison { Callout, Figure, Span, compare, without_callouts }
 import ../../share/passage { Departure, Passage }
 
 pub view Plate(
@@ -25,6 +25,34 @@ pub view Plate(
       number={first_number + 1}
       caption={second_caption}
     />
+  </div>
+}
+
+// Tells a reviewer that the figures don't start from the original that was first submitted.
+pub view ChangedOriginal(first: Passage, current: Passage) {
+  var is_shown = false
+
+  if not current.differs_from(first) { return }
+  <div class="changed-original stack">
+    <div class="alert warning row">
+      <strong>"The original was changed after this request was first submitted."</strong>
+      <button
+        type="button"
+        class="small end screen-only"
+        aria-expanded={@is_shown}
+        on.click={@is_shown = not @is_shown}
+      >
+        if @is_shown { "Hide the first original" } else { "Show the first original" }
+      </button>
+    </div>
+    if @is_shown {
+      <figure>
+        <div class="drawing kind-{first.kind.name}" dir="auto">
+          <Drawing figure={without_callouts(first)} lit={none}/>
+        </div>
+        <figcaption>"The original as first submitted: {first.kind.label.lower_ascii()}"</figcaption>
+      </figure>
+    }
   </div>
 }
 

@@ -4,7 +4,7 @@ import icons { Icon }
 import ../../share/passage { Departure, Kind, Passage }
 import ../../share/route { Route }
 import ../../src/request { Proposal }
-import ./figures { Plate }
+import ./figures { ChangedOriginal, Plate }
 import ./layout { Field }
 
 pub view ProposalFields(edit proposal: Draft<Proposal>, children: view()) {
@@ -83,11 +83,14 @@ table describe_route(has_changed_words: Bool, has_changed_kind: Bool) -> Str {
   false | false => "Same words, same kind: only production signs."
 }
 
-pub view Preview(departure: Departure?) {
+pub view Preview(departure: Departure?, first_original: Passage? = none) {
   shown = departure else return
 
   <section>
     <h2>"What reviewers will see"</h2>
+    if first_original is some(first) {
+      <ChangedOriginal first={first} current={shown.original}/>
+    }
     <Plate first={shown.original} second={shown.replacement}/>
   </section>
 }

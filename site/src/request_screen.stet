@@ -6,7 +6,7 @@ import widgets/toasts
 import ../../src/history
 import ../../src/requests
 import ../../src/sheets { Sheet }
-import ./figures { Plate }
+import ./figures { ChangedOriginal, Plate }
 import ./history_views { History, SinceRevision }
 import ./layout { Shell }
 import ./sign_offs { SignOffs }
@@ -42,6 +42,7 @@ view Figures(sheet: Sheet) {
       </label>
     }
   </div>
+  <ChangedOriginal first={sheet.first_original} current={sheet.proposal.departure.original}/>
   if @since is some(revision) {
     <SinceRevision sheet={sheet} revision={revision}/>
   } else {

@@ -55,7 +55,7 @@ view ReviseScreen(id: Text) at "/requests/{id}/revise" in Shell {
       <button class="primary" disabled={not @sheet.may_change}>"Save revision"</button>
     </footer>
   </form>
-  <Preview departure={@draft.departure.value()}/>
+  <Preview departure={@draft.departure.value()} first_original={@sheet.first_original}/>
 }
 
 view Consequences(sheet: Sheet, revised: Departure) {
