@@ -93,7 +93,9 @@ fn count_line(figure: Figure, change: Str) -> Text {
 view KeyEntry(callout: Callout) {
   <span class="balloon">"{callout.number}"</span>
   <q>{callout.text}</q>
-  if callout.change is :moved(from, to) { <small>"moved from column {from} to column {to}"</small> }
+  if callout.change is :moved(from, to) {
+    <small class="move">"moved from column {from} to column {to}"</small>
+  }
   if callout.has_footnote_mark() { <small class="badge warning">"Footnote"</small> }
 }
 
