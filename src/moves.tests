@@ -67,3 +67,23 @@ test "taking the cells away, or typing them as tabs, moves nothing" with test_ta
     }
   })
 }
+
+test "the form warns of cancelling an approval that stood while the editor wasn't needed"
+    with test_tabs {
+  play(() => {
+    house = open_house()
+    id = house.submit_both(adult, child)
+    house.approve(id, [:editor])
+    tab = house.fay.open_tab("/requests/{id}/revise")
+    tab.type("Replacement text", flat.text)
+    expect tab.texts(css(".alert")) == ["Ed's approval of the words will stand."]
+    tab.click("Save revision")
+    expect house.standings(id) == [:not_needed, :not_needed, :waiting]
+
+    tab.click("Revise")
+    tab.type("Replacement text", child.text)
+    expect tab.texts(css(".alert")) == ["Saving will cancel Ed's approval of the words."]
+    tab.click("Save revision")
+    expect house.standings(id) == [:cancelled, :not_needed, :not_yet]
+  })
+}

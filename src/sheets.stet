@@ -1,7 +1,7 @@
 // A request's sheet, which is all that its screen shows.
 import server/backend { User }
 import ../share/passage { Passage }
-import ../share/route { Desk }
+import ../share/route { Desk, Route }
 import ../share/status { Stage, Standing }
 import ./access { Caller, Found }
 import ./account { name_of }
@@ -17,6 +17,7 @@ pub data Sheet {
   is_by_its_editor: Bool,
   proposal: Proposal,
   first_original: Passage,
+  route: Route,
   revision: Int,
   stage: Stage,
   stops: List<Stop>,
@@ -29,6 +30,7 @@ pub data Stop {
   signer_name: Text?,
   signed_revision: Int?,
   note: Text?,
+  has_approval: Bool,  // An approval can stand while its desk is off the route.
   may_approve: Bool,
   may_send_back: Bool,
   is_barred_as_author: Bool,
@@ -65,6 +67,7 @@ export query get(user: User, db: State, id: Text) -> Sheet {
     is_by_its_editor: found.author_id == found.book.editor_id,
     proposal: found.request.proposal,
     first_original: caller.first_original(db, found),
+    route: found.request.route,
     revision: found.request.revision,
     stage: progress.stage(found.request),
     stops: Desk.all.map(desk => stop_at(db, caller, found, desk)),
@@ -81,6 +84,7 @@ fn stop_at(db: State, caller: Caller, found: Found, desk: Desk) -> Stop {
     signer_name: verdict.signature().map(signature => name_of(db, signature.signer_id)),
     signed_revision: verdict.signature()?.revision,
     note: if verdict is :sent_back(_, note) { note } else { none },
+    has_approval: verdict is :approved(_),
     may_approve: may_sign and is_due and slip.standing is :waiting | :cancelled | :sent_back,
     may_send_back: may_sign and slip.standing is :waiting | :not_yet | :cancelled | :approved,
     is_barred_as_author: caller.is_barred_as_author(desk, found),

@@ -3,7 +3,8 @@ import drafts
 import editing { Draft }
 import router
 import ../../share/passage { Departure }
-import ../../share/route { is_revised_for, route_since }
+import ../../share/route { Route, is_revised_for, route_since }
+import ../../src/request { Proposal }
 import ../../src/requests
 import ../../src/sheets { Sheet }
 import ./layout { Shell }
@@ -14,7 +15,7 @@ import ./request_screen { Alerts }
 view ReviseScreen(id: Text) at "/requests/{id}/revise" in Shell {
   live sheet = await Server.sheets.get(id)
   var draft = Draft.of(@sheet.proposal)
-  live forecast = @draft.departure.value().map(it => route_since(@sheet.first_original, it))
+  live forecast = route_if_saved(@sheet, @draft.value(), @draft.departure.value())
 
   <title>"Revise a request"</title>
   <hgroup>
@@ -58,9 +59,15 @@ view ReviseScreen(id: Text) at "/requests/{id}/revise" in Shell {
   <Preview departure={@draft.departure.value()} first_original={@sheet.first_original}/>
 }
 
+// Saving with no change makes no revision, so it keeps a route that an earlier version chose.
+fn route_if_saved(sheet: Sheet, proposal: Proposal?, departure: Departure?) -> Route? {
+  if proposal == sheet.proposal { return sheet.route }
+  route_since(sheet.first_original, try departure)
+}
+
 view Consequences(sheet: Sheet, revised: Departure) {
   for stop in sheet.stops key stop.slip.desk {
-    if stop.slip.standing is :approved and stop.signer_name is some(name) {
+    if stop.has_approval and stop.signer_name is some(name) {
       part = if stop.slip.desk is :editor { "words" } else { "kind" }
       if is_revised_for(stop.slip.desk, sheet.proposal.departure, revised) {
         <p class="alert warning">"Saving will cancel {name}'s approval of the {part}."</p>
