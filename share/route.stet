@@ -14,7 +14,9 @@ pub data Route { has_changed_words: Bool, has_changed_kind: Bool }
 pub fn route_for(departure: Departure) -> Route {
   claim result.needs(:editor)
     == (words(departure.original.text) != words(departure.replacement.text)
-      or moves_a_word(departure.original.text, departure.replacement.text))
+      or (not columns(departure.original.text).is_empty()
+        and not columns(departure.replacement.text).is_empty()
+        and columns(departure.original.text) != columns(departure.replacement.text)))
   claim result.needs(:accessibility) == (departure.original.kind != departure.replacement.kind)
 
   // However text divides into words, no letter, digit or mark is changed without the editor.

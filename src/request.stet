@@ -120,11 +120,22 @@ pub fn Request.revise(edit self, proposal: Proposal, first_original: Passage, no
   spec keeps_kinds = both_kinds(proposal.departure) == both_kinds(old @proposal.departure)
   claim succeeds == old @is_open()
   claim if succeeds {
+    identical(@proposal, proposal) and @route == route_since(first_original, proposal.departure)
+  }
+
+  claim if succeeds {
     (@editor is :approved(_)) == (old @editor is :approved(_) and keeps_words)
   }
 
   claim if succeeds {
     (@accessibility is :approved(_)) == (old @accessibility is :approved(_) and keeps_kinds)
+  }
+
+  // Revising only a kind leaves the editor's approval standing, whatever the columns.
+  claim if old @editor is :approved(_)
+      and proposal.departure.original.text == old @proposal.departure.original.text
+      and proposal.departure.replacement.text == old @proposal.departure.replacement.text {
+    @editor == old @editor
   }
 
   @check_open()
@@ -171,28 +182,52 @@ pub fn Request.withdraw(edit self) {
 pub fn releases_nothing_unseen(shown: Proposal, revisions: [Proposal], now: Moment) -> Bool {
   claim result
 
-  Departure { original: first, replacement: seen } = shown.departure
-  var request = Request("book", shown, now)
+  (first, seen) = (shown.departure.original, Reading(shown.departure.replacement))
+  var request = Request("book", shown, now), latest = seen
   request.approve(:editor, "editor", now) catch _ {}  // Either desk may be off the route.
   request.approve(:accessibility, "reviewer", now) catch _ {}
   for proposal in revisions {
+    invariant request.route == route_since(first, request.proposal.departure)
+    invariant latest.kind == request.proposal.departure.replacement.kind
+    invariant latest.words == words(request.proposal.departure.replacement.text)
+    invariant latest.columns == columns(request.proposal.departure.replacement.text)
+    invariant if request.editor is :approved(_) { latest.has_nothing_new_since(seen) }
+    invariant if request.accessibility is :approved(_) { latest.kind == seen.kind }
+
     request.revise(proposal, first, now) catch _ { return true }
+    latest = Reading(request.proposal.departure.replacement)
   }
 
+  departure = copy request.proposal.departure
+  (printed, current) = (Reading(first), Reading(departure.original))
+  spec first_route = route_for(Departure { ..departure, original: first })
+  prove request.route.needs(:editor) or not first_route.needs(:editor)
+  prove request.route.needs(:accessibility) or not first_route.needs(:accessibility)
+  prove request.route.has_changed_kind or latest.kind == printed.kind
+  prove request.route.has_changed_kind or latest.kind == current.kind
+  prove request.route.has_changed_words or latest.is_worded_as(printed)
+  prove request.route.has_changed_words or latest.is_worded_as(current)
   request.approve(:production, "manager", now) catch _ { return true }
-  Departure { original, replacement: released } = request.proposal.departure
-  is_printed_or_seen(released, first, seen) and is_printed_or_seen(released, original, seen)
+  latest.is_printed_or_seen(printed, seen) and latest.is_printed_or_seen(current, seen)
 }
 
-fn is_printed_or_seen(released: Passage, printed: Passage, seen: Passage) -> Bool {
-  (reads_as(released, printed)
-      or reads_as(released, seen)
-      or (words(released.text) == words(printed.text) and columns(printed.text).is_empty()))
-    and (released.kind == printed.kind or released.kind == seen.kind)
+// What a reader takes from a passage.
+data Reading { kind: passage.Kind, words: List<Text>, columns: List<Int> }
+
+fn Reading.new(of: Passage) -> Reading {
+  Reading { kind: of.kind, words: words(of.text), columns: columns(of.text) }
 }
 
-// It has the other's words, and has none in a column where the other doesn't.
-fn reads_as(one: Passage, other: Passage) -> Bool {
-  words(one.text) == words(other.text)
-    and (columns(one.text).is_empty() or columns(one.text) == columns(other.text))
+fn Reading.is_printed_or_seen(self, printed: Reading, seen: Reading) -> Bool {
+  (@is_worded_as(printed) or @has_nothing_new_since(seen))
+    and (@kind == printed.kind or @kind == seen.kind)
+}
+
+fn Reading.is_worded_as(self, printed: Reading) -> Bool {
+  @words == printed.words
+    and (@columns.is_empty() or printed.columns.is_empty() or @columns == printed.columns)
+}
+
+fn Reading.has_nothing_new_since(self, seen: Reading) -> Bool {
+  @words == seen.words and (@columns.is_empty() or @columns == seen.columns)
 }
