@@ -76,7 +76,9 @@ def run():
 
     most_bytes = [proposal("𝔞" * 10_000, letter * 10_000) for letter in "𝔟𝔠"]
     most_words = [proposal(".," * 5_000, marks * 5_000) for marks in (",!", "?.")]
-    for first, second in (most_bytes, most_words):
+    # Only the first original's columns call for the editor here.
+    most_columns = [proposal(cell * 5_000, "|𝔞" * 5_000) for cell in ("𝔞|", "|𝔞")]
+    for first, second in (most_bytes, most_words, most_columns):
         request_id = converter.call("requests/submit", book_id=book_id, proposal=first)
         converter.call("requests/revise", id=request_id, change={"was": first, "now": second})
         approve(editor, request_id)
