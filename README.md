@@ -1,6 +1,6 @@
 # Print Departure Approvals
 
-When a printed table or sidebar won't survive on a small screen, an ebook converter asks here to rework it. The server compares her replacement with the original. Changed words go to the book's editor, a changed kind goes to an accessibility reviewer, and a production manager signs last. Reviewers see the two versions as numbered figures, with a callout on every word added or lost. NOTES.md has the rules and the open questions.
+When a printed table or sidebar won't survive on a small screen, an ebook converter asks here to rework it. The server compares her replacement with the original, and with the one that she first submitted if she has corrected it. Words that change, or move to another column, go to the book's editor, a changed kind goes to an accessibility reviewer, and a production manager signs last. Reviewers see the two versions as numbered figures, with a callout on every word added or lost, and on words that moved. NOTES.md has the rules and the open questions.
 
     ADMIN_NAME="Mara Quill" ADMIN_EMAIL=mara@example.com ADMIN_PASSWORD='choose a long one' stet run
 
@@ -10,11 +10,11 @@ Open http://127.0.0.1:8080 and sign in as that first production manager. Then ei
 `stet prove` shows all that's in this section, for calls that don't panic or run out of memory. It takes Stet's word for the store and for who is signed in.
 
 **Every change that the server can save** follows these rules, and is also checked against them as it runs (src/state.stet). They cover the samples, and any route that's added later. They don't go back over rows that an earlier version saved.
-- When its passages are written, a request is routed to the editor exactly if its words changed, and to the accessibility reviewer exactly if its kind did.
+- When it's submitted or revised, a request is routed to the editor exactly if its words changed or moved to another column, and to the accessibility reviewer exactly if its kind changed. A change counts against either the current original or the one in the first line of its history. Nothing else alters a route.
 - Only the book's editor signs for the words, only an accessibility reviewer for the kind, and only a manager releases, each in their own name.
 - Any change to a proposal gets the next revision number, and a new signature bears the current one.
 - No account approves, sends back or releases its own request.
-- Revising the words cancels the editor's approval, revising the kind cancels the accessibility approval, and each leaves the other standing.
+- Revising the words, or putting one in a new column, cancels the editor's approval. Revising the kind cancels the accessibility approval, and each leaves the other standing.
 - A sending back lasts until the request is revised, or that desk signs again.
 - A release has every approval that it needs. A released or withdrawn request never changes, and nor does its history.
 - Only its author makes, revises or withdraws a request. It stays with its book, and neither is ever removed.
@@ -33,7 +33,9 @@ Open http://127.0.0.1:8080 and sign in as that first production manager. Then ei
 - Their lists have only their own requests, and the count for the tray that's shown is the length of its list.
 - No code can look inside a saved request or its history without passing that test of who is asking, apart from the rules above.
 
-**Dividing text into words loses nothing** but spaces, `|`, `•`, hyphens and byte order marks, and keeps the rest in order (share/passage.stet). So no other character can be added, lost or moved past another without the editor. That says nothing of which cell a word is in.
+**No run of revisions after the approvals gets anything unseen released** (src/request.stet). If the replacement's words or kind differ from either original's, they're the ones that were approved, and a moved word is in the column where the editor approved it. That's proved for one round of approvals. Runs with several rounds, or with sendings back, are tested.
+
+**Dividing text into words loses nothing** but spaces, `|`, `•`, hyphens and byte order marks, and keeps the rest in order (share/passage.stet). So no other character can be added, lost or moved past another without the editor. Finding each word's column is only tested.
 
 **A request's history is read at most 100 lines at a time,** however long it grows (src/access.stet).
 
@@ -42,8 +44,9 @@ Open http://127.0.0.1:8080 and sign in as that first production manager. Then ei
 - Only a manager invites people, gives out roles or disables an account.
 
 ## What's only tested
-- Where one word ends and the next begins, and that a hyphen or a `•` is kept unless it's a bullet. Every rule about words rests on that, so it's compared with a plain version, and tried on signs and ticks in ten layouts.
-- That each figure shows all of its passage, and calls out just the words that were added or lost. A table of up to 40 columns fits a printed sheet.
+- Where one word ends and the next begins, which column each is in, and that a hyphen or a `•` is kept unless it's a bullet. Every rule about words rests on that, so it's compared with a plain version, and tried on signs and ticks in ten layouts.
+- That each figure shows all of its passage, and calls out just the words that were added, lost or moved, apart from a column that shifts whole while others are lost or added. A table of up to 40 columns fits a printed sheet.
+- That the form forecasts the route and the cancelled approvals, and that a request's screen tells of a changed original and shows the first.
 - That the page sends back the revision that its signer was looking at.
 - The rest of a freelancer's privacy: that another's lines of history change no reply, and that another's requests don't change the other counts, the order and details of their lists, or the replies to their own changes. Nothing checks how long a reply takes, and a list takes longer as the house has more requests.
 - That a list leaves out no request that belongs in it, that all of a history can be read, and that a note added to the history is saved as it was typed.
@@ -55,12 +58,13 @@ Run `stet test --scripts`, which needs Node 22.15 or later, Python 3.9 or later,
 ## Limits
 - There's no quota, and nothing is ever deleted. Every account is invited, and a manager can disable one that saves too much.
 - Disable the sample accounts before real work. They're ordinary accounts, and whoever loaded them knows their password.
-- A `|` is never a word, even in `|x|`, so losing one isn't a change of words.
+- A `|` is never a word, even in `|x|`, so losing one goes to the editor only if that moves a word to another column.
+- A request that an earlier version saved keeps its route until it's revised, and keeps the approvals that it had. NOTES.md says what that can let through.
 - The app trusts a converter to copy the original faithfully, since it never sees the printed page.
 - It also trusts managers, who give out roles and can demote or disable each other. One could invite a second account of their own, and sign with that.
 
 ## Finding your way
-- share/ divides passages into words, chooses the route and lays out the figures, for both the server and the page.
+- share/ divides passages into words and columns, chooses the route and lays out the figures, for both the server and the page.
 - src/ is the server. Start at request.stet, and go on to access.stet, state.stet, request_rules.stet and history_rules.stet. promises.stet and privacy.stet have only proofs.
 - site/src/ is the page, with a file for each screen.
 
