@@ -1,7 +1,8 @@
 # Notes
 
 ## Open questions for the owner
-- **Should open requests that an earlier version saved be checked again?** Each keeps its route until it's revised, as you asked, and it keeps its approvals too. So one whose word had already moved, or whose original had already been rewritten, can still be released, in spite of rules 13 and 14. Its screen shows the move or the changed original. A manager can send it back, and any revision routes it afresh. But if the editor approved before the word moved, her approval stands until she sends it back, or the words or columns are revised again.
+- **Is `Nuts:•;` all right for a drafted tick?** In `Nuts: •;` the tick counts as a bullet, so the callouts would call it lost, and deleting it later wouldn't cancel the editor's approval. What counts as a word had to stay, so a draft closes up that space.
+- **Should a numbered list number only the lines that open with a bullet?** The ticket says so only of a list's bullets, so a numbered list's figure still numbers every line, even a footnote.
 
 ## Rules that always hold
 1. The server chooses the route. Changed or moved words go to the book's editor, a changed kind goes to an accessibility reviewer, and a production manager always signs last.
@@ -18,6 +19,9 @@
 12. A sending back lasts until the request is revised, or that desk signs again.
 13. No request is released with a word moved to another column unless the editor approved it in that column, however many revisions it took to move it.
 14. Editing the original never spares a replacement a reviewer that it needs against the original first submitted.
+15. The cell check never says that all cells match if a word was lost, added, changed, or put under another row or heading, apart from labels and their separators. That includes the first original, if it can be checked.
+16. A draft keeps every cell's words, even a tick or a minus, and has no findings against its table but an empty column's heading. Otherwise it's refused.
+17. The cell check only informs. It alters no route, approval or callout, so even a perfect draft goes to the editor.
 
 | Who | Sees | Does, besides making requests and adding notes |
 |-|-|-|
@@ -41,7 +45,7 @@
 - A request that changes neither words nor kind goes straight to the manager.
 - Correcting the original counts as a revision, just as changing the replacement does. The replacement is compared both with the current original and with that of revision 1, and needs every desk that either comparison calls for.
 - While the original's words, columns or kind differ from those first submitted, the request's screen says so above the figures, and one press shows the first original. The figures still compare the current passages.
-- A request that an earlier version saved keeps its route until it's revised, so it can have callouts and still not need the editor. Any revision routes it afresh.
+- A request that an earlier version saved keeps its route and its approvals until it's revised, in spite of rules 13 and 14, so it can have callouts and still not need the editor. Any revision routes it afresh. If the editor approved before a word moved, her approval stands until she sends it back, or the words or columns are revised again.
 - A converter may withdraw her request until it's released. It then can't be released, whatever approvals it had.
 - Nobody stands in for a signer who wrote the request. A manager's own request waits for a second manager, and a reviewer's for a second reviewer. If a book's editor asks to change its words, that waits until a manager gives the book another editor.
 - A cancelled approval stays cancelled, even if a later revision puts the old words or kind back.
@@ -55,5 +59,25 @@
 - The samples can be loaded only while there are no books, and can't be removed. Their accounts are ordinary accounts, which can sign real requests.
 - Freelancers see every book's title and editor.
 - There's no quota, since every account is invited and can be disabled.
+- Where only some of a list's lines open with a bullet, its figure bullets only those.
 - A wide table scrolls on a screen. On paper it gets smaller type, and its words may be broken.
 - A passage has up to 10,000 characters. No two books have the same title.
+
+### Drafting a list
+- A table's first row of cells has its headings, and later ones are its rows. Any other line is plain. Blank lines and empty rows are ignored.
+- While the original's kind is Table, both forms offer **Draft a list**. It fills in the replacement's text and kind, asks first if there's text to overwrite, and saves nothing. A refusal gives its reason and changes nothing.
+- Each row becomes a line such as `• Flour: Rye; Water: 850 g`, with no semicolon after a cell's full stop. An empty cell is left out with its heading, a first column with no heading has no label, and plain lines are copied in place.
+- If a cell's `•` would count as a bullet, the draft leaves out the space before each `•` in that row.
+
+### The cell check
+- When a table becomes a list or a numbered list, the check is above the figures on the request's screen, on paper and in the form's preview. It says that all cells match, or lists its findings in the table's order.
+- A label is a heading's words and then a colon, taking the longest heading that fits. Its value runs to the next label or the line's end. Labels may come in any order, and words before the first are the first column's value. A copy of one of the table's plain lines has no labels.
+- A value matches if it has exactly its cell's words, with or without one more `.`, `,` or `;` at the end. Anything else, including a value that's missing, repeated or given for an empty cell, is one finding. A label with nothing after it matches an empty cell.
+- A `•` in a value is a word, as it is in a cell, unless it only parts that value from the next label.
+- A finding about a cell gives the row's first cell that isn't empty, the heading and both wordings.
+- A plain line must match word for word.
+- Lines are paired in order: by their first cells where those agree, and in turn between such pairs. Where first cells repeat, lines that agree throughout are paired first. A line left over is one finding, lost or added.
+- A heading that's never used as a label is one finding, listed last.
+- A finding that loses or gains a footnote mark is tagged Footnote. Here that includes a superscript numeral that opens one of the table's plain lines.
+- If the original first submitted is a table that gives other findings, those are shown under their own title, even if the current original is no longer a table or can't be checked. If only the first can't be checked, the check says why.
+- The editor's **Send back** starts her note with the findings against both originals: each whole one that still fits, and a count of the rest. The other desks' notes start empty.
