@@ -8,8 +8,9 @@ pub data Callout { key number: Int, change: Change, text: Text, word_count: Int 
 // A run of text within one cell. All of it is under the same callout, or under none.
 pub data Span { text: Text, follows_space: Bool, callout: Callout? }
 
-// Only a table's lines have more than one cell.
-pub data Line { cells: List<List<Span>> }
+// Only a table's lines have more than one cell, and only a list's have a bullet apart from their
+// spans.
+pub data Line { cells: List<List<Span>> = [], has_bullet: Bool = false }
 
 pub data Figure { kind: Kind, lines: List<Line>, callouts: List<Callout> }
 pub data Comparison { original: Figure, replacement: Figure }
@@ -41,18 +42,18 @@ data Run { tokens: List<Token>, change: Change? }
 // `changed` has the words to call out, by their positions.
 fn draw(passage: Passage, changed: Map<Int, Change>, first_number: Int) -> Figure {
   var figure = Figure { kind: passage.kind, lines: [], callouts: [] }
-  var cells = List<List<Span>>(), spans = List<Span>()
+  var line = Line {}, spans = List<Span>()
   for run in runs(passage.text, changed) {
     match (run.tokens[0].kind, passage.kind) {
-      (:line_break, _) => figure.add_line(replace(edit cells, []), replace(edit spans, []))
-      (:bar | :tab, :table) => cells.push(replace(edit spans, []))
+      (:line_break, _) => figure.add_line(replace(edit line, Line {}), replace(edit spans, []))
+      (:bar | :tab, :table) => line.cells.push(replace(edit spans, []))
       (:tab, _) => {}
-      (:bullet, :list | :numbered_list) if spans.is_empty() => {}  // The list draws its own.
+      (:bullet, :list | :numbered_list) if spans.is_empty() => line.has_bullet = true
       else => spans.push(figure.span_for(run, first_number))
     }
   }
 
-  figure.add_line(cells, spans)
+  figure.add_line(line, spans)
   figure
 }
 
@@ -75,9 +76,9 @@ fn runs(text: Str, changed: Map<Int, Change>) -> List<Run> {
 }
 
 // A blank line isn't drawn.
-fn Figure.add_line(edit self, take cells: List<List<Span>>, take last_cell: List<Span>) {
-  if cells.is_empty() and last_cell.is_empty() { return }
-  @lines.push(Line { cells: cells + [last_cell] })
+fn Figure.add_line(edit self, take line: Line, take last_cell: List<Span>) {
+  if line.cells.is_empty() and last_cell.is_empty() { return }
+  @lines.push(Line { ..line, cells: line.cells + [last_cell] })
 }
 
 // This adds the run's callout, if it needs one.

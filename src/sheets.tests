@@ -43,6 +43,21 @@ test "each kind of figure draws every word and its callouts" {
   })
 }
 
+test "a list's figure bullets just the lines that open with a bullet, or all if none does" {
+  play(() => {
+    house = open_house()
+    some_bullets: PassageText = "Rye\n• 300\n\n\t- g*\nSalt • 9\n•\tg"
+    tab = house.ed.open_tab("/requests/{house.submit(:list, some_bullets)}")
+    expect tab.texts(css(".added .drawing > *")) == ["Rye", "300 g*", "Salt • 9", "g"]
+    expect tab.texts(css(".added .drawing li")) == ["300", "g*", "g"]
+
+    tab.visit("/requests/{house.submit(:list, same_words)}")
+    expect tab.texts(css(".added .drawing li")) == ["Rye 300 g*", "Salt 9 g"]
+    tab.visit("/requests/{house.submit(:numbered_list, some_bullets)}")
+    expect tab.count(css(".added .drawing li")) == 5
+  })
+}
+
 test "a change of kind alone has no callouts" {
   play(() => {
     house = open_house()

@@ -30,7 +30,7 @@ figcaption b { margin-inline-end: 0.3rem; font-style: normal; letter-spacing: 0.
   font: 1.0625rem / 1.6 var(--font-book);
   overflow-wrap: break-word;
 }
-.drawing p + p, .drawing li + li { margin-top: 0.4rem }
+.drawing > * + *, .drawing li + li { margin-top: 0.4rem }
 .drawing ul { padding-inline-start: 1.25rem; list-style: disc }
 .drawing ol { padding-inline-start: 1.5rem; list-style: decimal }
 .drawing table { display: table; width: 100%; border-block: 1.5px solid var(--ink); border-collapse: collapse; font: inherit }

@@ -1,6 +1,6 @@
 // Two passages as numbered figures in a workshop manual. Each change has a balloon on a leader
 // line, and an entry in the key under its figure.
-import ../../share/comparison { Callout, Figure, Span, compare, without_callouts }
+import ../../share/comparison { Callout, Figure, Line, Span, compare, without_callouts }
 import ../../share/passage { Departure, Passage }
 
 pub view Plate(
@@ -118,19 +118,33 @@ view Drawing(figure: Figure, lit: Int?) {
         </tbody>
       </table>
     }
-    :list => <ul><Items figure={figure} lit={lit}/></ul>
-    :numbered_list => <ol><Items figure={figure} lit={lit}/></ol>
-    else => {
-      for row, line in figure.lines key row {
-        <p><Words spans={line.cells[0]} lit={lit}/></p>
-      }
+    :list => <Bulleted lines={figure.lines} lit={lit}/>
+    :numbered_list => <ol><Items lines={figure.lines} lit={lit}/></ol>
+    else => <Paragraphs lines={figure.lines} lit={lit}/>
+  }
+}
+
+// Where only some lines open with a bullet, the others are a title or a footnote, and not items.
+view Bulleted(lines: [Line], lit: Int?) {
+  runs = lines.chunks_by(line => line.has_bullet)
+  for at, run in runs key at {
+    if runs.size == 1 or run[0].has_bullet {
+      <ul><Items lines={run} lit={lit}/></ul>
+    } else {
+      <Paragraphs lines={run} lit={lit}/>
     }
   }
 }
 
-view Items(figure: Figure, lit: Int?) {
-  for row, line in figure.lines key row {
+view Items(lines: [Line], lit: Int?) {
+  for row, line in lines key row {
     <li><Words spans={line.cells[0]} lit={lit}/></li>
+  }
+}
+
+view Paragraphs(lines: [Line], lit: Int?) {
+  for row, line in lines key row {
+    <p><Words spans={line.cells[0]} lit={lit}/></p>
   }
 }
 
