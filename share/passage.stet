@@ -80,7 +80,7 @@ pub fn tokens(text: Str) -> List<Token> {
   found
 }
 
-fn line_tokens(line: Str) -> List<Token> {
+pub fn line_tokens(line: Str) -> List<Token> {
   claim ink_in_words(result) == ink(line)
 
   var found = List<Token>(), word = "", follows_space = false
@@ -135,7 +135,7 @@ fn mark_bullets(line: [Token]) -> List<Token> {
 }
 
 // Tabs that open a line are only an indent.
-fn is_row_of_cells(line: [Token]) -> Bool {
+pub fn is_row_of_cells(line: [Token]) -> Bool {
   start = line.find_where(token => token.kind is not :tab) else return false
   line[body_start(line, start)..].any(token => token.kind is :bar | :tab)
 }
