@@ -8,6 +8,9 @@ pub data Value { column: Int, is_labelled: Bool, phrase: Phrase }
 // `is_plain` says that the line copies one of the table's plain lines.
 pub data Item { line: Phrase, is_plain: Bool, values: List<Value> }
 
+// One of these may close a value.
+pub fn is_separator(word: Str) -> Bool { word is "." | "," | ";" }
+
 // Blank lines are left out.
 pub fn read_items(grid: Grid, text: Str) -> List<Item> {
   plain_lines = Set.of(grid.lines.filter_map(line => plain_words(line)))
