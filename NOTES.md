@@ -79,5 +79,5 @@
 - Lines are paired in order: by their first cells where those agree, and in turn between such pairs. Where first cells repeat, lines that agree throughout are paired first. A line left over is one finding, lost or added.
 - A heading that's never used as a label is one finding, listed last.
 - A finding that loses or gains a footnote mark is tagged Footnote. Here that includes a superscript numeral that opens one of the table's plain lines.
-- If the original first submitted is a table that gives other findings, those are shown under their own title, even if the current original is no longer a table or can't be checked. If only the first can't be checked, the check says why.
+- If the original first submitted is a table that gives other findings, those are shown under their own title, even if the current original is no longer a table or can't be checked. If only the first can't be checked, the check says why. All cells can then still match, unless the reason is that none of its headings is a label.
 - The editor's **Send back** starts her note with the findings against both originals: each whole one that still fits, and a count of the rest. The other desks' notes start empty.

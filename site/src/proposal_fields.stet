@@ -4,6 +4,7 @@ import icons { Icon }
 import ../../share/passage { Departure, Kind, Passage }
 import ../../share/route { Route }
 import ../../src/request { Proposal }
+import ./cell_check_view { CellCheckView }
 import ./figures { ChangedOriginal, Plate }
 import ./layout { Field }
 
@@ -91,6 +92,7 @@ pub view Preview(departure: Departure?, first_original: Passage? = none) {
     if first_original is some(first) {
       <ChangedOriginal first={first} current={shown.original}/>
     }
+    <CellCheckView first_original={first_original else shown.original} departure={shown}/>
     <Plate first={shown.original} second={shown.replacement}/>
   </section>
 }

@@ -6,6 +6,7 @@ import widgets/toasts
 import ../../src/history
 import ../../src/requests
 import ../../src/sheets { Sheet }
+import ./cell_check_view { CellCheckView }
 import ./figures { ChangedOriginal, Plate }
 import ./history_views { History, SinceRevision }
 import ./layout { Shell }
@@ -43,6 +44,7 @@ view Figures(sheet: Sheet) {
     }
   </div>
   <ChangedOriginal first={sheet.first_original} current={sheet.proposal.departure.original}/>
+  <CellCheckView first_original={sheet.first_original} departure={sheet.proposal.departure}/>
   if @since is some(revision) {
     <SinceRevision sheet={sheet} revision={revision}/>
   } else {

@@ -1,0 +1,119 @@
+// Scenes in which a list is checked against its table.
+import test_tabs { BrowserTab, css }
+import server/scenarios
+import ../share/cell_check { passage_of }
+import ../share/findings { bread_list, bread_with_slips }
+import ../share/grid { bread, doses }
+import ./house { House, open_house }
+import ./main { play }
+
+with scenarios, test_tabs
+
+fn submit_list(house: House, printed: Str, list: Str) -> Text {
+  house.submit_both(passage_of(:table, printed), passage_of(:list, list))
+}
+
+// The verdict, and then each title, finding and tag.
+pub fn check_on(tab: BrowserTab) -> List<Text> { tab.texts(css(".cell-check :is(p, h3, li > *)")) }
+
+test "a faithful list is said to match, and still needs both reviewers" {
+  play(() => {
+    house = open_house()
+    id = submit_list(house, bread, bread_list)
+    tab = house.ed.open_tab("/requests/{id}")
+    expect check_on(tab) == ["All cells match."] and tab.count(css(".cell-check ~ .plate")) == 1
+    expect tab.count(css(".added .drawing li")) == 3
+    expect house.standings(id) == [:waiting, :waiting, :not_yet]
+  })
+}
+
+test "the findings are listed above the figures, and the editor can still approve" {
+  play(() => {
+    house = open_house()
+    id = submit_list(house, bread, bread_with_slips)
+    tab = house.ed.open_tab("/requests/{id}")
+    expect check_on(tab) == [
+      "3 findings:",
+      "In row “Wholemeal¹”, under “Flour”, “Wholemeal¹” became “Wholemeal”.",
+      "Footnote",
+      "In row “Rye”, under “Water”, “850 g” became “580 g”.",
+      "The line “¹ Stoneground.” is lost.",
+      "Footnote",
+    ]
+    tab.click("Approve the words")
+    expect house.standings(id) == [:approved, :waiting, :not_yet]
+  })
+}
+
+test "a slip that's copied into the original is shown against the first, in the form too" {
+  play(() => {
+    house = open_house()
+    id = submit_list(house, bread, bread_list.replace("850", "580"))
+    slip = "In row “Rye”, under “Water”, “850 g” became “580 g”."
+    tab = house.fay.open_tab("/requests/{id}/revise")
+    expect check_on(tab) == ["1 finding:", slip]
+
+    tab.type("Original text", bread.replace("850", "580"))
+    expected: List<Text> = [
+      "No findings against the current original.",
+      "Against the original first submitted",
+      slip,
+    ]
+    expect check_on(tab) == expected
+    tab.click("Save revision")
+    expect tab.address() == "/requests/{id}" and check_on(tab) == expected
+  })
+}
+
+test "the check says why it can't help" {
+  play(() => {
+    house = open_house()
+    tab = house.ed.open_tab("/")
+    for (printed, reason) in [
+      ("Size | Min | Min\nS | 1 | 2", "The table repeats the heading “Min”."),
+      ("Size | Min |\nS | 1 | 2", "The table has words with no heading, in column 3."),
+      ("Size | Min", "The table has no rows of cells under its headings."),
+    ] {
+      tab.visit("/requests/{submit_list(house, printed, "Size: S; Min: 1")}")
+      expect check_on(tab) == ["The cells can't be checked. {reason}"]
+    }
+
+    id = submit_list(house, doses, "Drug Dose Child Dose\nAlpha 5 mg\nBeta 40 mg 20 mg")
+    tab.visit("/requests/{id}")
+    expect tab.has_text(css(".cell-check"), "The list has no labels to check.")
+    expect house.standings(id) == [:not_needed, :waiting, :not_yet]
+
+    corrected = submit_list(house, "Flour | Water", bread_list)
+    house.revise_both(corrected, passage_of(:table, bread), passage_of(:list, bread_list))
+    tab.visit("/requests/{corrected}")
+    expect check_on(tab) == [
+      "All cells match.",
+      "The original first submitted can't be checked. The table has no rows of cells under its headings.",
+    ]
+  })
+}
+
+test "a new request's preview has the check while a table becomes a list" {
+  play(() => {
+    tab = open_house().fay.open_tab("/new")
+    tab.type("Original kind", "Table")
+    tab.type("Original text", bread)
+    tab.type("Replacement text", bread_list)
+    tab.type("Replacement kind", "Numbered list")
+    expect check_on(tab) == ["All cells match."]
+    tab.type("Replacement kind", "Paragraph")
+    expect tab.count(css(".cell-check")) == 0
+  })
+}
+
+test "the check is printed, and a long finding stays on the sheet" {
+  play(() => {
+    house = open_house()
+    id = submit_list(house, "A | B\n{"W".repeat(500)} | 1*", "A: {"M".repeat(500)}; B: 1")
+    tab = house.ed.open_tab("/requests/{id}")
+    tab.resize(718, 1_047)
+    tab.set_printing(true)
+    expect tab.is_visible("2 findings:") and tab.is_visible(css(".cell-check .badge"))
+    expect not ["html", ".cell-check"].any(it => tab.overflows_horizontally(css(it)))
+  })
+}
