@@ -5,18 +5,26 @@ import ./labels { Item, Value, is_separator, read_items }
 import ./pairing { pair_lines }
 import ./passage { is_footnote_mark }
 
-// `text` is a sentence, for the screen and for the editor's note.
-pub data Finding { text: Text, is_footnote: Bool }
+pub data Finding {
+  text: Text,  // A sentence, for the screen and for the editor's note.
+  is_footnote: Bool,
+  is_an_empty_column: Bool = false,  // Its heading labels nothing, and has nothing to label.
+}
+
+pub fn findings_against(grid: Grid, list: Str) -> List<Finding> fails Doubt {
+  items = read_items(grid, list)
+  if labelled_columns(items).is_empty() { fail Doubt.no_labels }
+  all_findings(grid, items)
+}
 
 // They're in the table's order, with the headings' last.
-pub fn findings_against(grid: Grid, list: Str) -> List<Finding> fails Doubt {
-  (items, marks) = (read_items(grid, list), Marks(grid))
-  labelled = labelled_columns(items)
-  if labelled.is_empty() { fail Doubt.no_labels }
+pub fn all_findings(grid: Grid, items: [Item]) -> List<Finding> {
+  (labelled, marks) = (labelled_columns(items), Marks(grid))
   var found = line_findings(grid, items, marks)
   for column, heading in grid.headings {
     if heading.is_empty() or labelled.has(column) { continue }
-    found.push(marks.finding("The heading {quoted(heading.text)} labels nothing.", [heading], []))
+    finding = marks.finding("The heading {quoted(heading.text)} labels nothing.", [heading], [])
+    found.push(Finding { ..finding, is_an_empty_column: grid.is_empty_column(column) })
   }
 
   found

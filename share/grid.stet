@@ -13,6 +13,10 @@ pub type GridLine = plain(Phrase) | row(List<Phrase>)
 // Here columns count from 0. Only the first can have words and no heading.
 pub data Grid { headings: List<Phrase>, lines: List<GridLine> }
 
+pub fn Grid.is_empty_column(self, column: Int) -> Bool {
+  not @lines.any(line => line is :row(cells) and cells.get(column)?.is_empty() == false)
+}
+
 // Why a table can't be drafted, or a list checked against it, without guessing.
 pub type Doubt = no_rows | repeated_heading(Text) | no_heading(column: Int) | no_labels
 

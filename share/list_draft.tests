@@ -1,0 +1,45 @@
+import ./findings { bread_list, doses_list, findings_against, frost_list }
+import ./grid { bread, doses, frost }
+
+test draft_list {
+  bread                             => bread_list
+  doses                             => doses_list
+  frost                             => frost_list
+  "Loaves\n\nA\tB\n|\n- Dark\n• 1\t5\u{a0}g\n\tEnd" => "Loaves\n- Dark\n• A: 1; B: 5\u{a0}g\n\tEnd"
+  "| A | B |\n| - | x; |\n| | -* |" => "• A: -; B: x;\n• B: -*"
+  " | A\n- 5 |"                     => "• - 5"
+}
+
+test "a tick stays a word, so that losing it later goes to the editor" {
+  draft = draft_list("Loaf | Nuts | Soy\nRye | • | •\nOat | | •\nBap | a • b |\nCob | ••• | N•m")
+  expect draft.lines() == [
+    "• Loaf: Rye; Nuts:•; Soy:•",
+    "• Loaf: Oat; Soy: •",
+    "• Loaf: Bap; Nuts: a• b",
+    "• Loaf: Cob; Nuts: •••; Soy: N•m",
+  ]
+  expect words(draft).count(word => word == "•") == 8
+}
+
+test "an empty column's heading is left out, and is the only finding" {
+  printed = "A | B | C\n1 | | 3"
+  expect draft_list(printed) == "• A: 1; C: 3"
+  expect findings_against(read_grid(printed), draft_list(printed)).map(it => it.text)
+    == ["The heading “B” labels nothing."]
+}
+
+test "a draft that wouldn't read back as its table is refused" {
+  expect draft_list("A | B\nsee B: 1 | 2") fails Refusal.misread(_)
+  expect draft_list("A | B | No. B\nNo. | 2 |") fails Refusal.misread(_)
+  expect draft_list(" | B\n• | 2") fails Refusal.loses_a_word
+  expect draft_list("Size | Min") fails Refusal.doubtful(:no_rows)
+}
+
+pub fn ones_and_twos(row_count: Int) -> Text { "A | B{"\n1 | 2".repeat(row_count)}" }
+
+test "a draft is refused just when it would be over 10,000 characters" {
+  expect draft_list(ones_and_twos(1_000)) fails Refusal.too_long
+  expect findings_against(read_grid(ones_and_twos(500)), draft_list(ones_and_twos(500))) == []
+  expect draft_list("A |\n{"é".repeat(9_995)} |").char_count() == 10_000
+  expect draft_list("A |\n{"é".repeat(9_996)} |") fails Refusal.too_long
+}
