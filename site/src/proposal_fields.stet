@@ -5,6 +5,7 @@ import ../../share/passage { Departure, Kind, Passage }
 import ../../share/route { Route }
 import ../../src/request { Proposal }
 import ./cell_check_view { CellCheckView }
+import ./draft_button { DraftButton }
 import ./figures { ChangedOriginal, Plate }
 import ./layout { Field }
 
@@ -25,16 +26,24 @@ pub view ProposalFields(edit proposal: Draft<Proposal>, children: view()) {
     </div>
     <div class="stack">
       <PassageFields side="Replacement" passage={edit @proposal.departure.replacement}/>
-      if @proposal.departure.replacement.text.text().is_blank()
-          and @proposal.departure.original.text.value() is some(printed) {
-        <button
-          type="button"
-          class="small"
-          on.click={@proposal.departure.replacement.text.set(printed)}
-        >
-          <Icon name={icons.clipboard_copy}/>"Start from the original"
-        </button>
-      }
+      <div class="row starters">
+        if @proposal.departure.replacement.text.text().is_blank()
+            and @proposal.departure.original.text.value() is some(printed) {
+          <button
+            type="button"
+            class="small"
+            on.click={@proposal.departure.replacement.text.set(printed)}
+          >
+            <Icon name={icons.clipboard_copy}/>"Start from the original"
+          </button>
+        }
+        if @proposal.departure.original.kind.value() is some(:table) {
+          <DraftButton
+            printed={@proposal.departure.original.text.text()}
+            replacement={edit @proposal.departure.replacement}
+          />
+        }
+      </div>
     </div>
   </div>
   <small class="muted">

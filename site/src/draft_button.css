@@ -1,0 +1,1 @@
+.alert { flex-basis: 100%; min-width: 0; overflow-wrap: anywhere }

@@ -1,0 +1,97 @@
+// Scenes in which a converter has a list drafted from her table.
+import test_tabs { BrowserTab, css }
+import server/scenarios
+import ../share/cell_check { passage_of }
+import ../share/findings { bread_list, doses_list }
+import ../share/grid { bread, doses }
+import ../share/list_draft { ones_and_twos }
+import ./cell_check as scenes { check_on }
+import ./house { House, open_house }
+import ./main { play }
+import ./queue
+
+with scenarios, test_tabs
+
+fn form_with_table(house: House, printed: Str) -> BrowserTab {
+  tab = house.fay.open_tab("/new")
+  tab.type("Original kind", "Table")
+  tab.type("Original text", printed)
+  tab
+}
+
+fn paste_over(tab: BrowserTab, field: Str, text: Str) {
+  tab.type(field, "")
+  tab.paste(field, text)
+}
+
+fn replacement(tab: BrowserTab) -> (Text, Text) {
+  (tab.value("Replacement kind"), tab.value("Replacement text"))
+}
+
+test "a draft fills in the replacement, saves nothing, and goes to both reviewers once it's sent" {
+  play(() => {
+    house = open_house()
+    tab = form_with_table(house, bread)
+    tab.type("Book", "bre")
+    tab.click("Bread")
+    tab.type("Title", "Loaves")
+    tab.type("Page in print", "42")
+    tab.click("Draft a list")
+    expect replacement(tab) == ("list", "{bread_list}") and check_on(tab) == ["All cells match."]
+    expect house.fay.send(Server.queue.list(:open)).rows.is_empty()
+
+    tab.click("Send for approval")
+    expect tab.texts(css(".stamp")) == ["Waiting", "Waiting", "Signs last"]
+    expect check_on(tab) == ["All cells match."]
+  })
+}
+
+test "a draft is offered only for a table" {
+  play(() => {
+    tab = form_with_table(open_house(), bread)
+    tab.type("Original kind", "List")
+    expect not tab.is_visible("Draft a list")
+  })
+}
+
+test "the revision form asks before a draft overwrites the replacement" {
+  play(() => {
+    house = open_house()
+    id = house.submit_both(passage_of(:table, doses), passage_of(:paragraph, "Alpha"))
+    tab = house.fay.open_tab("/requests/{id}/revise")
+    tab.click("Draft a list")
+    tab.click(css("dialog button", text: "Cancel"))
+    expect replacement(tab) == ("paragraph", "Alpha")
+
+    tab.click("Draft a list")
+    tab.click("Overwrite")
+    expect replacement(tab) == ("list", "{doses_list}") and house.sheet(id).revision == 1
+    tab.click("Save revision")
+    expect house.sheet(id).proposal.departure.replacement == passage_of(:list, doses_list)
+  })
+}
+
+test "a refused draft says why and changes nothing, until the table is mended" {
+  play(() => {
+    tab = form_with_table(open_house(), "")
+    tab.type("Replacement kind", "Paragraph")
+    tab.type("Replacement text", "Mine")
+    for (printed, reason) in [
+      ("Size | Min | Min\nS | 1 | 2", "The table repeats the heading “Min”."),
+      ("Size | Min |\nS | 1 | 2", "The table has words with no heading, in column 3."),
+      ("Size | Min", "The table has no rows of cells under its headings."),
+      (ones_and_twos(1_000), "It would be too long, since a passage has up to 10,000 characters."),
+    ] {
+      paste_over(tab, "Original text", printed)
+      expect tab.count(css(".alert")) == 0
+      tab.click("Draft a list")
+      expect tab.texts(css(".alert")) == ["A list can't be drafted. {reason}"]
+      expect replacement(tab) == ("paragraph", "Mine") and tab.count(css("dialog")) == 0
+    }
+
+    paste_over(tab, "Original text", ones_and_twos(500))
+    tab.click("Draft a list")
+    tab.click("Overwrite")
+    expect check_on(tab) == ["All cells match."] and tab.count(css(".alert")) == 0
+  })
+}
