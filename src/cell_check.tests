@@ -1,9 +1,10 @@
 // Scenes in which a list is checked against its table.
 import test_tabs { BrowserTab, css }
-import server/scenarios
+import server/scenarios { TestClient, wait }
 import ../share/cell_check { passage_of }
 import ../share/findings { bread_list, bread_with_slips }
 import ../share/grid { bread, doses }
+import ../share/list_draft { ones_and_twos }
 import ./house { House, open_house }
 import ./main { play }
 
@@ -115,5 +116,62 @@ test "the check is printed, and a long finding stays on the sheet" {
     tab.set_printing(true)
     expect tab.is_visible("2 findings:") and tab.is_visible(css(".cell-check .badge"))
     expect not ["html", ".cell-check"].any(it => tab.overflows_horizontally(css(it)))
+  })
+}
+
+// ## Sending back
+
+const note_field = "What needs to change?"
+
+fn sending_back(signer: TestClient, id: Str) -> BrowserTab {
+  tab = signer.open_tab("/requests/{id}")
+  tab.click("Send back")
+  tab
+}
+
+test "the editor's note starts with the findings, for her to edit, and no other desk's does" {
+  play(() => {
+    house = open_house()
+    id = submit_list(house, bread, bread_with_slips)
+    expect sending_back(house.ada, id).value(note_field) == ""
+    expect sending_back(house.manager, id).value(note_field) == ""
+    expect sending_back(house.ed, submit_list(house, bread, bread_list)).value(note_field) == ""
+
+    tab = sending_back(house.ed, id)
+    expect tab.value(note_field).lines() == [
+      "In row “Wholemeal¹”, under “Flour”, “Wholemeal¹” became “Wholemeal”. (Footnote)",
+      "In row “Rye”, under “Water”, “850 g” became “580 g”.",
+      "The line “¹ Stoneground.” is lost. (Footnote)",
+    ]
+    tab.type(note_field, "It's 850 g.")
+    tab.click("Send to the converter")
+    expect house.sheet(id).stops[0].note == "It's 850 g."
+  })
+}
+
+test "a revision while the editor writes doesn't replace what she has typed" {
+  play(() => {
+    house = open_house()
+    id = submit_list(house, bread, bread_with_slips)
+    tab = sending_back(house.ed, id)
+    tab.type(note_field, "It's 850 g.")
+    house.revise_both(id, passage_of(:table, bread), passage_of(:list, bread_list))
+    wait(2s)
+    expect check_on(tab) == ["All cells match."] and tab.value(note_field) == "It's 850 g."
+  })
+}
+
+test "a note of 500 findings counts those that it leaves out, and can be sent as it stands" {
+  play(() => {
+    house = open_house()
+    id = submit_list(house, ones_and_twos(500), "• A: 1; B: 3\n".repeat(500))
+    tab = sending_back(house.ed, id)
+    expect tab.count(css(".cell-check li")) == 500
+
+    // A line takes 39 characters with its break, and the count takes 54.
+    expected = "In row “1”, under “B”, “2” became “3”.\n".repeat(49)
+      + "This note leaves out 451 findings. See the cell check."
+    tab.click("Send to the converter")
+    expect house.sheet(id).stops[0].note == expected
   })
 }

@@ -4,9 +4,11 @@ import calls
 import icons { Icon }
 import locale
 import widgets/dialog
+import ../../share/cell_check { check_cells }
 import ../../share/route { Desk }
 import ../../src/sheets { Sheet, Stop }
 import ../../src/signing
+import ./findings_note { findings_note }
 
 pub view SignOffs(sheet: Sheet) {
   <ol class="sign-offs" aria-label="Route">
@@ -23,7 +25,7 @@ view SignOff(sheet: Sheet, stop: Stop) {
       <strong class="stamp end {@standing.tone}">{@standing.label}</strong>
     </div>
     <p>{explain(sheet, stop)}</p>
-    <Buttons stop={stop}/>
+    <Buttons sheet={sheet} stop={stop}/>
   </li>
 }
 
@@ -58,7 +60,7 @@ fn who_signs(sheet: Sheet, stop: Stop) -> Text {
 
 // Each button sends the slip that its signer saw. If the request has moved on, they're told so, and
 // can press again once they've looked.
-view Buttons(stop: Stop) {
+view Buttons(sheet: Sheet, stop: Stop) {
   live decision = calls.deciding_on(stop.slip)
   var is_sending_back = false
 
@@ -87,9 +89,7 @@ view Buttons(stop: Stop) {
         }
       >
         <h2>"Send this request back"</h2>
-        <div>
-          <label>"What needs to change?" <textarea name="note" rows="4" required></textarea></label>
-        </div>
+        <NoteField sheet={sheet} desk={stop.slip.desk}/>
         <footer>
           <button type="button" on.click={@is_sending_back = false}>"Cancel"</button>
           <button class="primary">"Send to the converter"</button>
@@ -97,6 +97,22 @@ view Buttons(stop: Stop) {
       </form>
     </dialog.Dialog>
   }
+}
+
+view NoteField(sheet: Sheet, desk: Desk) {
+  live start = opening_note(sheet, desk) else ""
+
+  <div>
+    <label>
+      "What needs to change?"
+      <textarea name="note" rows="4" value={@start} required></textarea>
+    </label>
+  </div>
+}
+
+fn opening_note(sheet: Sheet, desk: Desk) -> Text? {
+  if desk is not :editor { return none }
+  findings_note(try check_cells(sheet.first_original, sheet.proposal.departure))
 }
 
 table approve_label(desk: Desk) -> Str {
