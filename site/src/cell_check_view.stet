@@ -10,6 +10,7 @@ pub view CellCheckView(first_original: Passage, departure: Departure) {
   live latest = check_cells(first_original, departure)
 
   check = @latest else return
+
   <div class="cell-check" class.matched={check.all_match()} role="group" aria-label="Cell check">
     <h2>"Cell check"</h2>
     <p class="verdict">

@@ -127,6 +127,7 @@ view Drawing(figure: Figure, lit: Int?) {
 // Where only some lines open with a bullet, the others are a title or a footnote, and not items.
 view Bulleted(lines: [Line], lit: Int?) {
   runs = lines.chunks_by(line => line.has_bullet)
+
   for at, run in runs key at {
     if runs.size == 1 or run[0].has_bullet {
       <ul><Items lines={run} lit={lit}/></ul>

@@ -7,6 +7,7 @@ li > p { margin: 0; color: var(--muted-foreground) }
 .stamp { padding: 0.1rem 0.45rem; border: 1.5px solid; border-radius: 3px; font-size: 0.75rem }
 .stamp.muted { border-style: dashed; font-weight: 500 }
 .stamp.success { rotate: -3deg }
+textarea { max-height: 50dvh }
 .buttons { margin-top: auto }
 .buttons:not(:has(button)) { display: none }
 
