@@ -61,3 +61,21 @@ test "a first original that can't be checked is told of, and doesn't stop a matc
   expect not checked(loaves, no_rows, bread_list).all_match()
   expect checked(no_rows, passage_of(:table, "Flour | Salt"), bread_list).first == :checked([])
 }
+
+fn letters(count: Int, step: Int = 1) -> List<Text> {
+  List.filled_by(count, at => "{Char.of(0x4e00 + at * step % 5_003) else panic("it's a letter")}")
+}
+
+fn finding_count(printed: Str, list: Str) -> Int {
+  original = passage_of(:table, printed)
+  checked(original, original, list).current.findings().size
+}
+
+test "the widest, longest and most tangled passages are checked" {
+  wide = "{letters(2_500).join("|")}{"\n1|".repeat(1_666)}"
+  expect finding_count(wide, "一: 1\n".repeat(2_000)) == 334 + 2_499
+  (notes, shuffled) = (letters(4_990).join("\n"), letters(4_990, step: 7).join("\n"))
+  expect finding_count("A|\n1|\n{notes}", "A: 1\n{notes}") == 0
+  expect finding_count("A|\n1|\n{notes}", "A: 1\n{shuffled}") > 4_000
+  expect finding_count("{":".repeat(4_999)}x|B\n1|2", "B: {":".repeat(9_990)}") == 3
+}

@@ -4,6 +4,8 @@ import ./grid { Doubt, Grid, GridLine, Phrase, read_grid }
 import ./labels { read_items }
 import ./passage { PassageText, words }
 
+const most_bytes_in_a_passage = 4 * 10_000
+
 pub type Refusal = doubtful(Doubt) | too_long | misread(Finding) | loses_a_word
 
 pub fn Refusal.reason(self) -> Text {
@@ -38,7 +40,7 @@ fn write_list(grid: Grid) -> PassageText fails Refusal {
     text.add(line_text(grid.headings, line))
 
     // A long heading over many rows would otherwise be copied into megabytes first.
-    if PassageText.of(text) is none { break }
+    if text.size > most_bytes_in_a_passage { fail Refusal.too_long }
   }
 
   PassageText.of(text) else fail Refusal.too_long

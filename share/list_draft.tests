@@ -40,6 +40,7 @@ pub fn ones_and_twos(row_count: Int) -> Text { "A | B{"\n1 | 2".repeat(row_count
 test "a draft is refused just when it would be over 10,000 characters" {
   expect draft_list(ones_and_twos(1_000)) fails Refusal.too_long
   expect findings_against(read_grid(ones_and_twos(500)), draft_list(ones_and_twos(500))) == []
-  expect draft_list("A |\n{"é".repeat(9_995)} |").char_count() == 10_000
+  expect draft_list("A | {"b ".repeat(2_400)}{"\n1|2".repeat(1_250)}") fails Refusal.too_long
+  expect draft_list("A |\n{"𝔞".repeat(9_995)} |").char_count() == 10_000
   expect draft_list("A |\n{"é".repeat(9_996)} |") fails Refusal.too_long
 }
