@@ -1,7 +1,8 @@
 // The check of a list against the current original, and against the one first submitted. It only
 // informs, so no route or approval depends on it.
-import ./findings { Finding, findings_against }
+import ./findings { Finding, findings_against, is_faithful }
 import ./grid { Doubt, read_grid }
+import ./labels { read_items }
 import ./passage { Departure, Passage }
 
 pub type Outcome = not_a_table | unchecked(Doubt) | checked(List<Finding>)
@@ -11,6 +12,13 @@ pub data CellCheck { current: Outcome, first: Outcome }
 
 // This is none unless a table has become a list.
 pub fn check_cells(first_original: Passage, departure: Departure) -> CellCheck? {
+  // All cells are said to match only if the list is faithful to both originals.
+  claim if result is some(check) and check.all_match() {
+    read_grid(departure.original.text) succeeds
+      and is_faithful_if_readable(departure.original, departure.replacement.text)
+      and is_faithful_if_readable(first_original, departure.replacement.text)
+  }
+
   Departure { original, replacement } = departure
   if replacement.kind is not :list | :numbered_list { return none }
   current = outcome_for(original, replacement.text)
@@ -36,6 +44,11 @@ pub fn Outcome.findings(self) -> List<Finding> {
 }
 
 fn outcome_for(original: Passage, list: Str) -> Outcome {
+  claim if result is :checked(_) { read_grid(original.text) succeeds }
+  claim if result.findings().is_empty() and result is not :unchecked(:no_labels) {
+    is_faithful_if_readable(original, list)
+  }
+
   if original.kind is not :table { return :not_a_table }
   found = findings_against(read_grid(original.text), list) catch doubt { return :unchecked(doubt) }
   :checked(found)
@@ -53,4 +66,10 @@ fn Outcome.beyond(self, shown: Outcome) -> Outcome {
   }
 
   :checked(others)
+}
+
+spec fn is_faithful_if_readable(original: Passage, list: Str) -> Bool {
+  if original.kind is not :table { return true }
+  grid = read_grid(original.text) catch _ { return true }
+  is_faithful(grid, read_items(grid, list))
 }

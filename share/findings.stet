@@ -12,6 +12,8 @@ pub data Finding {
 }
 
 pub fn findings_against(grid: Grid, list: Str) -> List<Finding> fails Doubt {
+  claim if succeeds and result.is_empty() { is_faithful(grid, read_items(grid, list)) }
+
   items = read_items(grid, list)
   if labelled_columns(items).is_empty() { fail Doubt.no_labels }
   all_findings(grid, items)
@@ -19,9 +21,17 @@ pub fn findings_against(grid: Grid, list: Str) -> List<Finding> fails Doubt {
 
 // They're in the table's order, with the headings' last.
 pub fn all_findings(grid: Grid, items: [Item]) -> List<Finding> {
+  claim if result.all(it => it.is_an_empty_column) { keeps_every_line(grid, items) }
+  claim if result.is_empty() { is_faithful(grid, items) }
+
   (labelled, marks) = (labelled_columns(items), Marks(grid))
   var found = line_findings(grid, items, marks)
   for column, heading in grid.headings {
+    invariant if found.all(it => it.is_an_empty_column) { keeps_every_line(grid, items) }
+    invariant if found.is_empty() {
+      every at in 0..column { grid.headings[at].is_empty() or is_labelled(items, at) }
+    }
+
     if heading.is_empty() or labelled.has(column) { continue }
     finding = marks.finding("The heading {quoted(heading.text)} labels nothing.", [heading], [])
     found.push(Finding { ..finding, is_an_empty_column: grid.is_empty_column(column) })
@@ -32,10 +42,16 @@ pub fn all_findings(grid: Grid, items: [Item]) -> List<Finding> {
 
 // A title such as "Water: a guide" was in the table already, so it doesn't keep that heading.
 fn labelled_columns(items: [Item]) -> Set<Int> {
+  claim every column in result { is_labelled(items, column) }
+
   var columns = Set<Int>()
   for item in items {
+    invariant every column in columns { is_labelled(items, column) }
+
     if item.is_plain { continue }
     for value in item.values {
+      invariant every column in columns { is_labelled(items, column) }
+
       if value.is_labelled { _ = columns.add(value.column) }
     }
   }
@@ -44,8 +60,19 @@ fn labelled_columns(items: [Item]) -> Set<Int> {
 }
 
 fn line_findings(grid: Grid, items: [Item], marks: Marks) -> List<Finding> {
+  claim if result.is_empty() { keeps_every_line(grid, items) }
+  claim every finding in result { not finding.is_an_empty_column }
+
+  pairs = pair_lines(grid.lines, items)
   var found = List<Finding>()
-  for pair in pair_lines(grid.lines, items) {
+  for at, pair in pairs {
+    invariant every finding in found { not finding.is_an_empty_column }
+    invariant if found.is_empty() {
+      every k in 0..at {
+        pairs[k] is :both(i, j) and keeps_line(grid.headings, grid.lines[i], items[j])
+      }
+    }
+
     match pair {
       :both(i, j) => found.append(differences(grid.headings, grid.lines[i], items[j], marks))
       :lost(i) => found.push(lost(grid.lines[i], marks))
@@ -71,6 +98,9 @@ fn added(line: Phrase, marks: Marks) -> Finding {
 }
 
 fn differences(headings: [Phrase], line: GridLine, item: Item, marks: Marks) -> List<Finding> {
+  claim result.is_empty() == keeps_line(headings, line, item)
+  claim every finding in result { not finding.is_an_empty_column }
+
   match line {
     :row(cells) => cell_findings(headings, cells, item.values, marks)
     :plain(phrase) if phrase.words == item.line.words => []
@@ -87,8 +117,14 @@ fn cell_findings(
   values: [Value],
   marks: Marks,
 ) -> List<Finding> {
+  claim result.is_empty() == every column in 0..headings.size { keeps_cell(cells, values, column) }
+  claim every finding in result { not finding.is_an_empty_column }
+
   var found = List<Finding>()
   for column, heading in headings {
+    invariant found.is_empty() == every at in 0..column { keeps_cell(cells, values, at) }
+    invariant every finding in found { not finding.is_an_empty_column }
+
     cell = cells.get(column) else Phrase {}
     given = values.filter(value => value.column == column).map(value => value.phrase)
     if matches(cell, given) { continue }
@@ -184,4 +220,42 @@ fn Marks.found_in(self, phrases: [Phrase]) -> List<Text> {
 
 fn Marks.finding(self, take text: Text, was: [Phrase], now: [Phrase]) -> Finding {
   Finding { text, is_footnote: @found_in(was) != @found_in(now) }
+}
+
+// ## For the claims
+
+pub spec fn is_faithful(grid: Grid, items: [Item]) -> Bool {
+  keeps_every_line(grid, items)
+    and every column, heading in grid.headings { heading.is_empty() or is_labelled(items, column) }
+}
+
+// The list has a line for each of the table's, in the same order, and no other.
+pub spec fn keeps_every_line(grid: Grid, items: [Item]) -> Bool {
+  items.size == grid.lines.size
+    and every at, line in grid.lines { keeps_line(grid.headings, line, items[at]) }
+}
+
+spec fn keeps_line(headings: [Phrase], line: GridLine, item: Item) -> Bool {
+  match line {
+    :plain(phrase) => item.line.words == phrase.words
+    :row(cells) => every column in 0..headings.size { keeps_cell(cells, item.values, column) }
+  }
+}
+
+spec fn keeps_cell(cells: [Phrase], values: [Value], column: Int) -> Bool {
+  printed: [Text] = if column < cells.size { cells[column].words } else { [] }
+  given = values.filter(value => value.column == column)
+  if given.is_empty() { return printed.is_empty() }
+  typed = given[0].phrase.words
+  given.size == 1
+    and (typed == printed
+      or (typed.size == printed.size + 1
+        and typed[..printed.size] == printed
+        and typed[printed.size] is "." | "," | ";"))
+}
+
+spec fn is_labelled(items: [Item], column: Int) -> Bool {
+  any item in items {
+    not item.is_plain and any value in item.values { value.is_labelled and value.column == column }
+  }
 }

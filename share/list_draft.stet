@@ -1,5 +1,5 @@
 // Drafts a list from a table, with a line for each row and a label before each cell.
-import ./findings { Finding, all_findings }
+import ./findings { Finding, all_findings, keeps_every_line }
 import ./grid { Doubt, Grid, GridLine, Phrase, read_grid }
 import ./labels { read_items }
 import ./passage { PassageText, words }
@@ -19,6 +19,8 @@ pub fn Refusal.reason(self) -> Text {
 }
 
 pub fn draft_list(printed: Str) -> PassageText fails Refusal {
+  claim if succeeds { reads_back(printed, result) }
+
   grid = read_grid(printed) catch doubt { fail Refusal.doubtful(doubt) }
   draft = write_list(grid)
   if words(draft) != grid.lines.flat_map(line => line_words(grid.headings, line)) {
@@ -97,4 +99,9 @@ fn pieces(headings: [Phrase], cells: [Phrase]) -> List<Phrase> {
 
 fn followed_by(phrase: Phrase, mark: Text) -> Phrase {
   Phrase { words: phrase.words + [copy mark], text: phrase.text + mark }
+}
+
+spec fn reads_back(printed: Str, draft: Str) -> Bool {
+  grid = read_grid(printed) catch _ { return false }
+  keeps_every_line(grid, read_items(grid, draft))
 }

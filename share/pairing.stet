@@ -8,9 +8,21 @@ pub type Pair = both(Int, Int) | lost(Int) | added(Int)
 
 // Every line of each comes once, in order.
 pub fn pair_lines(lines: [GridLine], items: [Item]) -> List<Pair> {
+  // Whatever the anchors are, no line is skipped unless one is reported as left over.
+  claim if result.all(pair => pair is :both(_, _)) {
+    result.size == lines.size
+      and result.size == items.size
+      and every at, pair in result { pair == :both(at, at) }
+  }
+
   anchors = best_anchors(lines.map(line => line_outline(line)), items.map(it => item_outline(it)))
   var pairs = List<Pair>(), i = 0, j = 0
   while i < lines.size or j < items.size {
+    invariant 0 <= i <= lines.size and 0 <= j <= items.size
+    invariant if pairs.all(pair => pair is :both(_, _)) {
+      i == pairs.size and j == pairs.size and every at, pair in pairs { pair == :both(at, at) }
+    }
+
     // An anchored line waits for its partner, and the others are paired in turn.
     (line_waits, item_waits) = (anchors.lines.has(i), anchors.items.has(j))
     if j == items.size or (i < lines.size and item_waits and not line_waits) {
