@@ -1,6 +1,6 @@
 # Print Departure Approvals
 
-When a printed table or sidebar won't survive on a small screen, an ebook converter asks here to rework it. The server compares her replacement with the original, and with the one that she first submitted if she has corrected it. Words that change, or move to another column, go to the book's editor, a changed kind goes to an accessibility reviewer, and a production manager signs last. Reviewers see the two versions as numbered figures, with a callout on every word added or lost, and on words that moved. NOTES.md has the rules and the open questions.
+When a printed table or sidebar won't survive on a small screen, an ebook converter asks here to rework it. The server compares her replacement with the original, and with the one that she first submitted if she has corrected it. Words that change, or move to another column, go to the book's editor, a changed kind goes to an accessibility reviewer, and a production manager signs last. Reviewers see the two versions as numbered figures, with a callout on every word added or lost, and on words that moved. For a table, the form can draft a list, and a list is checked against its table cell by cell. NOTES.md has the rules and the open questions.
 
     ADMIN_NAME="Mara Quill" ADMIN_EMAIL=mara@example.com ADMIN_PASSWORD='choose a long one' stet run
 
@@ -37,15 +37,21 @@ Open http://127.0.0.1:8080 and sign in as that first production manager. Then ei
 
 **Dividing text into words loses nothing** but spaces, `|`, `•`, hyphens and byte order marks, and keeps the rest in order (share/passage.stet). So no other character can be added, lost or moved past another without the editor. Finding each word's column is only tested.
 
+**The cell check says that all cells match only if they do** (share/cell_check.stet and share/findings.stet). The list then has a line for each of the table's, in order, and no other. Each plain line has the same words. Under each heading, a row's line has one value with just that cell's words and at most one closing `.`, `,` or `;`, or no value if the cell is empty. Every heading is used as a label. The same goes for the first original, if it's a table that can be checked. Reading the two texts into cells, labels and values is only tested, and so is that a faithful list gets no findings.
+
 **A request's history is read at most 100 lines at a time,** however long it grows (src/access.stet).
 
 ## What's only checked as it runs
 - Only a manager sets someone else's name.
 - Only a manager invites people, gives out roles or disables an account.
+- A draft is read back before it's used, and refused unless it has every cell's words and no finding but an empty column's heading.
 
 ## What's only tested
 - Where one word ends and the next begins, which column each is in, and that a hyphen or a `•` is kept unless it's a bullet. Every rule about words rests on that, so it's compared with a plain version, and tried on signs and ticks in ten layouts.
 - That each figure shows all of its passage, and calls out just the words that were added, lost or moved, apart from a column that shifts whole while others are lost or added. A table of up to 40 columns fits a printed sheet.
+- How a table is read into cells and a list into values. Whether a list has findings is compared with a plain version, on generated tables with slips in them.
+- Which lines are paired, what each finding says, its Footnote tag, and which findings the first original adds.
+- How a draft is worded, that tables of signs and ticks aren't refused, and that the editor's note fits and accounts for every finding.
 - That the form forecasts the route and the cancelled approvals, and that a request's screen tells of a changed original and shows the first.
 - That the page sends back the revision that its signer was looking at.
 - The rest of a freelancer's privacy: that another's lines of history change no reply, and that another's requests don't change the other counts, the order and details of their lists, or the replies to their own changes. Nothing checks how long a reply takes, and a list takes longer as the house has more requests.
@@ -59,18 +65,22 @@ Run `stet test --scripts`, which needs Node 22.15 or later, Python 3.9 or later,
 - There's no quota, and nothing is ever deleted. Every account is invited, and a manager can disable one that saves too much.
 - Disable the sample accounts before real work. They're ordinary accounts, and whoever loaded them knows their password.
 - A `|` is never a word, even in `|x|`, so losing one goes to the editor only if that moves a word to another column.
-- A request that an earlier version saved keeps its route until it's revised, and keeps the approvals that it had. NOTES.md says what that can let through.
+- A request that an earlier version saved keeps its route until it's revised, and keeps the approvals that it had. So one whose word had already moved, or whose original had already been rewritten, can still be released.
+- A table can't be drafted or checked if it has no rows, repeats a heading, or has words with no heading after its first column. A list with no labels can't be checked either. The screen says which it is.
+- Headings take one row. A second row of headings is read as an ordinary row.
+- Tabs that open a line are only an indent, so if a row of two cells has its first one empty, put a `|` between them.
+- A draft is refused if it would be over 10,000 characters, if a cell would be read as holding a label, or if a `•` would open its line's first value with no label before it.
 - The app trusts a converter to copy the original faithfully, since it never sees the printed page.
 - It also trusts managers, who give out roles and can demote or disable each other. One could invite a second account of their own, and sign with that.
 
 ## Finding your way
-- share/ divides passages into words and columns, chooses the route and lays out the figures, for both the server and the page.
+- share/ divides passages into words and columns, chooses the route and lays out the figures, for both the server and the page. For the cell check, read grid.stet, labels.stet, pairing.stet, findings.stet and cell_check.stet in that order. list_draft.stet drafts a list.
 - src/ is the server. Start at request.stet, and go on to access.stet, state.stet, request_rules.stet and history_rules.stet. promises.stet and privacy.stet have only proofs.
 - site/src/ is the page, with a file for each screen.
 
 The page uses Stet's look, data tables, dialogs, menus, tabs, toasts, combobox and icons. It leaves out these parts:
 - extra/diff_view merges two drafts into one text, or compares them by lines, and has no numbered callouts. The figures use the `diff` library directly.
-- extra/data_table isn't used inside a figure, where a table is a picture of the passage and mustn't be sorted or turned into cards.
+- extra/data_table isn't used inside a figure, where a table is a picture of the passage and mustn't be sorted or turned into cards. Nor is it used for the cell check's findings, which are sentences that stay in the table's order.
 - extra/panes would separate the figures, whose captions have to line up, and which stack on a phone.
 - Tooltips would hide what each figure's key shows outright, and shortcuts would make it too easy to sign without looking.
 
