@@ -1,8 +1,7 @@
 # Notes
 
 ## Open questions for the owner
-- **Is `Nuts:•;` all right for a drafted tick?** In `Nuts: •;` the tick counts as a bullet, so the callouts would call it lost, and deleting it later wouldn't cancel the editor's approval. What counts as a word had to stay, so a draft closes up that space.
-- **Should a numbered list number only the lines that open with a bullet?** The ticket says so only of a list's bullets, so a numbered list's figure still numbers every line, even a footnote.
+- **Should a freelancer be told that someone else has a request on her page?** The ticket lists "the book's other requests", but freelancers see only their own (rule 7). So her notice lists and counts only hers. Reviewers and in-house converters see everyone's, so a clash still shows before the release.
 
 ## Rules that always hold
 1. The server chooses the route. Changed or moved words go to the book's editor, a changed kind goes to an accessibility reviewer, and a production manager always signs last.
@@ -22,6 +21,8 @@
 15. The cell check never says that all cells match if a word was lost, added, changed, or put under another row or heading, apart from labels and their separators. That includes the first original, if it can be checked.
 16. A draft keeps every cell's words, even a tick or a minus, and has no findings against its table but an empty column's heading. Otherwise it's refused.
 17. The cell check only informs. It alters no route, approval or callout, so even a perfect draft goes to the editor.
+18. The **Also on this page** notice never lists or counts the request itself, a withdrawn one, another book's, one that shares no page, or one that its reader may not open.
+19. That notice only informs. It refuses nothing, and changes no route, approval or history.
 
 | Who | Sees | Does, besides making requests and adding notes |
 |-|-|-|
@@ -59,7 +60,7 @@
 - The samples can be loaded only while there are no books, and can't be removed. Their accounts are ordinary accounts, which can sign real requests.
 - Freelancers see every book's title and editor.
 - There's no quota, since every account is invited and can be disabled.
-- Where only some of a list's lines open with a bullet, its figure bullets only those.
+- Where only some of a list's lines open with a bullet, its figure bullets only those. A numbered list's figure numbers every line.
 - A wide table scrolls on a screen. On paper it gets smaller type, and its words may be broken.
 - A passage has up to 10,000 characters. No two books have the same title.
 
@@ -67,7 +68,7 @@
 - A table's first row of cells has its headings, and later ones are its rows. Any other line is plain. Blank lines and empty rows are ignored.
 - While the original's kind is Table, both forms offer **Draft a list**. It fills in the replacement's text and kind, asks first if there's text to overwrite, and saves nothing. A refusal gives its reason and changes nothing.
 - Each row becomes a line such as `• Flour: Rye; Water: 850 g`, with no semicolon after a cell's full stop. An empty cell is left out with its heading, a first column with no heading has no label, and plain lines are copied in place.
-- If a cell's `•` would count as a bullet, the draft leaves out the space before each `•` in that row.
+- If a cell's `•` would count as a bullet, the draft leaves out the space before each `•` in that row, as in `Nuts:•;`.
 
 ### The cell check
 - When a table becomes a list or a numbered list, the check is above the figures on the request's screen, on paper and in the form's preview. It says that all cells match, or lists its findings in the table's order.
@@ -81,3 +82,11 @@
 - A finding that loses or gains a footnote mark is tagged Footnote. Here that includes a superscript numeral that opens one of the table's plain lines.
 - If the original first submitted is a table that gives other findings, those are shown under their own title, even if the current original is no longer a table or can't be checked. If only the first can't be checked, the check says why. All cells can then still match, unless the reason is that none of its headings is a label.
 - The editor's **Send back** starts her note with the findings against both originals: each whole one that still fits, and a count of the rest. The other desks' notes start empty.
+
+### Also on this page
+- The notice is on both forms, where it follows the book and page as they're entered, and above the figures of an open request. It isn't printed, and a released or withdrawn request has none, even on its revise form.
+- It lists the book's other open or released requests that share a page, each with its title as a link, its page, its converter and its stage. With none, there's no notice.
+- The most recently submitted or revised comes first, and a signature or a note doesn't move it. It shows five at most, and says how many more there are.
+- From a form, a link opens in a new tab, so that nothing typed is lost.
+- A page is a number of up to five digits, or a range of two joined by `-` or `–`, where the second isn't smaller. A range covers its ends and every page between. Spaces around a number don't matter, and `007` is page 7.
+- Any other page matches only the same text, ignoring capitals and spaces at its ends.
