@@ -74,6 +74,23 @@ spec fn Caller.is_about_a_visible_request<T>(
   }
 }
 
+// Describes the visible requests about one book, oldest first, and skips those that give none.
+pub fn Caller.filter_map_in_book<T: Owned>(
+  self,
+  db: State,
+  book_id: Str,
+  describe: fn(Found) -> T?,
+) -> List<T> {
+  var described = List<T>()
+  for row in db.requests.all_with_key(it => it.book_id, book_id) {
+    stored = row.value()
+    request = @open(stored) else continue
+    described.push(describe(Found(db, row.key(), stored.owner, request)) else continue)
+  }
+
+  described
+}
+
 // A line of a request's history. The first is at position 0.
 pub data Line { position: Int, event: Event }
 

@@ -11,6 +11,7 @@ import ./main { play }
 import ./people { id_of, invited }
 import ./request { Proposal, fewer_words, other_words, proposing }
 import ./requests
+import ./same_page
 import ./samples
 import ./signing
 
@@ -57,6 +58,8 @@ test "a freelancer can't tell that another has made a request" with scenarios {
       () => house.fay.post_call(submitting),
     )
     id = gus.send(submitting)
+    _ = gus.send(Server.same_page.for_new(house.book_id, "42"))
+    _ = gus.send(Server.same_page.for_request(id, "42"))
     change = Edit.of(proposing(:list, fewer_words), proposing(:table, fewer_words))
     _ = gus.send(Server.requests.revise(id, change))
   })
@@ -96,8 +99,10 @@ test "a freelancer can't tell what has happened to another's request" with scena
     )
 
     // These arguments were right until the secret step, so a check that came too early would tell.
+    _ = gus.send(Server.same_page.for_new(house.book_id, "42"))
     for slip in slips {
       id = slip.value.request_id
+      _ = gus.post_call(Server.same_page.for_request(id, "42"))
       _ = gus.post_call(Server.signing.approve(slip))
       _ = gus.post_call(Server.signing.send_back(slip, "No."))
       _ = gus.post_call(Server.history.add_note(id, "Hello."))
@@ -130,6 +135,11 @@ fn set_up_users(name: Str) -> Customer {
   book_id = admin.send(Server.books.add(BookDetails { title, editor_id }))
   proposal = Proposal { ..proposing(:list, fewer_words), title: "A table of {name}'s" }
   _ = user.send(Server.requests.submit(book_id, proposal))
+
+  // A second request about that page gives the first a notice.
+  twin_id = user.send(Server.requests.submit(book_id, proposal))
+  _ = user.send(Server.same_page.for_request(twin_id, proposal.page))
+  _ = user.send(Server.same_page.for_new(book_id, proposal.page))
 
   // These leave the search an invitation to withdraw, and show it how.
   for guest in ["gone", "late"] {

@@ -9,6 +9,7 @@ import ./people
 import ./queue
 import ./requests
 import ./reset
+import ./same_page
 import ./samples
 import ./sheets
 import ./signing
@@ -30,6 +31,7 @@ pub fn add(edit router: backend.Router) {
   queue.add_routes(edit router)
   requests.add_routes(edit router)
   reset.add_routes(edit router)
+  same_page.add_routes(edit router)
   samples.add_routes(edit router)
   sheets.add_routes(edit router)
   signing.add_routes(edit router)

@@ -35,13 +35,21 @@ pub type State {
   pub books: store.Table<Text, Book> = store.Table(),  // by id
 
   // By id. Each row's owner is the request's author, and access.stet says who may look inside.
-  pub requests: store.Table<Text, Private<Request>> = store.Table(),
+  pub requests: store.Table<Text, Private<Request>, store.InMemory, RequestIndexes> = store.Table(),
 
   // By the request's id and then in order. These rows have the same owner as their request.
   pub history: store.Table<(Text, Int), Private<Event>> = store.Table(),
 }
 
 pub State is store.Tables
+
+pub data RequestIndexes { book_id: store.Index<Text> }
+
+pub RequestIndexes is store.Indexes<Text, Private<Request>> {
+  fn add_keys(edit self, _id: Text, stored: Private<Request>) {
+    @book_id.add(stored.read_for_index(@book_id).book_id)
+  }
+}
 
 // For claims, which may look inside any request.
 pub spec fn State.saved(self, id: Str) -> Request? { inside(try @requests.row(id)) }
