@@ -1,5 +1,6 @@
 import calls { Edit, Seen }
 import tasks
+import test_tabs { BrowserTab, becomes_true, css }
 import server/scenarios { TestClient, kill, start, wait }
 import ./books { BookDetails }
 import ./history
@@ -108,5 +109,89 @@ test "two requests that are sent at once for one page are both saved, and point 
       expect ids.map(id => office.house.ed.send(Server.same_page.for_request(id, "31")).titles())
         == [["Tom's"], ["Ivy's"]]
     })
+  })
+}
+
+// ## On a request's screen
+
+// Each row of the notice, and then what it says of the rest. It's empty only if there's no notice.
+fn notice_on(tab: BrowserTab) -> List<Text> {
+  (titles, details) = (tab.texts(css(".same-page a")), tab.texts(css(".same-page small")))
+  stages = tab.texts(css(".same-page .badge"))
+  expect tab.is_visible("Also on this page") == not titles.is_empty()
+  List.filled_by(titles.size, i => "{titles[i]}, {details[i]}, {stages[i]}")
+    + tab.texts(css(".same-page p"))
+}
+
+test "two requests about a page list each other, until one is moved to another" with test_tabs {
+  play(() => {
+    office = open_office()
+    (house, table_id) = (copy office.house, office.submit(office.ivy, "Table 2", "31"))
+    tab = house.ed.open_tab("/requests/{table_id}")
+    expect notice_on(tab) == []
+
+    id = office.submit(office.tom, "Hydration", "31")
+    expect becomes_true(1s, () => notice_on(tab) == ["Hydration, p. 31 · Tom, In review"])
+    wait(1s)
+    tab.click("Hydration")
+    expect tab.texts(css("h1")) == ["Hydration"]
+    expect notice_on(tab) == ["Table 2, p. 31 · Ivy, In review"]
+    for each_id in [copy table_id, copy id] {
+      expect house.standings(each_id) == [:waiting, :waiting, :not_yet]
+      expect house.ed.send(Server.history.list(each_id)).map(it => it.deed)
+        == ["submitted the request"]
+    }
+
+    moving = Edit.of(titled("Hydration", "31"), titled("Hydration", "40"))
+    _ = office.tom.send(Server.requests.revise(id, moving))
+    expect becomes_true(1s, () => notice_on(tab) == [])
+    expect notice_on(house.ed.open_tab("/requests/{table_id}")) == []
+  })
+}
+
+test "a released request is listed, but it and a withdrawn one have no notice" with test_tabs {
+  play(() => {
+    office = open_office()
+    (house, ivy) = (copy office.house, copy office.ivy)
+    (a, b) = (office.submit(ivy, "A", "7"), office.submit(ivy, "B", "7"))
+    c = office.submit(office.tom, "C", "7")
+    house.approve(a, [:editor, :accessibility, :production])
+    ivy.send(Server.requests.withdraw(b, Seen.of(1)))
+    house.approve(c, [:editor, :accessibility])
+    expect notice_on(house.manager.open_tab("/requests/{a}")) == []
+    expect notice_on(house.manager.open_tab("/requests/{b}")) == []
+
+    tab = house.manager.open_tab("/requests/{c}")
+    expect notice_on(tab) == ["A, p. 7 · Ivy, Released"]
+    tab.click("Release")
+    tab.click("Release and freeze")
+    expect house.sheet(c).stage is :released and notice_on(tab) == []
+  })
+}
+
+// Submits R1 to R7 a minute apart, and then revises R1. Returns R7's id.
+fn Office.crowd_page_12(self) -> Text {
+  var ids = List<Text>()
+  for number in 1..=7 {
+    ids.push(@submit(@ivy, "R{number}", "12"))
+    wait(1m)
+  }
+
+  @revise_reason(@ivy, ids[0])
+  ids[6]
+}
+
+fn rows_on_page_12(numbers: [Int]) -> List<Text> {
+  numbers.map(number => "R{number}, p. 12 · Ivy, In review")
+}
+
+test "a screen lists the latest five above the figures, and doesn't print them" with test_tabs {
+  play(() => {
+    office = open_office()
+    tab = office.house.ed.open_tab("/requests/{office.crowd_page_12()}")
+    expect notice_on(tab) == rows_on_page_12([1, 6, 5, 4, 3]) + ["There is 1 more."]
+    expect tab.bounding_box(css(".same-page")).y < tab.bounding_boxes(css("figure"))[0].y
+    tab.set_printing(true)
+    expect not tab.is_visible(css(".same-page")) and tab.is_visible(css("h1"))
   })
 }
