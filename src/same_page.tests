@@ -9,7 +9,6 @@ import ./main { play }
 import ./people { invited }
 import ./request { Proposal, Title, fewer_words, proposing }
 import ./requests
-import ./signing
 
 with scenarios
 
@@ -193,5 +192,143 @@ test "a screen lists the latest five above the figures, and doesn't print them" 
     expect tab.bounding_box(css(".same-page")).y < tab.bounding_boxes(css("figure"))[0].y
     tab.set_printing(true)
     expect not tab.is_visible(css(".same-page")) and tab.is_visible(css("h1"))
+  })
+}
+
+// ## In the forms
+
+fn choose_book(tab: BrowserTab, title: Str) {
+  tab.type("Book", title[..3])
+  tab.click(title)
+}
+
+fn Office.form_for_bread(self) -> BrowserTab {
+  tab = @tom.open_tab("/new")
+  choose_book(tab, "Bread")
+  tab
+}
+
+fn notice_at(tab: BrowserTab, page: Str) -> List<Text> {
+  tab.type("Page in print", page)
+  notice_on(tab)
+}
+
+fn type_the_rest(tab: BrowserTab) {
+  tab.type("Title", "Hydration")
+  tab.type("Original kind", "Table")
+  tab.type("Original text", "Rye | 85%")
+  tab.type("Replacement kind", "List")
+  tab.type("Replacement text", "Rye: 85%")
+}
+
+const table_2: List<Text> = ["Table 2, p. 31 · Ivy, In review"]
+
+test "the new request form's notice follows the book and the page" with test_tabs {
+  play(() => {
+    office = open_office()
+    _ = office.submit(office.ivy, "Table 2", "31")
+    tab = office.tom.open_tab("/new")
+    expect notice_at(tab, "31") == []
+    choose_book(tab, "Bread")
+    expect notice_on(tab) == table_2
+    for page in ["3", "310", "32", "", "3".repeat(21)] { expect notice_at(tab, page) == [] }
+    expect notice_at(tab, "31") == table_2
+    choose_book(tab, "Knots")
+    expect notice_on(tab) == []
+  })
+}
+
+test "the notice follows a book's title that's typed, taken back or erased" with test_tabs {
+  play(() => {
+    office = open_office()
+    _ = office.submit(office.ivy, "Table 2", "31")
+    tab = office.tom.open_tab("/new")
+    tab.type("Page in print", "31")
+    tab.type("Book", "bread")
+    expect notice_on(tab) == table_2
+    choose_book(tab, "Bread")
+    tab.type("Book", "Kno")
+    expect notice_on(tab) == []
+    for _ in 0..2 { tab.press("escape") }
+    expect tab.value("Book") == "Bread" and notice_on(tab) == table_2
+    tab.type("Book", "")
+    tab.focus("Title")
+    expect notice_on(tab) == []
+  })
+}
+
+test "a request is sent in spite of the notice, and its revise form lists the other"
+    with test_tabs {
+  play(() => {
+    office = open_office()
+    _ = office.submit(office.ivy, "Table 2", "31")
+    tab = office.form_for_bread()
+    type_the_rest(tab)
+    expect notice_at(tab, "31") == table_2
+    tab.click("Send for approval")
+    expect tab.texts(css(".stamp")) == ["Waiting", "Waiting", "Signs last"]
+
+    tab.click("Revise")
+    expect notice_on(tab) == table_2 and tab.attribute("Table 2", "target") == "_blank"
+    expect notice_at(tab, "30-32") == table_2 and notice_at(tab, "40") == []
+    tab.click("Save revision")
+    expect tab.texts(css("h1")) == ["Hydration"] and notice_on(tab) == []
+  })
+}
+
+test "the form lists a range at each page that it covers" with test_tabs {
+  play(() => {
+    office = open_office()
+    _ = office.submit(office.ivy, "Spread", "88–90")
+    tab = office.form_for_bread()
+    for page in ["88", "89", " 90 ", "90-95", "80 – 88", "1-99999"] {
+      expect notice_at(tab, page) == ["Spread, p. 88–90 · Ivy, In review"]
+    }
+
+    for page in ["87", "91", "91–95", "90–88"] { expect notice_at(tab, page) == [] }
+  })
+}
+
+test "the form lists any other page only at the same text, and still sends one" with test_tabs {
+  play(() => {
+    office = open_office()
+    _ = office.submit(office.ivy, "Preface", "xiv")
+    _ = office.submit(office.ivy, "Spread", "118–19")
+    _ = office.submit(office.ivy, "Starter", "14")
+    tab = office.form_for_bread()
+    expect notice_at(tab, "XIV") == ["Preface, p. xiv · Ivy, In review"]
+    expect notice_at(tab, "118–19") == ["Spread, p. 118–19 · Ivy, In review"]
+    expect notice_at(tab, "118") == [] and notice_at(tab, "119") == []
+    expect notice_at(tab, "14") == ["Starter, p. 14 · Ivy, In review"]
+    expect notice_at(tab, "99999999999999999999") == []
+    type_the_rest(tab)
+    tab.click("Send for approval")
+    expect tab.texts(css("h1")) == ["Hydration"]
+  })
+}
+
+test "the form lists the latest five, and says how many more there are" with test_tabs {
+  play(() => {
+    office = open_office()
+    _ = office.crowd_page_12()
+    expect notice_at(office.form_for_bread(), "12")
+      == rows_on_page_12([1, 7, 6, 5, 4]) + ["There are 2 more."]
+  })
+}
+
+test "a link from the form opens a new tab, and leaves all that was typed" with test_tabs {
+  play(() => {
+    office = open_office()
+    id = office.submit(office.ivy, "Table 2", "31")
+    tab = office.form_for_bread()
+    type_the_rest(tab)
+    tab.type("Page in print", "31")
+    expect tab.attribute("Table 2", "href") == "/requests/{id}"
+    expect tab.attribute("Table 2", "target") == "_blank"
+    tab.click("Table 2")
+    expect tab.address() == "/new" and notice_on(tab) == table_2
+    fields: List<Text> = ["Book", "Page in print", "Title", "Original text", "Replacement text"]
+    expect fields.map(field => tab.value(field))
+      == ["Bread", "31", "Hydration", "Rye | 85%", "Rye: 85%"]
   })
 }

@@ -3,13 +3,14 @@ import editing { Draft }
 import icons { Icon }
 import ../../share/passage { Departure, Kind, Passage }
 import ../../share/route { Route }
-import ../../src/request { Proposal }
+import ../../src/request { PrintPage, Proposal }
 import ./cell_check_view { CellCheckView }
 import ./draft_button { DraftButton }
 import ./figures { ChangedOriginal, Plate }
 import ./layout { Field }
 
-pub view ProposalFields(edit proposal: Draft<Proposal>, children: view()) {
+// `notice` draws what there is to say about the page that has been entered.
+pub view ProposalFields(edit proposal: Draft<Proposal>, children: view(), notice: view(PrintPage)) {
   <div class="about">
     children()
     <Field
@@ -20,6 +21,7 @@ pub view ProposalFields(edit proposal: Draft<Proposal>, children: view()) {
     />
     <div class="page"><Field label="Page in print" value={edit @proposal.page} required/></div>
   </div>
+  if @proposal.page.value() is some(page) { notice(page) }
   <div class="passages">
     <div class="stack">
       <PassageFields side="Original" passage={edit @proposal.departure.original}/>

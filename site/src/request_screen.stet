@@ -5,25 +5,23 @@ import widgets/dialog
 import widgets/toasts
 import ../../src/history
 import ../../src/requests
-import ../../src/same_page
 import ../../src/sheets { Sheet }
 import ./cell_check_view { CellCheckView }
 import ./figures { ChangedOriginal, Plate }
 import ./history_views { History, SinceRevision }
 import ./layout { Shell }
-import ./same_page_notice { SamePageNotice }
+import ./same_page_notice { NoticeForRequest }
 import ./sign_offs { SignOffs }
 
 view RequestScreen(id: Text) at "/requests/{id}" in Shell {
   live sheet = await Server.sheets.get(id)
   live entries = await Server.history.list(id)
-  live notice = Server.same_page.for_request(id, @sheet.proposal.page)
 
   <title>{@sheet.proposal.title}</title>
   <Heading sheet={@sheet}/>
   <Alerts sheet={@sheet}/>
   <SignOffs sheet={@sheet}/>
-  <SamePageNotice notice={@notice}/>
+  <NoticeForRequest id={id} page={@sheet.proposal.page}/>
   <Figures sheet={@sheet}/>
   <History sheet={@sheet} entries={@entries}/>
 }

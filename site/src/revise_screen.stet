@@ -10,6 +10,7 @@ import ../../src/sheets { Sheet }
 import ./layout { Shell }
 import ./proposal_fields { Preview, ProposalFields, RouteForecast }
 import ./request_screen { Alerts }
+import ./same_page_notice { NoticeForRequest }
 
 // The form stays if the request is released meanwhile, so that what was typed can still be copied.
 view ReviseScreen(id: Text) at "/requests/{id}/revise" in Shell {
@@ -37,7 +38,11 @@ view ReviseScreen(id: Text) at "/requests/{id}/revise" in Shell {
       router.push("/requests/{id}")
     }
   >
-    <ProposalFields proposal={edit @draft}/>
+    <ProposalFields proposal={edit @draft}>
+      view notice(page) {
+        <NoticeForRequest id={id} page={page} is_in_form={true}/>
+      }
+    </ProposalFields>
     if @draft.departure.value() is some(departure) {
       <Consequences sheet={@sheet} revised={departure}/>
     }
