@@ -68,6 +68,20 @@ def check_long_history(converter, editor, book_id, versions):
         assert earlier == versions[(revision - 1) % 2]
 
 
+def check_crowded_page(converter, editor, book_id, largest):
+    """These requests are also more than one call has the memory for, and all share a page."""
+    crowding = largest | {"page": "10000–99999"}
+    ids = [
+        converter.call("requests/submit", book_id=book_id, proposal=crowding) for _ in range(2_000)
+    ]
+    for notice, others in (
+        (editor.call("same_page/for_new", book_id=book_id, page="99999"), ids),
+        (editor.call("same_page/for_request", id=ids[-1], page="10000–99999"), ids[:-1]),
+    ):
+        assert [neighbor["id"] for neighbor in notice["listed"]] == others[::-1][:5]
+        assert notice["more"] == len(others) - 5
+
+
 def run():
     manager = Client("manager@example.com")
     manager.call("samples/load", password=PASSWORD)
@@ -87,6 +101,7 @@ def run():
         assert sheet["stage"] == "released" and sheet["proposal"] == second
 
     check_long_history(converter, editor, book_id, most_bytes)
+    check_crowded_page(converter, editor, book_id, most_bytes[0])
 
 
 settings = {"ADMIN_EMAIL": "manager@example.com", "ADMIN_PASSWORD": PASSWORD}
