@@ -38,11 +38,12 @@ fn Found.new(db: State, id: Str, author_id: Str, request: Request) -> Found {
 
 // A hidden request gets the same answer as one that doesn't exist.
 pub fn Caller.find(self, db: State, id: Str) -> Found {
-  if db.requests.get(id) is some(stored) and @open(stored) is some(request) {
-    return Found(db, id, stored.owner, request)
-  }
+  @look_up(db, id) else fail calls.not_found("There's no such request, or it isn't one of yours.")
+}
 
-  fail calls.not_found("There's no such request, or it isn't one of yours.")
+pub fn Caller.look_up(self, db: State, id: Str) -> Found? {
+  stored = try db.requests.get(id)
+  Found(db, id, stored.owner, try @open(stored))
 }
 
 pub fn Caller.map_visible<T: Owned>(self, db: State, describe: fn(Found) -> T) -> List<T> {
@@ -72,23 +73,6 @@ spec fn Caller.is_about_a_visible_request<T>(
       and db.books.row(request.book_id) is some(book)
       and identical(item, describe(Found { id, author_id: stored.owner, request, book }))
   }
-}
-
-// Describes the visible requests about one book, oldest first, and skips those that give none.
-pub fn Caller.filter_map_in_book<T: Owned>(
-  self,
-  db: State,
-  book_id: Str,
-  describe: fn(Found) -> T?,
-) -> List<T> {
-  var described = List<T>()
-  for row in db.requests.all_with_key(it => it.book_id, book_id) {
-    stored = row.value()
-    request = @open(stored) else continue
-    described.push(describe(Found(db, row.key(), stored.owner, request)) else continue)
-  }
-
-  described
 }
 
 // A line of a request's history. The first is at position 0.

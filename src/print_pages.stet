@@ -25,8 +25,20 @@ fn number_in(typed: Str) -> Int? {
 }
 
 pub fn Pages.shares_a_page_with(self, other: Pages) -> Bool {
+  claim result
+    == ((any page: Int { @covers(page) and other.covers(page) })
+      or (self is :other(_) and self == other))
+
   match (self, other) {
-    (:numbered(first, last), :numbered(from, to)) => max(first, from) <= min(last, to)
+    (:numbered(first, last), :numbered(from, to)) => {
+      start = max(first, from)
+      prove (start <= min(last, to)) == (@covers(start) and other.covers(start))
+      start <= min(last, to)
+    }
     else => self == other
   }
+}
+
+spec fn Pages.covers(self, page: Int) -> Bool {
+  self is :numbered(first, last) and first <= page <= last
 }

@@ -7,14 +7,20 @@ import ../share/roles { Role }
 import ../share/status { Tray }
 import ./history
 import ./queue
-import ./request { Note, Proposal, Request }
+import ./request { Note, PrintPage, Proposal, Request }
 import ./requests
+import ./same_page { Notice }
 import ./sheets { Slip }
 import ./signing
 import ./state { State }
 
 // Every export that names a request. Add a case for each new one.
-pub type Read = sheet | history | earlier(position: Int) | proposal_at(revision: Int)
+pub type Read =
+  | sheet
+  | history
+  | earlier(position: Int)
+  | proposal_at(revision: Int)
+  | notice(PrintPage)
 
 pub type Write =
   | revise(id: Text, change: Edit<Proposal>)
@@ -23,7 +29,12 @@ pub type Write =
   | approve(Seen<Slip>)
   | send_back(Seen<Slip>, Note)
 
-type Reply = sheet(sheets.Sheet) | history(List<history.Entry>) | proposal(Proposal)
+type Reply =
+  | sheet(sheets.Sheet)
+  | history(List<history.Entry>)
+  | proposal(Proposal)
+  | notice(Notice)
+
 type Outcome<T, E> = replied(T) | refused(E)
 
 fn outcome<T, E>(call: fn() -> T fails E) -> Outcome<T, E> {
@@ -36,6 +47,7 @@ fn Read.run(self, user: User, db: State, id: Str) -> Reply {
     :history => :history(history.list(user, db, id))
     :earlier(position) => :history(history.earlier(user, db, id, position))
     :proposal_at(revision) => :proposal(history.proposal_at(user, db, id, revision))
+    :notice(page) => :notice(same_page.for_request(user, db, id, page))
   }
 }
 
@@ -99,6 +111,7 @@ pub fn reads_ignore_anothers_request(
 
   is_theirs = hidden.owner == user.id or db.requests.get(hidden_id)?.owner == user.id
   if user.role != Role.freelancer.rank or is_theirs { return proof_only(true) }
+  if call is :notice(_) { return proof_only(true) }  // It walks over rows, so it's claimed below.
   before = outcome(() => call.run(user, db, id))
   db.requests.put(hidden_id, hidden)
   after = outcome(() => call.run(user, db, id))
@@ -115,4 +128,20 @@ pub fn lists_only_their_own(user: User, db: State, tray: Tray) -> queue.Queue {
   claim if succeeds { result.counts[Int(tray)] == result.rows.size }
 
   queue.list(user, db, tray)
+}
+
+// This is about one notice, for the same reason. promises.stet says what it counts.
+pub fn notice_has_only_their_own(
+  user: User,
+  db: State,
+  book_id: Str,
+  id: Str?,
+  page: PrintPage,
+) -> Notice {
+  claim if succeeds and user.role == Role.freelancer.rank {
+    every neighbor in result.listed { db.author_of(neighbor.id) == user.id }
+  }
+
+  if id is some(own_id) { return same_page.for_request(user, db, own_id, page) }
+  same_page.for_new(user, db, book_id, page)
 }

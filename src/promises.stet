@@ -6,8 +6,9 @@ import server/backend { Tx, User }
 import ../share/roles { Role }
 import ./history
 import ./progress
-import ./request { Note, Proposal, Signature, Verdict }
+import ./request { Note, PrintPage, Proposal, Signature, Verdict }
 import ./requests
+import ./same_page { Notice, belongs, count_belonging }
 import ./sheets { Sheet, Slip }
 import ./signing
 import ./state { State }
@@ -33,6 +34,41 @@ pub fn open_sheet(user: User, db: State, id: Text) -> Sheet {
 spec fn may_see(db: State, id: Str, user_id: Str, rank: Int) -> Bool {
   db.author_of(id) is some(author_id)
     and (author_id == user_id or roles.with_rank(rank) is not :freelancer)
+}
+
+// ## Also on this page
+
+pub fn notice_for_new(user: User, db: State, book_id: Text, page: PrintPage) -> Notice {
+  claim succeeds and is_true_notice(result, db, user, book_id, page, none)
+
+  same_page.for_new(user, db, book_id, page)
+}
+
+pub fn notice_for_request(user: User, db: State, id: Text, page: PrintPage) -> Notice {
+  claim succeeds == may_see(db, id, user.id, user.role)
+  claim if succeeds and db.saved(id) is some(saved) {
+    if saved.is_open() {
+      is_true_notice(result, db, user, saved.book_id, page, id)
+    } else {
+      result.listed.is_empty() and result.more == 0
+    }
+  }
+
+  same_page.for_request(user, db, id, page)
+}
+
+spec fn is_true_notice(
+  notice: Notice,
+  db: State,
+  user: User,
+  book_id: Str,
+  page: Str,
+  own_id: Str?,
+) -> Bool {
+  count = count_belonging(db, user, book_id, page, own_id)
+  notice.listed.size == min(count, 5)
+    and notice.listed.size + notice.more == count
+    and every neighbor in notice.listed { belongs(db, user, book_id, page, own_id, neighbor.id) }
 }
 
 // ## Proposing
