@@ -1,6 +1,6 @@
 # Print Departure Approvals
 
-When a printed table or sidebar won't survive on a small screen, an ebook converter asks here to rework it. The server compares her replacement with the original, and with the one that she first submitted if she has corrected it. Words that change, or move to another column, go to the book's editor, a changed kind goes to an accessibility reviewer, and a production manager signs last. Reviewers see the two versions as numbered figures, with a callout on every word added or lost, and on words that moved. For a table, the form can draft a list, and a list is checked against its table cell by cell. NOTES.md has the rules and the open questions.
+When a printed table or sidebar won't survive on a small screen, an ebook converter asks here to rework it. The server compares her replacement with the original, and with the one that she first submitted if she has corrected it. Words that change, or move to another column, go to the book's editor, a changed kind goes to an accessibility reviewer, and a production manager signs last. Reviewers see the two versions as numbered figures, with a callout on every word added or lost, and on words that moved. For a table, the form can draft a list, and a list is checked against its table cell by cell. A notice points out the book's other requests about the same page. NOTES.md has the rules and the open questions.
 
     ADMIN_NAME="Mara Quill" ADMIN_EMAIL=mara@example.com ADMIN_PASSWORD='choose a long one' stet run
 
@@ -31,7 +31,10 @@ Open http://127.0.0.1:8080 and sign in as that first production manager. Then ei
 - Each of today's calls that names another's request gets the same refusal as on an empty server.
 - Adding or changing another's request makes no difference to any sheet, history or earlier revision that they ask for.
 - Their lists have only their own requests, and the count for the tray that's shown is the length of its list.
-- No code can look inside a saved request or its history without passing that test of who is asking, apart from the rules above.
+- Their **Also on this page** notices list and count only their own.
+- No code can look inside a saved request or its history without passing that test of who is asking, apart from the rules above and an index that reads each request's book.
+
+**The notice that the server sends never lists or counts a request that doesn't belong** (src/promises.stet and src/same_page.stet). That means the request itself, a withdrawn one, another book's, or one that shares no page. It lists up to five and counts the rest, and a released or withdrawn request gets none. Two ranges match exactly if some page is in both (src/print_pages.stet). Reading what was typed as a number, a range or other text is only tested.
 
 **No run of revisions after the approvals gets anything unseen released** (src/request.stet). If the replacement's words or kind differ from either original's, they're the ones that were approved, and a moved word is in the column where the editor approved it. That's proved for one round of approvals. Runs with several rounds, or with sendings back, are tested.
 
@@ -53,8 +56,9 @@ Open http://127.0.0.1:8080 and sign in as that first production manager. Then ei
 - Which lines are paired, what each finding says, its Footnote tag, and which findings the first original adds.
 - How a draft is worded, that tables of signs and ticks aren't refused, and that the editor's note fits and accounts for every finding.
 - That the form forecasts the route and the cancelled approvals, and that a request's screen tells of a changed original and shows the first.
+- That the notice misses none of the book's requests, puts the latest first, follows the book and page in a form, and isn't printed.
 - That the page sends back the revision that its signer was looking at.
-- The rest of a freelancer's privacy: that another's lines of history change no reply, and that another's requests don't change the other counts, the order and details of their lists, or the replies to their own changes. Nothing checks how long a reply takes, and a list takes longer as the house has more requests.
+- The rest of a freelancer's privacy: that another's lines of history change no reply, and that another's requests don't change the other counts, the order and details of their lists, or the replies to their own changes. Nothing checks how long a reply takes, and a list takes longer as the house has more requests, as a notice does when its book has.
 - That a list leaves out no request that belongs in it, that all of a history can be read, and that a note added to the history is saved as it was typed.
 - That each step is saved once through lost replies, races and crashes.
 - Accounts, the samples, and all that the screens show.
@@ -70,17 +74,19 @@ Run `stet test --scripts`, which needs Node 22.15 or later, Python 3.9 or later,
 - Headings take one row. A second row of headings is read as an ordinary row.
 - Tabs that open a line are only an indent, so if a row of two cells has its first one empty, put a `|` between them.
 - A draft is refused if it would be over 10,000 characters, if a cell would be read as holding a label, or if a `•` would open its line's first value with no label before it.
+- The notice reads a page only as a number of up to five digits, or as a range such as `88-90` or `88–90` whose second number isn't smaller. Any other page, such as `xiv` or `118–19`, matches only the same text, ignoring capitals and spaces at its ends. So `118–19` doesn't match `118`, and should be written `118–119`.
+- A freelancer's notice has only her own requests, so it can't warn her of anyone else's. Her reviewers' notices have them all.
 - The app trusts a converter to copy the original faithfully, since it never sees the printed page.
 - It also trusts managers, who give out roles and can demote or disable each other. One could invite a second account of their own, and sign with that.
 
 ## Finding your way
 - share/ divides passages into words and columns, chooses the route and lays out the figures, for both the server and the page. For the cell check, read grid.stet, labels.stet, pairing.stet, findings.stet and cell_check.stet in that order. list_draft.stet drafts a list.
-- src/ is the server. Start at request.stet, and go on to access.stet, state.stet, request_rules.stet and history_rules.stet. promises.stet and privacy.stet have only proofs.
+- src/ is the server. Start at request.stet, and go on to access.stet, state.stet, request_rules.stet and history_rules.stet. print_pages.stet and same_page.stet find the other requests about a page. promises.stet and privacy.stet have only proofs.
 - site/src/ is the page, with a file for each screen.
 
 The page uses Stet's look, data tables, dialogs, menus, tabs, toasts, combobox and icons. It leaves out these parts:
 - extra/diff_view merges two drafts into one text, or compares them by lines, and has no numbered callouts. The figures use the `diff` library directly.
-- extra/data_table isn't used inside a figure, where a table is a picture of the passage and mustn't be sorted or turned into cards. Nor is it used for the cell check's findings, which are sentences that stay in the table's order.
+- extra/data_table isn't used inside a figure, where a table is a picture of the passage and mustn't be sorted or turned into cards. Nor is it used for the cell check's findings, which are sentences that stay in the table's order, or for the five links in **Also on this page**, which stay latest first.
 - extra/panes would separate the figures, whose captions have to line up, and which stack on a phone.
 - Tooltips would hide what each figure's key shows outright, and shortcuts would make it too easy to sign without looking.
 
