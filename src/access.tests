@@ -125,7 +125,9 @@ const only_for_managers =
 // This is called for each of two users, on one server. If the test can't make an export work, it
 // prints a line to add here, and a release waits for that.
 fn set_up_users(name: Str) -> Customer {
-  (user, signed_out, admin) = (joined(name), joined("old-{name}"), signed_in("admin"))
+  // This shows the test how to change a password, which also ends that session.
+  joined(name).send(Server.account.change_password("a-password", "a-password"))
+  (user, signed_out, admin) = (signed_in(name), joined("old-{name}"), signed_in("admin"))
   expect signed_out.post("/_calls/sign_out", "").status() == 204
   ((editor, editor_id), (leaver, leaver_id)) =
     (invited("editor-{name}", :editor), invited("left-{name}", :manager))
