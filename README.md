@@ -9,8 +9,10 @@ Open http://127.0.0.1:8080 and sign in as that first production manager. Then ei
 ## What's proved
 `stet prove` shows all that's in this section, for calls that don't panic or run out of memory. It takes Stet's word for the store and for who is signed in.
 
-**Every change that the server can save** follows these rules, and is also checked against them as it runs (src/state.stet). They cover the samples, and any route that's added later. They don't go back over rows that an earlier version saved.
-- When it's submitted or revised, a request is routed to the editor exactly if its words changed or moved to another column, and to the accessibility reviewer exactly if its kind changed. A change counts against either the current original or the one in the first line of its history. Nothing else alters a route.
+The proofs take the app's reading of what was typed as given: which marks are words, which column or cell each is in, and which pages are meant. That reading is only tested, and so is all that the screens do. Where it's wrong, a change can get past these rules, as a tick can in a table with tabs (REVIEWS.md).
+
+**Every change that the server can save** follows these rules, and is also checked against them as it runs (src/state.stet). They cover the samples, and any call that's added later. They don't go back over rows that an earlier version saved.
+- When it's submitted or revised, a request is routed to the editor exactly if its words changed or moved to another column, and to the accessibility reviewer exactly if its kind changed. The replacement is compared with both the current original and the one first submitted. A word counts as moved only if both passages have cells. Nothing else alters a route.
 - Only the book's editor signs for the words, only an accessibility reviewer for the kind, and only a manager releases, each in their own name.
 - Any change to a proposal gets the next revision number, and a new signature bears the current one.
 - No account approves, sends back or releases its own request.
@@ -24,25 +26,29 @@ Open http://127.0.0.1:8080 and sign in as that first production manager. Then ei
 **Today's calls about a request are accepted exactly when they should be** (src/promises.stet).
 - Anyone signed in can submit a request about any book. Its author can revise or withdraw it while it's open and as they saw it. The proposal that's saved is the one that they sent.
 - A desk's signer can approve or send back an open request that's routed there, unless they wrote it. A release also needs every approval on the route, and nothing more.
-- A signature is refused if it names any revision but the current one, or a standing that its desk no longer has. A screen is sent that number along with the proposal that it belongs to.
+- A signature is refused if it names any revision but the current one, or if that desk's decision has changed meanwhile. The revision number that a screen is sent belongs to the passages that come with it.
 - A freelancer can open only their own requests, and everyone else can open all. Whoever can open one can add a note, until it's frozen.
 
 **A freelancer isn't shown another's requests** (src/privacy.stet).
 - Each of today's calls that names another's request gets the same refusal as on an empty server.
-- Adding or changing another's request makes no difference to any sheet, history or earlier revision that they ask for.
-- Their lists have only their own requests, and the count for the tray that's shown is the length of its list.
+- What another's request says makes no difference to any request, history or earlier revision that they open. The same is only tested for what its history says.
+- Their lists have only their own requests, and the count on the tab that's showing is the length of its list.
 - Their **Also on this page** notices list and count only their own.
 - No code can look inside a saved request or its history without passing that test of who is asking, apart from the rules above and an index that reads each request's book.
 
-**The notice that the server sends never lists or counts a request that doesn't belong** (src/promises.stet and src/same_page.stet). That means the request itself, a withdrawn one, another book's, or one that shares no page. It lists up to five and counts the rest, and a released or withdrawn request gets none. Two ranges match exactly if some page is in both (src/print_pages.stet). Reading what was typed as a number, a range or other text is only tested.
+**The notice that the server sends never lists or counts a request that doesn't belong** (src/promises.stet and src/same_page.stet). That means the request itself, a withdrawn one, another book's, or one that shares no page. It lists up to five and counts the rest, and a released or withdrawn request gets none. Two ranges match exactly if some page is in both (src/print_pages.stet). That the form asks about the right book, and what each entry says, are only tested.
 
-**No run of revisions after the approvals gets anything unseen released** (src/request.stet). If the replacement's words or kind differ from either original's, they're the ones that were approved, and a moved word is in the column where the editor approved it. That's proved for one round of approvals. Runs with several rounds, or with sendings back, are tested.
+**Revising an approved request can't get unseen words, or an unseen kind, released** (src/request.stet). If the replacement's words or kind differ from either original's, they're the ones that were approved, and a moved word is in the column where the editor approved it. Its layout can still change unseen, and that includes taking away all its cells. This is proved for one round of approvals. Runs with several rounds, or with sendings back, are tested.
 
-**Dividing text into words loses nothing** but spaces, `|`, `•`, hyphens and byte order marks, and keeps the rest in order (share/passage.stet). So no other character can be added, lost or moved past another without the editor. Finding each word's column is only tested.
+**Dividing text into words loses nothing** but spaces, `|`, `•`, hyphens and byte order marks, and keeps the rest in order (share/passage.stet). So no other character can be added, lost or moved past another without the editor. That doesn't cover a `•` that's a tick, or a hyphen that's a minus.
 
-**The cell check says that all cells match only if they do** (share/cell_check.stet and share/findings.stet). The list then has a line for each of the table's, in order, and no other. Each plain line has the same words. Under each heading, a row's line has one value with just that cell's words and at most one closing `.`, `,` or `;`, or no value if the cell is empty. Every heading is used as a label. The same goes for the first original, if it's a table that can be checked. Reading the two texts into cells, labels and values is only tested, and so is that a faithful list gets no findings.
+**The cell check says that all cells match only if the list keeps every cell that it read** (share/cell_check.stet and share/findings.stet). That goes for the first original too, if it's a table that can be checked. It's only tested that a faithful list gets no findings.
+- The list has a line for each of the table's, in order, and no other.
+- A line that isn't read as a row, such as a title or a footnote, has the same words.
+- Each cell's words are given once, on its row's line and under its heading, with at most one more `.`, `,` or `;` at the end. A line's first cell may go without its label, and an empty cell is given no words.
+- Every heading is used as a label somewhere.
 
-**A request's history is read at most 100 lines at a time,** however long it grows (src/access.stet).
+**A request's history is sent at most 100 lines at a time,** however long it grows (src/access.stet).
 
 ## What's only checked as it runs
 - Only a manager sets someone else's name.
@@ -50,7 +56,7 @@ Open http://127.0.0.1:8080 and sign in as that first production manager. Then ei
 - A draft is read back before it's used, and refused unless it has every cell's words and no finding but an empty column's heading.
 
 ## What's only tested
-- Where one word ends and the next begins, which column each is in, and that a hyphen or a `•` is kept unless it's a bullet. Every rule about words rests on that, so it's compared with a plain version, and tried on signs and ticks in ten layouts.
+- Where one word ends and the next begins, which column each is in, and that a hyphen or a `•` is kept unless it's a bullet. Every rule about words rests on that, so it's compared with a plain version, and tried on signs and ticks in ten layouts. None of those has a tick that opens its line before a tab.
 - That each figure shows all of its passage, and calls out just the words that were added, lost or moved, apart from a column that shifts whole while others are lost or added. A table of up to 40 columns fits a printed sheet.
 - How a table is read into cells and a list into values. Whether a list has findings is compared with a plain version, on generated tables with slips in them.
 - Which lines are paired, what each finding says, its Footnote tag, and which findings the first original adds.
@@ -72,7 +78,7 @@ Run `stet test --scripts`, which needs Node 22.15 or later, Python 3.9 or later,
 - A request that an earlier version saved keeps its route until it's revised, and keeps the approvals that it had. So one whose word had already moved, or whose original had already been rewritten, can still be released.
 - A table can't be drafted or checked if it has no rows, repeats a heading, or has words with no heading after its first column. A list with no labels can't be checked either. The screen says which it is.
 - Headings take one row. A second row of headings is read as an ordinary row.
-- Tabs that open a line are only an indent, so if a row of two cells has its first one empty, put a `|` between them.
+- Tabs that open a line are only an indent, and a `•` and a tab that open it are a bullet. So put `|` between a row's cells if it has only its last one, or only a tick and then its last one. With tabs it isn't read as a row: a draft gives it no labels, the cell check can still say that all cells match, and its tick can be lost without the editor.
 - A draft is refused if it would be over 10,000 characters, if a cell would be read as holding a label, or if a `•` would open its line's first value with no label before it.
 - The notice reads a page only as a number of up to five digits, or as a range such as `88-90` or `88–90` whose second number isn't smaller. Any other page, such as `xiv` or `118–19`, matches only the same text, ignoring capitals and spaces at its ends. So `118–19` doesn't match `118`, and should be written `118–119`.
 - A freelancer's notice has only her own requests, so it can't warn her of anyone else's. Her reviewers' notices have them all.
