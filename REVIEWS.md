@@ -36,3 +36,37 @@ I saw each of these. README.md or NOTES.md allows it, and you've already settled
 6. **The notice can miss a clash.** A request on `118–19` isn't listed at `118` or `118-19` (settled). A freelancer isn't told of anyone else's, which is NOTES.md's open question.
 7. **A very wide table runs off the printed sheet.** At an A4 sheet's width, 60 columns fitted and 80 didn't.
 8. **Thousands of callouts make a screen slow.** A table of 200 rows with 1,600 changed cells opened in 5 seconds. Contrived passages of 10,000 characters took 28 to 42 seconds, and up to 22 for one key in the form.
+
+## 2027-01-08, second review, of commit 566c69c
+I read the code, and drove the built server and Chromium where the first review hadn't. The code hasn't changed since, so its three bugs are still open. These held up:
+- Data saved by the first version (675a3e9) and by the last before the notice (6a5329a): sessions, stages, histories, the notice, and routing afresh at a revision.
+- A data file that's cut short, damaged or missing, and a second server on the same folder. Each refuses to start, and says why. A linked folder works.
+- Invitations through a mail relay that's down, a restart, and one refused address. Inviting an existing account again, and restarting with a disabled ADMIN_EMAIL.
+- An unsaved revision that's reopened after a newer one was saved, and a revision that arrives while Release or Send back is open.
+- Choosing among books with like titles or odd spaces, 10,000 characters through the form, and an editor's note from 120 findings.
+- A history of 421 steps that grows while it's read, and a dropped footnote mark in a drafted list of 100 rows.
+
+I didn't try `stet release` or a backup, and had no font for Indian scripts, Thai or Japanese.
+
+### Bugs, worst first
+Both are minor. I found no new way to a release that NOTES.md rules out.
+
+**1. Searching the requests for "Ready to release" finds none.**
+- Input: load the samples. As the manager, type `Ready to release` in the first screen's Search.
+- Right answer: `Spring and neap ranges`, whose Stage says just that. The same box finds `In review`, `Sent back` and `Waiting`, so a manager would take no results to mean that nothing is ready.
+- What it did: it said "No results", as it did for `release`, though `ready` found the row. `Approval cancelled` also missed a row that showed those words, and `cancelled` found it.
+
+**2. A callout breaks up a symbol that's made of several characters.**
+- Input: the paragraph `Sold in 🇬🇧 at 5`, replaced by `Sold in 🇮🇪 at 5`.
+- Right answer: each figure shows its flag, as the key under it does (rule 11).
+- What it did: the figures drew the letters `G B` and `I E`. A called-out `👩‍👩‍👧` was drawn as two pictures. The route and the key were right.
+
+### Named gaps that could hurt, for the owner to decide
+I saw each of these, and README.md or NOTES.md allows it. They're besides the first review's eight.
+1. **A `•` that means something is dropped if it opens a table's line, even with `|` between the cells.**
+   - A rating: `Heat | Dish⏎• mild | Korma⏎•• medium | Madras` is drafted as `• Heat: mild; Dish: Korma⏎• Heat: •• medium; Dish: Madras`, with no callout on the lost `•`, and "All cells match". Deleting that `•` from the table was released with no editor. With the two columns swapped, it goes to the editor.
+   - A key: `Dish | Nuts⏎Satay | •⏎• contains nuts` lost its last `•`, and was released with no editor. In its draft, the key is drawn as one more item, "contains nuts".
+2. **Joining two rows can give one a value that it never had, with no reviewer.** `Drug | Child⏎Aspirin |⏎Ibuprofen | 5 mg` to `Drug | Child⏎Aspirin Ibuprofen | 5 mg` had no callout, and was released by the manager alone. Line breaks are layout, and only columns are compared.
+3. **A table in two parts is drafted under the first part's headings.** `Drug | Adult⏎A | 10 mg⏎Drug | Child⏎A | 2 mg` ends as `• Drug: A; Adult: 2 mg`, and "All cells match". README.md says that a second row of headings is an ordinary row, but the screen doesn't.
+4. **A footnote that's deleted from the original too has no callout on the editor's screen.** Submit `Rye | 70 min*⏎* Cool first` to `Rye | 70 min`, and then revise the original to match. It still goes to the editor, and says that the original was changed. But the key says "No words lost", and **Show the first original** marks nothing. Only **Compare with** Revision 1 calls the footnote out.
+5. **Nobody can close the request of a converter who has left.** Her sent-back request stayed open, and in its page's notice, after her account was disabled. A manager can't withdraw it (rule 8).
