@@ -21,6 +21,19 @@ test "a tick stays a word, so that losing it later goes to the editor" {
   expect words(draft).count(word => word == "•") == 8
 }
 
+test "a rating that opens its row is kept, and a list without it has a finding" {
+  printed = "Heat | Dish\n• mild | Korma\n•• medium | Madras"
+  (grid, draft) = (read_grid(printed), draft_list(printed))
+  expect draft == "• Heat:• mild; Dish: Korma\n• Heat: •• medium; Dish: Madras"
+  expect findings_against(grid, draft) == []
+  expect findings_against(grid, draft.replace(":• mild", ": mild")).map(it => it.text)
+    == ["In row “• mild”, under “Heat”, “• mild” became “mild”."]
+}
+
+test "a key isn't drafted as one more item" {
+  expect draft_list("Dish | Nuts\nSatay | •\n• contains nuts") fails Refusal.loses_a_word
+}
+
 test "an empty column's heading is left out, and is the only finding" {
   printed = "A | B | C\n1 | | 3"
   expect draft_list(printed) == "• A: 1; C: 3"
