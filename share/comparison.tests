@@ -1,4 +1,4 @@
-import ./passage { PassageText, Place, places, words }
+import ./passage { PassageText, Place, TypedLine, places, read_lines, words }
 import ./route { route_for }
 
 fn table_to(kind: Kind, printed: PassageText, reworked: PassageText) -> Departure {
@@ -137,23 +137,23 @@ table Scrap | text: Str {
 
 // The text of each cell that a reader should see. This shares no code with `draw`.
 fn plain_cells(passage: Passage) -> List<List<Text>> {
-  rows = passage.text.lines().map(line => plain_row(passage.kind, line))
+  rows = read_lines(passage.text).map(line => plain_row(passage.kind, line))
   rows.filter(cells => cells != [""])
 }
 
-fn plain_row(kind: Kind, line: Str) -> List<Text> {
+fn plain_row(kind: Kind, line: TypedLine) -> List<Text> {
   match kind {
-    :table => line.replace("\t", "|").split('|').list().map(cell => single_spaced(cell))
+    :table => line.text.replace("\t", "|").split('|').list().map(cell => single_spaced(cell))
     :list | :numbered_list => [single_spaced(without_bullets(line))]
-    else => [single_spaced(line)]
+    else => [single_spaced(line.text)]
   }
 }
 
 fn single_spaced(text: Str) -> Text { text.words().list().join(" ") }
 
-fn without_bullets(line: Str) -> Str {
-  var rest = line
-  for token in tokens(line) {
+fn without_bullets(line: TypedLine) -> Str {
+  var rest = line.text
+  for token in line.tokens {
     if token.kind is not :bullet | :tab { break }
     rest = rest.trim().strip_prefix(token.text) else panic("tokens come in order")
   }
@@ -180,10 +180,11 @@ fn read_words(passage: Passage, figure: Figure) -> List<(Text, Callout?)> {
 
   // A list leaves out the bullets that open a line, so this goes through each line from its end.
   var found = List<(Text, Callout?)>()
-  for line in reverse passage.text.lines() {
+  for line in reverse read_lines(passage.text) {
     drawn = plain_row(passage.kind, line).sum(cell => tokens(cell).size)
-    typed = tokens(line)
-      .filter(it => it.kind is not :tab and (it.kind, passage.kind) is not (:bar, :table))
+    typed = line.tokens.filter(
+      it => it.kind is not :tab and (it.kind, passage.kind) is not (:bar, :table)
+    )
     for token in reverse typed[typed.size - drawn..] {
       (text, callout) = shown.pop() else panic("the figure leaves out {token.text}")
       if token.kind is :word { found.push((text, callout)) }

@@ -105,8 +105,7 @@ fn differences(headings: [Phrase], line: GridLine, item: Item, marks: Marks) -> 
     :row(cells) => cell_findings(headings, cells, item.values, marks)
     :plain(phrase) if phrase.words == item.line.words => []
     :plain(phrase) => {
-      text = "The line {quoted(phrase.text)} became {quoted(item.line.text)}."
-      [marks.finding(text, [phrase], [item.line])]
+      [marks.finding(line_change(phrase, item.line), [phrase], [item.line])]
     }
   }
 }
@@ -150,6 +149,12 @@ fn place(cells: [Phrase], heading: Phrase) -> Text {
   first = cells.first_where(cell => not cell.is_empty()) else panic("empty rows are ignored")
   column = if heading.is_empty() { "in the first column" } else { "under {quoted(heading.text)}" }
   "In row {quoted(first.text)}, {column}"
+}
+
+fn line_change(was: Phrase, now: Phrase) -> Text {
+  (printed, typed) = (quoted(was.text), quoted(now.text))
+  if printed != typed { return "The line {printed} became {typed}." }
+  "The line {printed} has a • or a dash that's a word in one passage, and a bullet in the other."
 }
 
 fn what_became_of(cell: Phrase, given: [Phrase]) -> Text {

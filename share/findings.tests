@@ -66,6 +66,12 @@ test "a line that's lost, added or changed is one finding" {
     == ["The line “* Longer in winter.” became “* Longer in winter.;”."]
 }
 
+test "a key that a list would draw as an item is a finding, though it's typed the same" {
+  expect found("{doses}\n• With food", "{doses_list}\n• With food") == [
+    "The line “• With food” has a • or a dash that's a word in one passage, and a bullet in the other.",
+  ]
+}
+
 test "a heading that labels nothing is one finding, listed last" {
   expect found(bread, bread_list.replace("Flour: ", "")) == ["The heading “Flour” labels nothing."]
   expect found("A* | B\n1 | 2", "1; B: 3")

@@ -1,6 +1,6 @@
 // A table's text read as headings, rows and plain lines, for drafting a list and for checking one.
 import unicode
-import ./passage { Token, is_row_of_cells, line_tokens }
+import ./passage { Token, read_lines }
 
 // Some words, and the text that they were read from.
 pub data Phrase { words: List<Text> = [], text: Text = "" }
@@ -31,15 +31,14 @@ pub fn Doubt.reason(self) -> Text {
 
 pub fn read_grid(text: Str) -> Grid fails Doubt {
   var grid = Grid { headings: [], lines: [] }
-  for typed in text.lines() {
-    line = line_tokens(typed)
-    if not line.any(token => token.kind is :word) { continue }
-    if not is_row_of_cells(line) {
-      grid.lines.push(:plain(Phrase { words: words_of(line), text: typed }))
+  for line in read_lines(text) {
+    if not line.tokens.any(token => token.kind is :word) { continue }
+    if not line.is_row {
+      grid.lines.push(:plain(Phrase { words: words_of(line.tokens), text: line.text }))
     } else if grid.headings.is_empty() {
-      grid.headings = cells_of(typed, line)
+      grid.headings = cells_of(line.text, line.tokens)
     } else {
-      grid.lines.push(:row(cells_of(typed, line)))
+      grid.lines.push(:row(cells_of(line.text, line.tokens)))
     }
   }
 

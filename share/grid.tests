@@ -33,8 +33,10 @@ test "blank lines and empty rows are ignored, even before the headings" {
   expect sketch(" | |\n\nA | B\r\n\t\t\n |\n1 | 2\n ") == ["A/B", "1/2"]
 }
 
-test "a cell keeps its ticks and its spacing, but not the row's bullet" {
-  expect sketch("A | B | C\n• N•m | • | 5\u{a0}g\n• | • x") == ["A/B/C", "N•m/•/5\u{a0}g", "•/• x"]
+test "a cell keeps its ticks and its spacing, but not a bullet that every row opens with" {
+  expect sketch("• A | B | C\n• N•m | • | 5\u{a0}g") == ["A/B/C", "N•m/•/5\u{a0}g"]
+  expect sketch("A | B | C\n• N•m | • | 5\u{a0}g\n• | • x")
+    == ["A/B/C", "• N•m/•/5\u{a0}g", "•/• x"]
 }
 
 test "a column with no words needs no heading" {

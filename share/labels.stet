@@ -1,6 +1,6 @@
 // A list's lines read as values, each under one of a table's headings.
 import ./grid { Grid, Phrase, words_of }
-import ./passage { Token, line_tokens }
+import ./passage { Token, read_lines }
 
 // Words before a line's first label are the first column's, and aren't labelled.
 pub data Value { column: Int, is_labelled: Bool, phrase: Phrase }
@@ -16,13 +16,12 @@ pub fn read_items(grid: Grid, text: Str) -> List<Item> {
   plain_lines = Set.of(grid.lines.filter_map(line => plain_words(line)))
   labels = Labels(grid.headings)
   var items = List<Item>()
-  for typed in text.lines() {
-    line = line_tokens(typed)
-    words = words_of(line)
+  for line in read_lines(text) {
+    words = words_of(line.tokens)
     if words.is_empty() { continue }
     is_plain = plain_lines.has(words)
-    values = labels.values_in(without_layout(line))
-    items.push(Item { line: Phrase { words, text: typed }, is_plain, values })
+    values = labels.values_in(without_layout(line.tokens))
+    items.push(Item { line: Phrase { words, text: line.text }, is_plain, values })
   }
 
   items

@@ -14,7 +14,8 @@ pub fn Refusal.reason(self) -> Text {
     :too_long => "It would be too long, since a passage has up to 10,000 characters."
     :misread(finding) =>
       "It wouldn't pass the cell check, as when a cell holds a label. {finding.text}"
-    :loses_a_word => "It would lose a word, as when a • opens a line and is read as a bullet."
+    :loses_a_word =>
+      "It would lose a word, as when a • or a dash opens a line and is read as a bullet."
   }
 }
 
@@ -50,13 +51,17 @@ fn write_list(grid: Grid) -> PassageText fails Refusal {
 
 fn line_text(headings: [Phrase], line: GridLine) -> Text fails Refusal {
   cells = match line {
-    :plain(phrase) => return phrase.text
+    :plain(phrase) => return keeping_ticks("", phrase.text, phrase.words)
     :row(cells) => cells
   }
 
   body = pieces(headings, cells).map(piece => piece.text).join(" ")
   if body.starts_with("•") { fail Refusal.loses_a_word }
-  if words("• {body}") == line_words(headings, line) { "• {body}" } else { "• {closed_up(body)}" }
+  keeping_ticks("• ", body, line_words(headings, line))
+}
+
+fn keeping_ticks(bullet: Str, body: Str, printed: [Text]) -> Text {
+  if words("{bullet}{body}") == printed { "{bullet}{body}" } else { "{bullet}{closed_up(body)}" }
 }
 
 // After a space, a tick would count as a bullet, and could be deleted without the editor.

@@ -5,7 +5,7 @@ test draft_list {
   bread                             => bread_list
   doses                             => doses_list
   frost                             => frost_list
-  "Loaves\n\nA\tB\n|\n- Dark\n• 1\t5\u{a0}g\n\tEnd" => "Loaves\n- Dark\n• A: 1; B: 5\u{a0}g\n\tEnd"
+  "Loaves\n\n• A\tB\n|\n- Dark\n• 1\t5\u{a0}g\n\tEnd" => "Loaves\n- Dark\n• A: 1; B: 5\u{a0}g\n\tEnd"
   "| A | B |\n| - | x; |\n| | -* |" => "• A: -; B: x;\n• B: -*"
   " | A\n- 5 |"                     => "• - 5"
 }
@@ -31,7 +31,9 @@ test "a rating that opens its row is kept, and a list without it has a finding" 
 }
 
 test "a key isn't drafted as one more item" {
-  expect draft_list("Dish | Nuts\nSatay | •\n• contains nuts") fails Refusal.loses_a_word
+  satay = "Dish | Nuts\nSatay | •"
+  expect draft_list("{satay}\n{each("•", "-")} contains nuts") fails Refusal.loses_a_word
+  expect draft_list("{satay}\nKey: • contains nuts").lines()[1] == "Key:• contains nuts"
 }
 
 test "an empty column's heading is left out, and is the only finding" {

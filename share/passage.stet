@@ -39,19 +39,19 @@ pub data Place { row: Int, column: Int, spans_the_table: Bool }
 
 // Each word's place. This is empty if the text has no row of cells, since its words then have none.
 pub fn places(text: Str) -> List<Place> {
-  var found = List<Place>(), has_a_row = false
-  for row, typed in text.lines() {
-    line = line_tokens(typed)
-    if is_row_of_cells(line) { has_a_row = true }
-    spans_the_table = not line.any(token => token.kind is :bar | :tab)
+  lines = read_lines(text)
+  if not lines.any(line => line.is_row) { return [] }
+  var found = List<Place>()
+  for row, line in lines {
+    spans_the_table = not line.tokens.any(token => token.kind is :bar | :tab)
     var column = 1
-    for token in line {
+    for token in line.tokens {
       if token.kind is :bar | :tab { column += 1 }
       if token.kind is :word { found.push(Place { row, column, spans_the_table }) }
     }
   }
 
-  if has_a_row { found } else { [] }
+  found
 }
 
 pub fn columns(text: Str) -> List<Int> { places(text).map(place => place.column) }
@@ -61,11 +61,35 @@ pub fn Passage.differs_from(self, other: Passage) -> Bool {
   @kind != other.kind or words(@text) != words(other.text) or columns(@text) != columns(other.text)
 }
 
+pub data TypedLine { text: Str, tokens: List<Token>, is_row: Bool }
+
+// A line can't be read alone, since the others decide whether it can have bullets.
+pub fn read_lines(text: Str) -> List<TypedLine> {
+  has_bullets = can_have_bullets(text)
+  text.lines().map(typed => {
+    line = line_tokens(typed, has_bullets)
+    is_row = is_row_of_cells(line)
+    TypedLine { text: typed, tokens: line, is_row }
+  })
+}
+
+// A row that opens with no bullet shows that this is a real table, where a • may be a tick, a
+// rating or a key. An empty row shows nothing, since it's layout.
+fn can_have_bullets(text: Str) -> Bool {
+  text.lines().all(typed => {
+    if not typed.has('|') and not typed.has('\t') { return true }
+    line = line_tokens(typed, true)
+    is_filled_row = is_row_of_cells(line) and line.any(token => token.kind is :word)
+    not is_filled_row or line.any(token => token.kind is :bullet)
+  })
+}
+
 // Everything in the text but its spaces.
 pub fn tokens(text: Str) -> List<Token> {
   claim ink_in_words(result) == ink(text)
 
   proof utf8_chars_lines(text, is_ink)
+  has_bullets = can_have_bullets(text)
   var found = List<Token>()
   for index, line in text.lines() {
     invariant ink_in_words(found) == text.lines()[..index].flat_map(it => ink(it))
@@ -74,13 +98,13 @@ pub fn tokens(text: Str) -> List<Token> {
       found.push(Token { kind: :line_break, text: "", follows_space: false })
     }
 
-    found.append(line_tokens(line))
+    found.append(line_tokens(line, has_bullets))
   }
 
   found
 }
 
-pub fn line_tokens(line: Str) -> List<Token> {
+fn line_tokens(line: Str, has_bullets: Bool) -> List<Token> {
   claim ink_in_words(result) == ink(line)
 
   var found = List<Token>(), word = "", follows_space = false
@@ -111,7 +135,7 @@ pub fn line_tokens(line: Str) -> List<Token> {
   }
 
   found.append(word_tokens(word, follows_space))
-  mark_bullets(found)
+  if has_bullets { mark_bullets(found) } else { found }
 }
 
 // A hyphen or a • stays a word wherever it may mean something. An asterisk always does, since it
@@ -135,7 +159,7 @@ fn mark_bullets(line: [Token]) -> List<Token> {
 }
 
 // Tabs that open a line are only an indent.
-pub fn is_row_of_cells(line: [Token]) -> Bool {
+fn is_row_of_cells(line: [Token]) -> Bool {
   start = line.find_where(token => token.kind is not :tab) else return false
   line[body_start(line, start)..].any(token => token.kind is :bar | :tab)
 }

@@ -31,9 +31,18 @@ test "a change that could alter the sense changes the words" {
   expect words(printed) != words(reworked)
 }
 
+test "a passage has no bullets if it has a row of cells that doesn't open with one" {
+  expect words("• a | b\n- c\nd • e\n | ") == ["a", "b", "c", "d", "e"]
+  for row in ["f | g", "f\tg", "| f", "• | g", "- f | g"] {
+    expect words("• a | b\n- c\nd • e\n{row}")
+      == ["•", "a", "b", "-", "c", "d", "•", "e"] + words(row)
+  }
+}
+
 test "a word's column is where a table would draw it, if any line is a row of cells" {
   expect columns("Drug | Adult | Child\nAspirin | | 5 mg*") == [1, 2, 3, 1, 3, 3, 3]
-  expect columns("| Rye\t300\n\tHot\n•\tSalt\nNote") == [2, 3, 2, 2, 1]
+  expect columns("| Rye\t300\n\tHot\n•\tSalt\nNote") == [2, 3, 2, 1, 2, 1]
+  expect columns("• Rye\t300\n\tHot\n•\tSalt\nNote") == [1, 2, 2, 2, 1]
   expect columns("Rye\t") == [1] and columns("Rye\n|") == [1]
   expect columns("Rye 300\n\tHot\n•\tSalt\n\t•\tFine\n\t") == []
 }
@@ -60,6 +69,7 @@ const plain_marks: List<Text> = [",", ";", ":", ".", "!", "?", "*", "†", "‡"
 // This is written from NOTES.md, and shares no code with `tokens`.
 fn plain_tokens(text: Str) -> List<(TokenKind, Text)> {
   var found = List<(TokenKind, Text)>()
+  has_bullets = not has_row_with_no_bullet(text)
   for index, line in text.replace("\u{a0}", " ").lines() {
     if index > 0 { found.push((:line_break, "")) }
     var from = 0
@@ -69,14 +79,26 @@ fn plain_tokens(text: Str) -> List<(TokenKind, Text)> {
       match piece {
         "|" => found.push((:bar, "|"))
         "\t" => found.push((:tab, ""))
-        "•" if is_plain_dot_bullet(line[..start], line[from..]) => found.push((:bullet, "•"))
-        "-" if is_plain_dash_bullet(line[..start], line[from..]) => found.push((:bullet, "-"))
+        "•" if has_bullets and is_plain_dot_bullet(line[..start], line[from..]) =>
+          found.push((:bullet, "•"))
+        "-" if has_bullets and is_plain_dash_bullet(line[..start], line[from..]) =>
+          found.push((:bullet, "-"))
         else => found.append(plain_words(piece).map(word => (TokenKind.word, copy word)))
       }
     }
   }
 
   found
+}
+
+fn has_row_with_no_bullet(text: Str) -> Bool {
+  text.replace("\u{a0}", " ").lines().any(line => {
+    (left, rest) = line.cut_text("•")
+    is_empty = line.replace("|", "").is_blank()
+    is_plain_row(line)
+      and not is_empty
+      and not (rest is some(right) and is_plain_dot_bullet(left, right))
+  })
 }
 
 // These two take the rest of the line, on each side of the mark.
@@ -118,8 +140,8 @@ fn plain_words(piece: Str) -> List<Text> {
 fn plain_columns(text: Str) -> List<Int> {
   if not text.replace("\u{a0}", " ").lines().any(line => is_plain_row(line)) { return [] }
   var found = List<Int>()
-  for line in text.lines() {
-    kinds = plain_tokens(line).map(it => it.0)
+  for line in plain_tokens(text).split_where(it => it.0 is :line_break) {
+    kinds = line.map(it => it.0)
     for at, kind in kinds {
       if kind is :word { found.push(1 + kinds[..at].count(it => it is :bar | :tab)) }
     }
