@@ -1,8 +1,5 @@
 # Notes
 
-## Open questions for the owner
-- **Should a freelancer be told that someone else has a request on her page?** The ticket lists "the book's other requests", but freelancers see only their own (rule 7). So her notice lists and counts only hers. Reviewers and in-house converters see everyone's, so a clash still shows before the release.
-
 ## Rules that always hold
 1. The server chooses the route. Changed or moved words go to the book's editor, a changed kind goes to an accessibility reviewer, and a production manager always signs last.
 2. Only the book's editor signs for the words, only an accessibility reviewer for the kind, and only a production manager releases. Each signs in their own name, and for the revision that they saw: any change to the proposal gets the next number, and a signature bears the current one.
