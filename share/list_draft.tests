@@ -36,6 +36,23 @@ test "a key isn't drafted as one more item" {
   expect draft_list("{satay}\nKey: • contains nuts").lines()[1] == "Key:• contains nuts"
 }
 
+test "a row that has only its last cell keeps its label" {
+  printed = "Drug\tAdult\tChild\nAspirin\t10 mg\t2 mg\n\t\t5 mg"
+  (grid, aspirin) = (read_grid(printed), "• Drug: Aspirin; Adult: 10 mg; Child: 2 mg")
+  expect draft_list(printed) == "{aspirin}\n• Child: 5 mg"
+  expect findings_against(grid, draft_list(printed)) == []
+  expect findings_against(grid, "{aspirin}\n5 mg").map(it => it.text) == [
+    "In row “5 mg”, under “Drug”, “5 mg” is given, but the cell was empty.",
+    "In row “5 mg”, under “Child”, “5 mg” is missing.",
+  ]
+}
+
+test "a blank corner doesn't turn the first row into the headings" {
+  printed = "\tWater\nRye\t850 g\nSpelt\t700 g"
+  expect draft_list(printed) == "• Rye; Water: 850 g\n• Spelt; Water: 700 g"
+  expect findings_against(read_grid(printed), draft_list(printed)) == []
+}
+
 test "an empty column's heading is left out, and is the only finding" {
   printed = "A | B | C\n1 | | 3"
   expect draft_list(printed) == "• A: 1; C: 3"
