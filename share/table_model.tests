@@ -1,7 +1,9 @@
 // Tables that are drawn as a reader would see them, and then typed. These tests know nothing of how
 // bullets or rows are found.
-import ./cell_check { passage_of }
+import ./cell_check { check_cells, passage_of }
 import ./comparison { compare }
+import ./grid { read_grid }
+import ./list_draft { draft_list }
 import ./passage { Departure, Kind, words }
 import ./route { is_revised_for, route_for }
 
@@ -54,4 +56,62 @@ test "no • or dash leaves a table without the editor and a callout" (drawn: Dr
       expect compare(departure).callouts().any(it => it.change is :lost and it.text == sign)
     }
   }
+}
+
+// ## Tabs and bars
+
+test "a table is read as the headings, rows and notes that were drawn" (drawn: Drawn) {
+  filled = drawn.cells().filter(cells => cells.any(cell => not cell.is_empty()))
+  if not filled[1..].any(cells => cells.size > 1) {
+    expect read_grid(drawn.text()) fails e and e is :no_rows
+    return
+  }
+
+  grid = read_grid(drawn.text())
+  expect grid.headings.map(heading => heading.text) == filled[0]
+  expect grid.lines.map(line => match line {
+    :row(cells) => cells.map(cell => cell.text)
+    :plain(phrase) => [copy phrase.text]
+  }) == filled[1..]
+}
+
+fn drafted(printed: Str) -> Text {
+  draft_list(printed) catch refusal { refusal.reason() }
+}
+
+// Unlike the others, this takes any text after a row that has no bullet.
+test "a table with tabs gets the same route, callouts, draft and findings as with bars" (
+  scraps: List<Scrap>,
+  other: Drawn,
+) {
+  tabbed = "{each("A\tB\tC", "\tB\nA\tB")}\n{scraps.map(scrap => scrap.text).join("")}"
+  barred = tabbed.replace("\t", "|")
+  expect drafted(tabbed) == drafted(barred)
+  for text in [other.text(), drafted(barred), drafted(other.text())] {
+    expect outcome(tabbed, text) == outcome(barred, text)
+  }
+
+  expect outcome(tabbed, barred) == outcome(barred, barred)
+  expect outcome(barred, tabbed).0 == outcome(barred, barred).0
+}
+
+table Scrap | text: Str {
+  word      | "x"
+  space     | " "
+  bullet    | "•"
+  hyphen    | "-"
+  tab       | "\t"
+  new_line  | "\n"
+}
+
+fn outcome(
+  printed: Str,
+  list: Str,
+) -> (route.Route, List<comparison.Callout>, cell_check.CellCheck?) {
+  departure = Departure {
+    original: passage_of(:table, printed),
+    replacement: passage_of(:list, list),
+  }
+
+  (route_for(departure), compare(departure).callouts(), check_cells(departure.original, departure))
 }
