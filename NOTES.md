@@ -20,6 +20,7 @@
 17. The cell check only informs. It alters no route, approval or callout, so even a perfect draft goes to the editor.
 18. The **Also on this page** notice never lists or counts the request itself, a withdrawn one, another book's, one that shares no page, or one that its reader may not open.
 19. That notice only informs. It refuses nothing, and changes no route, approval or history.
+20. A table with a row that doesn't open with a bullet gets the same route, callouts, draft and findings with tabs as with `|` for each tab.
 
 | Who | Sees | Does, besides making requests and adding notes |
 |-|-|-|
@@ -30,8 +31,8 @@
 | Production manager | Every request, and the accounts | Releases or sends back. Manages books and people |
 
 ## Other rules
-- Spaces, line breaks, the tab or `|` between cells, and bullets are layout, and not words. A line with a tab or a `|` is a row of cells, but tabs that open it, and one tab after an opening `•` bullet, don't make it one.
-- A passage has no bullets if it has a row of cells that doesn't open with one, so every `•` and `-` in it is a word, whatever its kind. An empty row doesn't count, since it's layout.
+- Spaces, line breaks, the tab or `|` between cells, and bullets are layout, and not words. A line with a tab or a `|` is a row of cells. Unless the passage has no bullets by the next rule, tabs that open a line, and one tab after an opening `•` bullet, don't make it one.
+- A passage has no bullets if it has a row of cells that doesn't open with one, so every `•` and `-` in it is a word, whatever its kind. Every line of it that has a tab is a row, even an indented title or footnote. An empty row doesn't take a passage's bullets away, since it's layout.
 - In any other passage, a bullet comes before a word other than `•`. On a line with no cells, it's a `•` that opens the line or follows a space, or an opening `- ` with no numeral in the next word. In a row of cells, it's only an opening `• `. Any other `•` or `-` is a word, as in `Rye | •`, `•••`, `N•m` and `-*`.
 - Punctuation, capitals, footnote marks and order count as words. So a table that becomes a list and gains a colon goes to the editor. So does an added soft hyphen, or an accent that's encoded differently, though the two callouts then look alike.
 - A dash before a number is a word, so a list item typed as `- 2 eggs` goes to the editor, and shows its dash. `• 2 eggs` doesn't.

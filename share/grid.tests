@@ -25,6 +25,8 @@ fn sketch(text: Str) -> List<Text> {
 
 test "the first row of cells has the headings, and a line with no cells is plain" {
   expect sketch("Loaves\nFlour\tWater\nDark\nRye | 850 g\n\t* Warm")
+    == ["Flour/Water", "plain Loaves", "plain Dark", "Rye/850 g", "/* Warm"]
+  expect sketch("Loaves\n• Flour\tWater\nDark\n• Rye | 850 g\n\t* Warm")
     == ["Flour/Water", "plain Loaves", "plain Dark", "Rye/850 g", "plain \t* Warm"]
   expect sketch(frost) == ["/Low/Advice", "Frost/- 5 °C/Cover it.", "Thaw/Wait./Uncover"]
 }

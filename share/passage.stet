@@ -43,7 +43,7 @@ pub fn places(text: Str) -> List<Place> {
   if not lines.any(line => line.is_row) { return [] }
   var found = List<Place>()
   for row, line in lines {
-    spans_the_table = not line.tokens.any(token => token.kind is :bar | :tab)
+    spans_the_table = not has_a_divider(line.tokens)
     var column = 1
     for token in line.tokens {
       if token.kind is :bar | :tab { column += 1 }
@@ -63,12 +63,12 @@ pub fn Passage.differs_from(self, other: Passage) -> Bool {
 
 pub data TypedLine { text: Str, tokens: List<Token>, is_row: Bool }
 
-// A line can't be read alone, since the others decide whether it can have bullets.
+// A line can't be read alone, since the others decide what its bullets and tabs mean.
 pub fn read_lines(text: Str) -> List<TypedLine> {
   has_bullets = can_have_bullets(text)
   text.lines().map(typed => {
     line = line_tokens(typed, has_bullets)
-    is_row = is_row_of_cells(line)
+    is_row = if has_bullets { is_row_of_cells(line) } else { has_a_divider(line) }
     TypedLine { text: typed, tokens: line, is_row }
   })
 }
@@ -158,11 +158,13 @@ fn mark_bullets(line: [Token]) -> List<Token> {
   marked
 }
 
-// Tabs that open a line are only an indent.
+// Where there can be bullets, tabs that open a line are only an indent.
 fn is_row_of_cells(line: [Token]) -> Bool {
   start = line.find_where(token => token.kind is not :tab) else return false
-  line[body_start(line, start)..].any(token => token.kind is :bar | :tab)
+  has_a_divider(line[body_start(line, start)..])
 }
+
+fn has_a_divider(line: [Token]) -> Bool { line.any(token => token.kind is :bar | :tab) }
 
 // A word processor puts a tab after its bullet, which doesn't make the line a row.
 fn body_start(line: [Token], start: Int) -> Int {
