@@ -69,3 +69,16 @@ test "a list's bullets are still layout" {
     expect check_on(house.ed.open_tab("/requests/{listed}")) == ["All cells match."]
   })
 }
+
+test "deleting a list's tick cancels the editor's approval, and no other" {
+  play(() => {
+    (house, printed) = (open_house(), passage_of(:table, "Dish | Nuts | Soy\nSatay | • | no"))
+    id = house.submit_both(printed, passage_of(:list, "Dish: Satay; Nuts: •; Soy: no"))
+    expect check_on(house.ed.open_tab("/requests/{id}")) == ["All cells match."]
+    house.approve(id, [:editor, :accessibility])
+
+    house.revise_both(id, printed, passage_of(:list, "Dish: Satay; Nuts: ; Soy: no"))
+    expect house.standings(id) == [:cancelled, :approved, :not_yet]
+    expect house.approve(id, [:production]) fails e and e.message.contains("until every approval")
+  })
+}
