@@ -47,15 +47,25 @@ test "all that's in a table's cells and notes is words" (drawn: Drawn) {
 
 test "no • or dash leaves a table without the editor and a callout" (drawn: Drawn, kind: Kind) {
   printed = drawn.text()
+  for (sign, shorter) in without_one_sign(printed) {
+    departure = between(kind, printed, shorter)
+    expect route_for(departure).needs(:editor)
+    expect is_revised_for(:editor, between(kind, printed, printed), departure)
+    expect compare(departure).callouts().any(it => it.change is :lost and it.text == sign)
+  }
+}
+
+// Each • or dash, with the text that's left when it's deleted.
+fn without_one_sign(text: Str) -> List<(Text, Text)> {
+  var found = List<(Text, Text)>()
   for sign in ["•", "-"] {
-    parts = printed.split_text(sign).list()
+    parts = text.split_text(sign).list()
     for at in 1..parts.size {
-      departure = between(kind, printed, parts[..at].join(sign) + parts[at..].join(sign))
-      expect route_for(departure).needs(:editor)
-      expect is_revised_for(:editor, between(kind, printed, printed), departure)
-      expect compare(departure).callouts().any(it => it.change is :lost and it.text == sign)
+      found.push((sign, parts[..at].join(sign) + parts[at..].join(sign)))
     }
   }
+
+  found
 }
 
 // ## Tabs and bars
@@ -114,4 +124,42 @@ fn outcome(
   }
 
   (route_for(departure), compare(departure).callouts(), check_cells(departure.original, departure))
+}
+
+// ## A row that's typed as a list's item
+
+table Bullet | text: Str {
+  missing    | ""
+  dot        | "• "
+  tabbed     | "\t•\t"
+  dash       | "- "
+}
+
+table Value | text: Str {
+  tick      | "•"
+  rating    | "• • •"
+  ticked    | "yes •"
+  dash      | "-"
+  dose      | "5 mg"
+}
+
+table Closer | text: Str {
+  comma      | ","
+  semicolon  | ";"
+  stop       | "."
+  spaced     | " ;"
+}
+
+test "all of a value that a mark closes is words, so deleting any cancels the editor's approval" (
+  bullet: Bullet,
+  values: [(Value, Closer); 3],
+) {
+  body = values.map(((value, closer)) => "Nuts: {value.text}{closer.text}").join(" ")
+  expected = values.map(((value, closer)) => "Nuts : {value.text} {closer.text}").join(" ")
+  expect words("{bullet.text}{body}") == split(expected)
+
+  approved = between(:list, "Nuts", "{bullet.text}{body}")
+  for (_, shorter) in without_one_sign(body) {
+    expect is_revised_for(:editor, approved, between(:list, "Nuts", "{bullet.text}{shorter}"))
+  }
 }
