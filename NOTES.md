@@ -33,7 +33,7 @@
 ## Other rules
 - Spaces, line breaks, the tab or `|` between cells, and bullets are layout, and not words. A line with a tab or a `|` is a row of cells. Unless the passage has no bullets by the next rule, tabs that open a line, and one tab after an opening `•` bullet, don't make it one.
 - A passage has no bullets if it has a row of cells that doesn't open with one, so every `•` and `-` in it is a word, whatever its kind. Every line of it that has a tab is a row, even an indented title or footnote. An empty row doesn't take a passage's bullets away, since it's layout.
-- In any other passage, a bullet comes before a word other than `•`. On a line with no cells, it's a `•` that opens the line or follows a space, or an opening `- ` with no numeral in the next word. In a row of cells, it's only an opening `• `. Any other `•` or `-` is a word, as in `Rye | •`, `•••`, `N•m` and `-*`.
+- In any other passage, a bullet comes before a word other than `•`. On a line with no cells, it's a `•` that opens the line, a `•` after a space whose next word isn't `,`, `;` or `.`, or an opening `- ` with no numeral in the next word. In a row of cells, it's only an opening `• `. Any other `•` or `-` is a word, as in `Rye | •`, `Nuts: •;`, `•••`, `N•m` and `-*`.
 - Punctuation, capitals, footnote marks and order count as words. So a table that becomes a list and gains a colon goes to the editor. So does an added soft hyphen, or an accent that's encoded differently, though the two callouts then look alike.
 - A dash before a number is a word, so a list item typed as `- 2 eggs` goes to the editor, and shows its dash. `• 2 eggs` doesn't.
 - The footnote marks `*`, `†` and `‡` at a word's end are words of their own. Any other, such as `¹`, is called out together with its word.
@@ -67,7 +67,7 @@
 - A table's first row of cells has its headings, and later ones are its rows. Any other line is plain. Blank lines and empty rows are ignored.
 - While the original's kind is Table, both forms offer **Draft a list**. It fills in the replacement's text and kind, asks first if there's text to overwrite, and saves nothing. A refusal gives its reason and changes nothing.
 - Each row becomes a line such as `• Flour: Rye; Water: 850 g`, with no semicolon after a cell's full stop. An empty cell is left out with its heading, a first column with no heading has no label, and plain lines are copied in place.
-- If a cell's `•` would count as a bullet, the draft leaves out the space before each `•` in that line, as in `Nuts:•;`. If a plain line opens with a `•` or a `-` that would become a bullet, the draft is refused.
+- If a cell's `•` would count as a bullet, the draft leaves out the space before each `•` in that line, as in `Heat:• mild`. If a plain line opens with a `•` or a `-` that would become a bullet, the draft is refused.
 
 ### The cell check
 - When a table becomes a list or a numbered list, the check is above the figures on the request's screen, on paper and in the form's preview. It says that all cells match, or lists its findings in the table's order.

@@ -13,7 +13,7 @@ test draft_list {
 test "a tick stays a word, so that losing it later goes to the editor" {
   draft = draft_list("Loaf | Nuts | Soy\nRye | • | •\nOat | | •\nBap | a • b |\nCob | ••• | N•m")
   expect draft.lines() == [
-    "• Loaf: Rye; Nuts:•; Soy:•",
+    "• Loaf: Rye; Nuts: •; Soy: •",
     "• Loaf: Oat; Soy: •",
     "• Loaf: Bap; Nuts: a• b",
     "• Loaf: Cob; Nuts: •••; Soy: N•m",

@@ -176,14 +176,14 @@ fn body_start(line: [Token], start: Int) -> Int {
   if has_tabbed_bullet { start + 2 } else { start }
 }
 
-// These aren't bullets: a cell's tick or "none", a rating's "•••", the dot in "N•m", and the minus
-// in "- 5 °C".
+// These aren't bullets: a cell's tick or "none", a list's tick in "Nuts: •;", a rating's "•••", the
+// dot in "N•m", and the minus in "- 5 °C".
 fn is_bullet(token: Token, next: Token, opens_the_line: Bool, is_row: Bool) -> Bool {
   if not can_start_an_item(next) { return false }
   opens_an_item = opens_the_line and next.follows_space
   match token.text {
     "•" if is_row => opens_an_item
-    "•" => opens_the_line or token.follows_space
+    "•" => opens_the_line or (token.follows_space and next.text is not "," | ";" | ".")
     "-" => opens_an_item and not is_row and not has_numeral(next.text)
     else => false
   }

@@ -39,6 +39,15 @@ test "a passage has no bullets if it has a row of cells that doesn't open with o
   }
 }
 
+test "a • before a comma, a semicolon or a full stop is a word, unless it opens its line" {
+  for mark in plain_marks {
+    expect words("a •{mark} b").has("•") == (mark is "," | ";" | ".")
+    expect words("\t• {mark} b") == [mark, "b"]
+  }
+
+  expect words("a • .5 g") == ["a", ".5", "g"]
+}
+
 test "a word's column is where a table would draw it, if any line is a row of cells" {
   expect columns("Drug | Adult | Child\nAspirin | | 5 mg*") == [1, 2, 3, 1, 3, 3, 3]
   expect columns("| Rye\t300\n\tHot\n•\tSalt\nNote") == [2, 3, 2, 1, 2, 1]
@@ -108,7 +117,9 @@ fn is_plain_dot_bullet(left: Str, right: Str) -> Bool {
     return left.is_blank() and right.starts_with(" ") and is_plain_item(first_cell)
   }
 
-  (left.is_blank() or left.ends_with(" ")) and is_plain_item(right)
+  next = plain_words(right.trim_start().cut(' ').0.cut_text("•").0).first()
+  is_closed = next == "," or next == ";" or next == "."
+  (left.is_blank() or (left.ends_with(" ") and not is_closed)) and is_plain_item(right)
 }
 
 fn is_plain_dash_bullet(left: Str, right: Str) -> Bool {
@@ -164,7 +175,7 @@ test "text divides into words and layout as the plain version does" (scraps: Lis
 
 // Drawn text seldom has a hyphen just where it could be a bullet.
 test "so does every line of up to five characters" {
-  alphabet: List<Scrap> = [:letter, :digit, :space, :tab, :bar, :bullet, :hyphen, :dagger]
+  alphabet: List<Scrap> = [:letter, :digit, :space, :tab, :bar, :bullet, :hyphen, :stop, :dagger]
   var lines: List<List<Scrap>> = [[]]
   for _ in 0..5 {
     lines = lines.flat_map(line => alphabet.map(scrap => line + [scrap]))
