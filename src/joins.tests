@@ -1,0 +1,60 @@
+// Scenes in which a row is joined to another line, or split.
+import test_tabs { css }
+import server/scenarios
+import ../share/cell_check { passage_of }
+import ./house { House, open_house }
+import ./main { play }
+
+with scenarios, test_tabs
+
+const doses = "Drug | Child\nAspirin |\nIbuprofen | 5 mg\nCodeine | 1 mg"
+const joined = "Drug | Child\nAspirin Ibuprofen | 5 mg\nCodeine | 1 mg"
+
+fn submit_tables(house: House, printed: Str, reworked: Str) -> Text {
+  house.submit_both(passage_of(:table, printed), passage_of(:table, reworked))
+}
+
+test "rows that are joined or split aren't released until the editor approves" {
+  play(() => {
+    house = open_house()
+    for (printed, reworked) in [
+      (doses, joined),
+      (joined, doses),
+      ("Drug | Dose\nAspirin |\n| 5 mg", "Drug | Dose\nAspirin | 5 mg"),
+    ] {
+      id = submit_tables(house, printed, reworked)
+      expect house.standings(id) == [:waiting, :not_needed, :not_yet]
+      expect house.approve(id, [:production]) fails e and e.message.contains("until every approval")
+      house.approve(id, [:editor, :production])
+    }
+  })
+}
+
+test "a join cancels the editor's approval, and blank lines, empty rows and rewrapping don't" {
+  play(() => {
+    (house, printed) = (open_house(), "{doses}\n* With food, twice a day")
+    var reworked = printed.replace("5 mg", "6 mg")
+    id = submit_tables(house, printed, reworked)
+    house.approve(id, [:editor])
+    for (from, to, stands) in [
+      ("Child\n", "Child\n\n", true),
+      ("Codeine", "|\nCodeine", true),
+      ("food, ", "food,\n", true),
+      ("Aspirin |\n", "Aspirin ", false),
+    ] {
+      reworked = reworked.replace(from, to)
+      house.revise_both(id, passage_of(:table, printed), passage_of(:table, reworked))
+      expect house.standings(id)[0] == if stands { :approved } else { :cancelled }
+    }
+  })
+}
+
+test "joining the original's rows too doesn't spare the editor, and the screen tells of it" {
+  play(() => {
+    house = open_house()
+    id = submit_tables(house, doses, joined)
+    house.revise_both(id, passage_of(:table, joined), passage_of(:table, joined))
+    expect house.standings(id) == [:waiting, :not_needed, :not_yet]
+    expect house.ed.open_tab("/requests/{id}").count(css(".changed-original")) == 1
+  })
+}
