@@ -1,7 +1,7 @@
 # Notes
 
 ## Rules that always hold
-1. The server chooses the route. Changed or moved words go to the book's editor, a changed kind goes to an accessibility reviewer, and a production manager always signs last.
+1. The server chooses the route. Changed or moved words, and rows that are joined or split, go to the book's editor, a changed kind goes to an accessibility reviewer, and a production manager always signs last.
 2. Only the book's editor signs for the words, only an accessibility reviewer for the kind, and only a production manager releases. Each signs in their own name, and for the revision that they saw: any change to the proposal gets the next number, and a signature bears the current one.
 3. Nobody approves, sends back or releases their own request.
 4. Revising the words cancels the editor's approval, revising the kind cancels the accessibility approval, and each leaves the other standing.
@@ -11,7 +11,7 @@
 8. A request is made in its author's own name, and only they can revise or withdraw it. It stays with its book, and neither is ever deleted.
 9. Each step adds one line to the end of its request's history, which says who did what, when, and to which revision. The line belongs to the request's author, and is never changed or removed.
 10. Only a production manager adds a book or chooses its editor, invites people or gives out roles.
-11. Each figure shows all of its passage's words in order, and every word that's added or lost has a numbered callout. So has every moved word, in both figures, unless its column shifts whole while other words are lost or added.
+11. Each figure shows all of its passage's words in order, and every word that's added or lost has a numbered callout. So has every moved word, in both figures, unless its column shifts whole while other words are lost or added, and so has each join or split of a row.
 12. A sending back lasts until the request is revised, or that desk signs again.
 13. No request is released with a word moved to another column unless the editor approved it in that column, however many revisions it took to move it.
 14. Editing the original never spares a replacement a reviewer that it needs against the original first submitted.
@@ -20,7 +20,8 @@
 17. The cell check only informs. It alters no route, approval or callout, so even a perfect draft goes to the editor.
 18. The **Also on this page** notice never lists or counts the request itself, a withdrawn one, another book's, one that shares no page, or one that its reader may not open.
 19. That notice only informs. It refuses nothing, and changes no route, approval or history.
-20. A table with a row that doesn't open with a bullet gets the same route, callouts, draft and findings with tabs as with `|` for each tab.
+20. No request is released with a `•` that's a word lost, or a row joined or split, unless the editor approved it so, however many revisions it took.
+21. A table with a row that doesn't open with a bullet gets the same route, callouts, draft and findings with tabs as with `|` for each tab.
 
 | Who | Sees | Does, besides making requests and adding notes |
 |-|-|-|
@@ -40,16 +41,19 @@
 - If a passage has any row of cells, each of its words has a column, whatever the kind. It's where a table's figure would draw the word, so every tab or `|` before it on its line counts, even an indent. Otherwise its words have no columns.
 - A word that both passages keep has moved if it has a column in each, and those differ. That's a change of words, even in a harmlessly reshaped table. Its callouts name both columns, and it isn't counted as lost or added.
 - A column shifts whole if all the words that it keeps land in one column, and no word from another column is there too. So a value that lands under another heading is called out. A title or a footnote, on a line with no tab or `|`, doesn't stop a column from shifting whole into the first.
+- If both passages have cells, joining a row to another line, or splitting one, is a change of words. Blank lines, empty rows, and rewrapping lines that aren't rows are layout.
+- A join or a split is called out in both figures, from the first word after it that both passages keep, at most to the end of that word's cell. The key says which it is, and those words aren't counted as lost or added.
+- A revision that joins or splits a row of either passage cancels the editor's approval. So does one that makes a plain line of a row, or a row of a plain line, if that line has several words or is next to a plain line. Otherwise rows could be made plain, rewrapped and made rows again, against rule 20.
 - A revision cancels the editor's approval if it puts a word of either passage in a column where it wasn't in the revision before, even one that had no column. Taking all the cells away cancels nothing.
 - As few words as possible are called out as lost or added, and a word that changes its place in the order counts as both. Where a row repeats a value, columns are matched by their words or their first words, to tell which one was kept. If over 500 words are added or lost, some unchanged ones may be called out too.
 - A request that changes neither words nor kind goes straight to the manager.
 - Correcting the original counts as a revision, just as changing the replacement does. The replacement is compared both with the current original and with that of revision 1, and needs every desk that either comparison calls for.
-- While the original's words, columns or kind differ from those first submitted, the request's screen says so above the figures, and one press shows the first original. The figures still compare the current passages.
-- A request that an earlier version saved keeps its route and its approvals until it's revised, in spite of rules 13 and 14, so it can have callouts and still not need the editor. Any revision routes it afresh. If the editor approved before a word moved, her approval stands until she sends it back, or the words or columns are revised again.
+- While the original's words, columns, rows or kind differ from those first submitted, the request's screen says so above the figures, and one press shows the first original. The figures still compare the current passages.
+- A request that an earlier version saved keeps its route and its approvals until it's revised, in spite of rules 13, 14 and 20, so it can have callouts and still not need the editor. Any revision routes it afresh. If the editor approved before a word moved, a tick was lost or a row was joined, her approval stands until she sends it back, or the words, columns or rows are revised again.
 - A converter may withdraw her request until it's released. It then can't be released, whatever approvals it had.
 - Nobody stands in for a signer who wrote the request. A manager's own request waits for a second manager, and a reviewer's for a second reviewer. If a book's editor asks to change its words, that waits until a manager gives the book another editor.
 - A cancelled approval stays cancelled, even if a later revision puts the old words or kind back.
-- Revising only the title, the page, the reason, or layout that puts no word in a new column, cancels nothing. Saving with no change makes no revision.
+- Revising only the title, the page, the reason, or layout that leaves the columns and the rows as they were, cancels nothing. Saving with no change makes no revision.
 - The editor and the accessibility reviewer may sign in either order.
 - Sending a request back takes a note. Any revision puts it before that reviewer again, and the note stays in the history.
 - A request's screen shows the last 100 steps of its history, and each press of a button shows 100 more.

@@ -1,11 +1,13 @@
 // Which words of two passages are called out.
 import diff
-import ./passage { Place, places, words }
+import ./passage { Gap, Place, Seam, places, seam_between, words }
 
 pub type Change = lost | added | moved(from: Int, to: Int)
 
-// Each Map is by a word's position in its passage.
-pub data Changes { original: Map<Int, Change>, replacement: Map<Int, Change> }
+// Each Map is by a word's position in its passage. A seam is at the first word after it that both
+// passages keep.
+pub data Marks { words: Map<Int, Change> = Map(), seams: Map<Int, Seam> = Map() }
+pub data Changes { original: Marks = Marks {}, replacement: Marks = Marks {} }
 
 data Wording { words: List<Text>, places: List<Place> }
 
@@ -51,9 +53,9 @@ pub fn changes_between(original: Str, replacement: Str) -> Changes {
   best
 }
 
-fn Changes.lost_count(self) -> Int { @original.count((_, change) => change is :lost) }
+fn Changes.lost_count(self) -> Int { @original.words.count((_, change) => change is :lost) }
 
-fn Changes.moved_count(self) -> Int { @original.size - @lost_count() }
+fn Changes.moved_count(self) -> Int { @original.words.size - @lost_count() }
 
 // A word in a matched column can be kept only in that column's match.
 fn within_columns(before: Wording, after: Wording, columns: [diff.ItemChange]) -> Changes {
@@ -72,11 +74,11 @@ fn within_columns(before: Wording, after: Wording, columns: [diff.ItemChange]) -
 data Kept { was_at: Int, now_at: Int, was: Place, now: Place }
 
 fn from_diff(before: Wording, after: Wording, items: [diff.ItemChange]) -> Changes {
-  var found = Changes { original: Map(), replacement: Map() }, kept = List<Kept>()
+  var found = Changes {}, kept = List<Kept>()
   for change in items {
     match change {
-      :removed(at) => found.original[at] = :lost
-      :added(at) => found.replacement[at] = :added
+      :removed(at) => found.original.words[at] = :lost
+      :added(at) => found.replacement.words[at] = :added
       :same(was_at, now_at) => {
         (some(was), some(now)) = (before.places.get(was_at), after.places.get(now_at)) else continue
         kept.push(Kept { was_at, now_at, was, now })
@@ -84,13 +86,20 @@ fn from_diff(before: Wording, after: Wording, items: [diff.ItemChange]) -> Chang
     }
   }
 
-  has_same_words = found.original.is_empty() and found.replacement.is_empty()
+  has_same_words = found.original.words.is_empty() and found.replacement.words.is_empty()
   whole = if has_same_words { Set<Int>() } else { whole_columns(kept) }
   for word in kept {
     (from, to) = (word.was.column, word.now.column)
     if from == to or whole.has(from) { continue }
-    found.original[word.was_at] = :moved(from, to)
-    found.replacement[word.now_at] = :moved(from, to)
+    found.original.words[word.was_at] = :moved(from, to)
+    found.replacement.words[word.now_at] = :moved(from, to)
+  }
+
+  for at in 1..kept.size {
+    (last, word) = (kept[at - 1], kept[at])
+    seam = seam_between(Gap(last.was, word.was), Gap(last.now, word.now)) else continue
+    found.original.seams[word.was_at] = seam
+    found.replacement.seams[word.now_at] = seam
   }
 
   found

@@ -1,9 +1,11 @@
 // Lays out the two passages as figures, with a numbered callout on each run of words that was lost
-// from the first, added to the second, or moved to another column.
-import ./changes { Change, changes_between }
-import ./passage { Departure, Kind, Passage, Token, is_footnote_mark, tokens }
+// from the first, added to the second, or moved to another column, and on the words after each join
+// or split of a row.
+import ./changes { Change, Marks, changes_between }
+import ./passage { Departure, Kind, Passage, Seam, Token, is_footnote_mark, tokens }
 
-pub data Callout { key number: Int, change: Change, text: Text, word_count: Int }
+// It has a change to its words, or a seam just before them, or both.
+pub data Callout { key number: Int, change: Change?, seam: Seam?, text: Text, word_count: Int }
 
 // A run of text within one cell. All of it is under the same callout, or under none.
 pub data Span { text: Text, follows_space: Bool, callout: Callout? }
@@ -22,28 +24,29 @@ pub fn compare(departure: Departure) -> Comparison {
   Comparison { original, replacement }
 }
 
-pub fn without_callouts(passage: Passage) -> Figure { draw(passage, Map(), 1) }
+pub fn without_callouts(passage: Passage) -> Figure { draw(passage, Marks {}, 1) }
 
 pub fn Comparison.callouts(self) -> List<Callout> { @original.callouts + @replacement.callouts }
 
 pub fn Figure.lost_or_added_count(self) -> Int {
-  @callouts.filter(it => it.change is :lost | :added).sum(it => it.word_count)
+  @callouts.filter(it => it.change is some(:lost | :added)).sum(it => it.word_count)
 }
 
 pub fn Figure.moved_count(self) -> Int {
-  @callouts.filter(it => it.change is :moved(_, _)).sum(it => it.word_count)
+  @callouts.filter(it => it.change is some(:moved(_, _))).sum(it => it.word_count)
 }
+
+pub fn Figure.seam_count(self, seam: Seam) -> Int { @callouts.count(it => it.seam == seam) }
 
 pub fn Callout.has_footnote_mark(self) -> Bool { @text.chars.any(c => is_footnote_mark(c)) }
 
-// Neighboring tokens that all have the same change, or none.
-data Run { tokens: List<Token>, change: Change? }
+// Neighboring tokens that all have the same change, or none. Only the first can follow a seam.
+data Run { tokens: List<Token>, change: Change?, seam: Seam? }
 
-// `changed` has the words to call out, by their positions.
-fn draw(passage: Passage, changed: Map<Int, Change>, first_number: Int) -> Figure {
+fn draw(passage: Passage, marks: Marks, first_number: Int) -> Figure {
   var figure = Figure { kind: passage.kind, lines: [], callouts: [] }
   var line = Line {}, spans = List<Span>()
-  for run in runs(passage.text, changed) {
+  for run in runs(passage.text, marks) {
     match (run.tokens[0].kind, passage.kind) {
       (:line_break, _) => figure.add_line(replace(edit line, Line {}), replace(edit spans, []))
       (:bar | :tab, :table) => line.cells.push(replace(edit spans, []))
@@ -58,17 +61,19 @@ fn draw(passage: Passage, changed: Map<Int, Change>, first_number: Int) -> Figur
 }
 
 // Each token of layout gets a run to itself, so no callout crosses a cell's edge.
-fn runs(text: Str, changed: Map<Int, Change>) -> List<Run> {
+fn runs(text: Str, marks: Marks) -> List<Run> {
   var found = List<Run>(), position = 0
   for token in tokens(text) {
     is_word = token.kind is :word
-    change: Change? = if is_word { changed.get(position) } else { none }
+    change: Change? = if is_word { marks.words.get(position) } else { none }
+    seam: Seam? = if is_word { marks.seams.get(position) } else { none }
     if is_word { position += 1 }
     continues = is_word
+      and seam is none
       and found.last() is some(last)
       and last.tokens[0].kind is :word
       and last.change == change
-    if not continues { found.push(Run { tokens: [], change }) }
+    if not continues { found.push(Run { tokens: [], change, seam }) }
     found[found.size - 1].tokens.push(token)
   }
 
@@ -90,10 +95,17 @@ fn Figure.span_for(edit self, run: Run, first_number: Int) -> Span {
   }
 
   follows_space = run.tokens[0].follows_space
-  change = run.change else return Span { text, follows_space, callout: none }
+  if run.change is none and run.seam is none { return Span { text, follows_space, callout: none } }
 
   number = first_number + @callouts.size
-  callout = Callout { number, change, text, word_count: run.tokens.size }
+  callout = Callout {
+    number,
+    change: run.change,
+    seam: run.seam,
+    text,
+    word_count: run.tokens.size,
+  }
+
   @callouts.push(callout)
   Span { text, follows_space, callout }
 }

@@ -59,10 +59,14 @@ test "words that move have a callout in each figure, and aren't counted as lost 
 }
 
 fn called_out(printed: PassageText, reworked: PassageText) -> List<Text> {
-  compare(table_to(:table, printed, reworked)).callouts().map(it => match it.change {
-    :lost => "-{it.text}"
-    :added => "+{it.text}"
-    :moved(from, to) => "{it.text} {from}>{to}"
+  compare(table_to(:table, printed, reworked)).callouts().map(it => {
+    text = if it.seam is some(seam) { "{seam.name} {it.text}" } else { "{it.text}" }
+    match it.change {
+      some(:lost) => "-{text}"
+      some(:added) => "+{text}"
+      some(:moved(from, to)) => "{text} {from}>{to}"
+      none => text
+    }
   })
 }
 
@@ -92,6 +96,21 @@ test "a lost value isn't taken for a move when the next cell has the same one" {
     "Loaf | Nuts | Soy\nRye | yes | yes\nOat | no | yes",
     "Loaf | Soy\nRye | yes\nOat | some",
   ) == ["-Nuts", "-yes", "-no", "-yes", "+some"]
+}
+
+const drugs: PassageText = "Drug | Child\nAspirin |\nIbuprofen | 5 mg\nCodeine | 1 mg"
+
+test "a join or a split is called out where it is, whatever else has changed" {
+  joined: PassageText = "Drug | Child\nAspirin Ibuprofen | 5 mg\nCodeine | 1 mg"
+  expect called_out(drugs, joined) == ["joined Ibuprofen", "joined Ibuprofen"]
+  expect called_out(joined, drugs) == ["split Ibuprofen", "split Ibuprofen"]
+  expect called_out(drugs, joined.replace("Child", "Children"))
+    == ["-Child", "joined Ibuprofen", "+Children", "joined Ibuprofen"]
+  expect called_out(drugs, joined.replace("Ibuprofen", "or ibuprofen"))
+    == ["-Ibuprofen", "joined 5 mg", "+or ibuprofen", "joined 5 mg"]
+  expect called_out("A | B\nRye | 5", "A | B | Rye\n| 5")
+    == ["joined Rye 1>3", "split 5", "joined Rye 1>3", "split 5"]
+  expect called_out(drugs, drugs.replace("Ibuprofen | 5 mg\n", "")) == ["-Ibuprofen", "-5 mg"]
 }
 
 table Cell | text: Str {
@@ -194,7 +213,7 @@ fn read_words(passage: Passage, figure: Figure) -> List<(Text, Callout?)> {
   found.reversed()
 }
 
-data ShownWord { text: Text, place: Place?, change: Change? }
+data ShownWord { text: Text, place: Place?, change: Change?, seam: Seam? }
 
 // Returns the words that aren't called out as lost or added.
 fn check_figure(passage: Passage, change: Change, figure: Figure) -> List<ShownWord> {
@@ -206,7 +225,8 @@ fn check_figure(passage: Passage, change: Change, figure: Figure) -> List<ShownW
   // The key lists just what's marked, and only words are marked.
   marked = spans_of(figure).filter_map(span => span.callout.map(callout => Callout {
     number: callout.number,
-    change: if callout.change is :moved(_, _) { callout.change } else { change },
+    change: if callout.change is some(:lost | :added) { some(change) } else { callout.change },
+    seam: callout.seam,
     text: span.text,
     word_count: tokens(span.text).size,
   }))
@@ -219,8 +239,10 @@ fn check_figure(passage: Passage, change: Change, figure: Figure) -> List<ShownW
     text: shown[at].0,
     place: drawn_in.get(at),
     change: shown[at].1?.change,
+    seam: if at > 0 and shown[at - 1].1 == shown[at].1 { none } else { shown[at].1?.seam },
   })
 
+  expect all.all(word => word.change != change or word.seam is none)
   all.filter(word => word.change != change)
 }
 
@@ -235,6 +257,19 @@ fn shifts_whole(printed: [ShownWord], reworked: [ShownWord], from: Int, to: Int)
   true
 }
 
+// Whether the word at this position has gone onto the line of the one before, or off it.
+fn plain_seam(printed: [ShownWord], reworked: [ShownWord], at: Int) -> Seam? {
+  if at == 0 { return none }
+  (a, b) = (try printed[at - 1].place, try printed[at].place)
+  (c, d) = (try reworked[at - 1].place, try reworked[at].place)
+  if not [a, b, c, d].any(place => place.is_in_cells) { return none }
+  match (a.row == b.row, c.row == d.row) {
+    (false, true) => :joined
+    (true, false) => :split
+    else => none
+  }
+}
+
 // Returns how many words both passages keep.
 fn check_comparison(departure: Departure) -> Int {
   shown = compare(departure)
@@ -244,7 +279,8 @@ fn check_comparison(departure: Departure) -> Int {
   has_same_words = words(departure.original.text) == words(departure.replacement.text)
   for at, was in printed {
     now = reworked[at]
-    expect was.change == now.change
+    expect was.change == now.change and was.seam == now.seam
+    expect was.seam == plain_seam(printed, reworked, at)
     if was.place?.column is some(from)
         and now.place?.column is some(to)
         and from != to
@@ -276,7 +312,7 @@ fn most_in_common(before: [Text], after: [Text]) -> Int {
   most[before.size][after.size]
 }
 
-test "the figures show both passages whole, and call out just the words added, lost or moved" (
+test "the figures show both passages whole, and call out just what's added, lost, moved, joined or split" (
   printed_kind: Kind,
   printed: List<Scrap>,
   reworked_kind: Kind,

@@ -1,6 +1,6 @@
 // Who has to sign a request. The server chooses, and the form uses the same code to say what the
 // server will choose.
-import ./passage { Departure, Passage, columns, ink, words }
+import ./passage { Departure, Passage, columns, gaps, has_a_seam, ink, words }
 
 pub table Desk  | label: Str {
   editor        | "Editor"
@@ -8,7 +8,7 @@ pub table Desk  | label: Str {
   production    | "Production"
 }
 
-// Moving a word to another column is a change of words.
+// Moving a word to another column is a change of words, and so is joining or splitting a row.
 pub data Route { has_changed_words: Bool, has_changed_kind: Bool }
 
 pub fn route_for(departure: Departure) -> Route {
@@ -16,7 +16,8 @@ pub fn route_for(departure: Departure) -> Route {
     == (words(departure.original.text) != words(departure.replacement.text)
       or (not columns(departure.original.text).is_empty()
         and not columns(departure.replacement.text).is_empty()
-        and columns(departure.original.text) != columns(departure.replacement.text)))
+        and columns(departure.original.text) != columns(departure.replacement.text))
+      or has_a_seam(gaps(departure.original.text), gaps(departure.replacement.text)))
   claim result.needs(:accessibility) == (departure.original.kind != departure.replacement.kind)
 
   // However text divides into words, no letter, digit or mark is changed without the editor.
@@ -25,7 +26,8 @@ pub fn route_for(departure: Departure) -> Route {
   Departure { original, replacement } = departure
   Route {
     has_changed_words: words(original.text) != words(replacement.text)
-      or moves_a_word(original.text, replacement.text),
+      or moves_a_word(original.text, replacement.text)
+      or has_a_seam(gaps(original.text), gaps(replacement.text)),
     has_changed_kind: original.kind != replacement.kind,
   }
 }
@@ -85,5 +87,11 @@ pub fn is_revised_for(desk: Desk, before: Departure, after: Departure) -> Bool {
 fn revises_words(before: Str, after: Str) -> Bool {
   if words(before) != words(after) { return true }
   now = columns(after)
-  not now.is_empty() and now != columns(before)
+  not now.is_empty() and (now != columns(before) or row_breaks(after) != row_breaks(before))
+}
+
+// Whether each gap breaks the line, if it touches a row. A gap that starts or stops touching one
+// counts as revised, or rows could be made plain, rewrapped, and made rows again.
+pub fn row_breaks(text: Str) -> List<Bool?> {
+  gaps(text).map(gap => if gap.touches_a_row { some(gap.breaks_the_line) } else { none })
 }

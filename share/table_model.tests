@@ -51,7 +51,7 @@ test "no • or dash leaves a table without the editor and a callout" (drawn: Dr
     departure = between(kind, printed, shorter)
     expect route_for(departure).needs(:editor)
     expect is_revised_for(:editor, between(kind, printed, printed), departure)
-    expect compare(departure).callouts().any(it => it.change is :lost and it.text == sign)
+    expect compare(departure).callouts().any(it => it.change is some(:lost) and it.text == sign)
   }
 }
 

@@ -30,6 +30,21 @@ test "rows that are joined or split aren't released until the editor approves" {
   })
 }
 
+test "each figure calls out the join, and no word as lost or added" {
+  play(() => {
+    (house, join, split) = (open_house(), "joined to the line before", "split onto a new line")
+    tab = house.ed.open_tab("/requests/{submit_tables(house, doses, joined)}")
+    expect tab.texts(css("td:has(.balloon)")) == ["1 Ibuprofen", "Aspirin 2 Ibuprofen"]
+    expect tab.texts(css(".key li > *")) == ["1", "Ibuprofen", join, "2", "Ibuprofen", join]
+    expect tab.texts(css(".key h3")) == ["No words lost, 1 join", "No words added, 1 join"]
+
+    tab.visit("/requests/{submit_tables(house, "A | B | Rye", "A | B\nRye")}")
+    expect tab.texts(css(".lost .key li > *"))
+      == ["1", "Rye", split, "moved from column 3 to column 1"]
+    expect tab.texts(css(".key h3"))[1] == "No words added, 1 moved, 1 split"
+  })
+}
+
 test "a join cancels the editor's approval, and blank lines, empty rows and rewrapping don't" {
   play(() => {
     (house, printed) = (open_house(), "{doses}\n* With food, twice a day")

@@ -72,7 +72,7 @@ view FigureWithKey(figure: Figure, change: Literal, number: Int, caption: Str) {
       <ol>
         for callout in figure.callouts {
           <li
-            class.moved={callout.change is :moved(_, _)}
+            class.moved={callout.change is not some(:lost | :added)}
             on.pointerenter={@pointed_at = callout.number}
             on.pointerleave={@pointed_at = none}
           >
@@ -87,13 +87,20 @@ view FigureWithKey(figure: Figure, change: Literal, number: Int, caption: Str) {
 fn count_line(figure: Figure, change: Str) -> Text {
   (count, moved) = (figure.lost_or_added_count(), figure.moved_count())
   amount = if count == 0 { "No words" } else { count.with_noun("word or mark", "words and marks") }
-  if moved == 0 { "{amount} {change}" } else { "{amount} {change}, {moved.with_commas()} moved" }
+  (joins, splits) = (figure.seam_count(:joined), figure.seam_count(:split))
+  var line = "{amount} {change}"
+  if moved > 0 { line.add(", {moved.with_commas()} moved") }
+  if joins > 0 { line.add(", {joins.with_noun("join", "joins")}") }
+  if splits > 0 { line.add(", {splits.with_noun("split", "splits")}") }
+  line
 }
 
 view KeyEntry(callout: Callout) {
   <span class="balloon">"{callout.number}"</span>
   <q>{callout.text}</q>
-  if callout.change is :moved(from, to) {
+  if callout.seam is some(:joined) { <small class="move">"joined to the line before"</small> }
+  if callout.seam is some(:split) { <small class="move">"split onto a new line"</small> }
+  if callout.change is some(:moved(from, to)) {
     <small class="move">"moved from column {from} to column {to}"</small>
   }
   if callout.has_footnote_mark() { <small class="badge warning">"Footnote"</small> }
@@ -155,9 +162,9 @@ view Words(spans: [Span], lit: Int?) {
     if span.callout is some(callout) {
       is_lit = lit == callout.number
       match callout.change {
-        :lost => <del class.lit={is_lit}><CalledOut callout={callout}/></del>
-        :added => <ins class.lit={is_lit}><CalledOut callout={callout}/></ins>
-        :moved(_, _) => <mark class="moved" class.lit={is_lit}><CalledOut callout={callout}/></mark>
+        some(:lost) => <del class.lit={is_lit}><CalledOut callout={callout}/></del>
+        some(:added) => <ins class.lit={is_lit}><CalledOut callout={callout}/></ins>
+        else => <mark class="moved" class.lit={is_lit}><CalledOut callout={callout}/></mark>
       }
     } else {
       {span.text}

@@ -49,7 +49,7 @@ pub view ProposalFields(edit proposal: Draft<Proposal>, children: view(), notice
     </div>
   </div>
   <small class="muted">
-    "Give each row or item a line, and put a tab or | between cells. Those don't count as words, and nor do bullets, but moving a word to another column is a change of words. A dash before a number may be a minus, so start such an item with •. A numbered list numbers itself."
+    "Give each row or item a line, and put a tab or | between cells. Those don't count as words, but moving a word to another column is a change of words, and so is joining or splitting a row. Bullets don't count either, unless a row of cells opens without one. A dash before a number may be a minus, so start such an item with •. A numbered list numbers itself."
   </small>
   <div>
     <label>
