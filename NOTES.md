@@ -45,7 +45,7 @@
 - A join or a split is called out in both figures, from the first word after it that both passages keep, at most to the end of that word's cell. The key says which it is, and those words aren't counted as lost or added.
 - A revision that joins or splits a row of either passage cancels the editor's approval. So does one that makes a plain line of a row, or a row of a plain line, if that line has several words or is next to a plain line. Otherwise rows could be made plain, rewrapped and made rows again, against rule 20.
 - A revision cancels the editor's approval if it puts a word of either passage in a column where it wasn't in the revision before, even one that had no column. Taking all the cells away cancels nothing.
-- As few words as possible are called out as lost or added, and a word that changes its place in the order counts as both. Where a row repeats a value, columns are matched by their words or their first words, to tell which one was kept. If over 500 words are added or lost, some unchanged ones may be called out too.
+- As few words as possible are called out as lost or added, and a word that changes its place in the order counts as both. Where a table repeats a value, its columns and its lines are matched to tell which one was kept, so that as few moves, and then joins and splits, are called out as can be found. If over 500 words are added or lost, some unchanged ones may be called out too.
 - A request that changes neither words nor kind goes straight to the manager.
 - Correcting the original counts as a revision, just as changing the replacement does. The replacement is compared both with the current original and with that of revision 1, and needs every desk that either comparison calls for.
 - While the original's words, columns, rows or kind differ from those first submitted, the request's screen says so above the figures, and one press shows the first original. The figures still compare the current passages.

@@ -140,6 +140,46 @@ test "dropping or adding a column of words moves nothing, however its values rep
   }
 }
 
+test "a lost row isn't taken for a join when its neighbor has the same words" {
+  expect called_out("A | 5 mg\nB | 1 mg", "A | 6 mg") == ["-5", "-B", "-1 mg", "+6"]
+  expect called_out("X | Adult | 9\nX | Child | 2", "X | Child | 3")
+    == ["-X", "-Adult", "-9", "-2", "+3"]
+  expect called_out("A | B\n• | Walnut\n| Rye", "A | B\n| Walnut\n• | Rye") == ["-•", "+•"]
+
+  // The diff takes each of the last two rows' first words from the row above.
+  expect called_out("5 mg | P\n| Q | 5 mg | 10 mg\n10 mg | R", "| S | 5 mg | 20 mg\n10 mg | R")
+    == ["-5 mg", "-P", "-Q", "-10", "+S", "+20"]
+}
+
+test "dropping or adding whole rows joins and moves nothing, however their values repeat" (
+  rows: List<([Cell; 4], Bool)>,
+) {
+  few = rows[..min(rows.size, 60)]
+  long = grid_text(few.map(it => it.0), none) else return
+  short = grid_text(few.filter(it => it.1).map(it => it.0), none) else return
+  expect called_out(long, short).filter(it => not it.starts_with("-")) == []
+  expect called_out(short, long).filter(it => not it.starts_with("+")) == []
+}
+
+test "nor is a named row taken for a join if it's dropped while other cells are reworded" (
+  rows: List<([Cell; 4], Bool, Bool)>,
+) {
+  var long = "A | B", short = "A | B"
+  for at, (cells, is_kept, is_reworded) in rows[..min(rows.size, 40)] {
+    line = "\n{cells[0].text} | row{at} | {cells[1..].map(it => it.text).join("|")}"
+    long.add(line)
+    if is_kept {
+      short.add(if is_reworded { line.replace("10 mg", "20 mg") } else { line })
+    }
+  }
+
+  for (printed, reworked) in [(long, short), (short, long)] {
+    (some(was), some(now)) =
+      (PassageText.of(printed), PassageText.of(reworked)) else panic("they fit")
+    expect called_out(was, now).filter(it => it[0] is not '-' | '+') == []
+  }
+}
+
 // ## For any two passages
 
 table Scrap | text: Str {
