@@ -1,11 +1,14 @@
 import calls
-import test_tabs { css }
-import server/scenarios { TestClient }
+import test_tabs { BrowserTab, css }
+import server/scenarios { TestClient, becomes_true, wait }
+import ./account { signed_in }
 import ./house { House, open_house }
 import ./main { play }
 import ./people { invited }
 import ./request { other_words, same_words }
 import ./requests
+import ./samples { as_sample }
+import ./sheets
 import ./signing
 
 with scenarios
@@ -73,5 +76,33 @@ test "a freelancer's first screen neither lists nor counts another's requests" w
     tab = invited("Gus").0.open_tab("/")
     expect tab.texts(css("[role=tab]")) == ["Open 0", "Your turn 0", "Released 0", "Withdrawn 0"]
     expect tab.is_visible("There are no open requests.")
+  })
+}
+
+// ## Searching
+
+fn found_by(tab: BrowserTab, search: Str) -> List<Text> {
+  tab.type(css("input[type=search]"), search)
+  wait(1s)
+  tab.texts(css(".row-link"))
+}
+
+test "a search finds what's ready to release, and whose approval was cancelled" with test_tabs {
+  play(() => {
+    manager = signed_in("admin")
+    manager.send(Server.samples.load("a-password"))
+    tab = manager.open_tab("/")
+    expect becomes_true(20s, () => tab.count(css(".row-link")) == 5)
+    expect found_by(tab, "Ready to release") == ["Spring and neap ranges"]
+
+    title = "Caption to the brake blocks"
+    id = manager.send(Server.queue.list(:open)).rows.filter(row => row.title == title)[0].id
+    sheet = manager.send(Server.sheets.get(id))
+    as_sample(:owen).send(Server.signing.approve(calls.Seen.of(sheet.stops[0].slip)))
+    var revised = copy sheet.proposal
+    revised.departure.replacement.text = "A new block, and then a worn one."
+    _ = as_sample(:tomas).send(Server.requests.revise(id, calls.Edit.of(sheet.proposal, revised)))
+    expect found_by(tab, "Approval cancelled") == [title]
+    expect found_by(tab, "In review").size == 4
   })
 }
