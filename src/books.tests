@@ -2,6 +2,7 @@ import test_tabs { css }
 import server/scenarios
 import ./account { signed_in }
 import ./main { play }
+import ./queue { search_for }
 import ./people { invited }
 
 with scenarios
@@ -62,6 +63,9 @@ test "a manager adds a book, and hands it over when its editor leaves" with test
     manager.send(Server.people.set_disabled(ed_id, true))
     tab.reload()
     expect tab.is_visible("No longer an editor")
+    search_for(tab, "No longer an editor")
+    expect tab.texts(css("tbody cite")) == ["Knots"]
+    search_for(tab, "")
     tab.click("Edit Knots")
     tab.type("Its editor", "eve")
     tab.click("Save")

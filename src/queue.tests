@@ -81,9 +81,13 @@ test "a freelancer's first screen neither lists nor counts another's requests" w
 
 // ## Searching
 
-fn found_by(tab: BrowserTab, search: Str) -> List<Text> {
+pub fn search_for(tab: BrowserTab, search: Str) {
   tab.type(css("input[type=search]"), search)
   wait(1s)
+}
+
+fn found_by(tab: BrowserTab, search: Str) -> List<Text> {
+  search_for(tab, search)
   tab.texts(css(".row-link"))
 }
 
@@ -104,5 +108,37 @@ test "a search finds what's ready to release, and whose approval was cancelled" 
     _ = as_sample(:tomas).send(Server.requests.revise(id, calls.Edit.of(sheet.proposal, revised)))
     expect found_by(tab, "Approval cancelled") == [title]
     expect found_by(tab, "In review").size == 4
+  })
+}
+
+test "a row is found by whatever its Editor, Accessibility and Stage columns show" with test_tabs {
+  play(() => {
+    house = open_house()
+    ids = List.filled_by(6, _ => house.submit())
+    house.approve(ids[0], [:editor, :accessibility])
+    house.approve(ids[1], [:editor, :accessibility, :production])
+    house.fay.send(Server.requests.withdraw(ids[2], calls.Seen.of(1)))
+    house.ada.send(Server.signing.send_back(house.slip(ids[3], :accessibility), "No."))
+    for id in ids[4..] { house.approve(id, [:editor, :accessibility]) }
+    house.revise(ids[4], :list, other_words)
+    house.revise(ids[5], :sidebar, same_words)
+
+    var shown = Set<Text>()
+    for tray in Tray.all {
+      tab = house.manager.open_tab("/?tray={tray.name}")
+      for row in house.manager.send(Server.queue.list(tray)).rows {
+        search_for(tab, "")
+        link = "[href='/requests/{row.id}']"
+        for label in tab.texts(css("tr:has({link}) td"))[3..6] {
+          search_for(tab, label)
+          expect tab.count(css(link)) == 1
+          _ = shown.add(label)
+        }
+      }
+    }
+
+    // Only the manager's desk, which has no column, signs last.
+    labels = Stage.all.map(it => "{it.label}") + Standing.all.map(it => "{it.label}")
+    expect labels.filter(label => not shown.has(label)) == ["Signs last"]
   })
 }
