@@ -62,6 +62,7 @@
 - If a book's editor leaves or changes role, its changes of words wait until a manager chooses another. The Books screen flags such a book. An invitation can't be withdrawn while its editor has books.
 - The samples can be loaded only while there are no books, and can't be removed. Their accounts are ordinary accounts, which can sign real requests.
 - Freelancers see every book's title and editor.
+- The search of the requests finds a row that has each of its words in the title, page, book, converter or date, or in what its Editor, Accessibility and Stage columns show. The search of the books also reads "No longer an editor".
 - There's no quota, since every account is invited and can be disabled.
 - Where only some of a list's lines open with a bullet, its figure bullets only those. A numbered list's figure numbers every line.
 - A wide table scrolls on a screen. On paper it gets smaller type, and its words may be broken.

@@ -119,7 +119,8 @@ fn within_lines(before: [List<(Int, Text)>], after: [List<(Int, Text)>]) -> Pair
 }
 
 // Where a line of `to` keeps words from several lines of `from`, this takes them all from one
-// instead, if one has them all. It starts at the end, so that each line makes room for the one before.
+// instead, if one has them all. It starts at the end, so that each line makes room for the one
+// before.
 fn gathered(from: Wording, to: Wording, pairs: Pairs) -> Pairs {
   var found = Pairs()
   for line in reverse pairs.chunks_by(pair => to.places[pair.1].row) {
@@ -129,7 +130,8 @@ fn gathered(from: Wording, to: Wording, pairs: Pairs) -> Pairs {
       if from_one.size == line.size { break }
       if at > 0 and from.places[at].row != from.places[at - 1].row { from_one.clear() }
       (was, now) = line[from_one.size]
-      is_in_its_column = [from.places[was].column, to.places[now].column].has(from.places[at].column)
+      is_in_its_column =
+        [from.places[was].column, to.places[now].column].has(from.places[at].column)
       if is_in_its_column and from.words[at] == to.words[now] { from_one.push((at, now)) }
     }
 

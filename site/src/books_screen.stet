@@ -8,7 +8,7 @@ import ../../src/books { BookDetails, ListedBook }
 import ../../src/people { Person }
 import ./layout { Field, Shell }
 
-data BookRow { title: Text, editor: Text, has_editor: Bool, id: Text }
+data BookRow { title: Text, editor: Text, warning: Text?, id: Text }
 
 BookRow is fields.Fields
 
@@ -19,13 +19,17 @@ view BooksScreen() at "/books" in Shell {
   live rows = @shelf.map(book => BookRow {
     title: book.details.title,
     editor: book.editor_name,
-    has_editor: @editors.any(editor => editor.id == book.details.editor_id),
+    warning: if @editors.any(editor => editor.id == book.details.editor_id) {
+      none
+    } else {
+      "No longer an editor"
+    },
     id: book.id,
   })
 
   live columns = [
     column("title", "Title", cell_class: "wrap"),
-    column("editor", "Editor", filter: true),
+    column("editor", "Editor", filter: true, also_shows: ["warning"]),
     data_table.actions_column("Edit"),
   ]
   live table = data_table.table(@rows, row => row.id, @columns, default_sort: "title")
@@ -46,7 +50,7 @@ view BooksScreen() at "/books" in Shell {
         "editor" => {
           <span class="person">
             {row.editor}
-            if not row.has_editor { <span class="badge warning">"No longer an editor"</span> }
+            if row.warning is some(warning) { <span class="badge warning">{warning}</span> }
           </span>
         }
         else => {

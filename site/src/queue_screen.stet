@@ -1,4 +1,5 @@
 // The first screen, which lists the requests that this person may see.
+import fields
 import icons { Icon }
 import extra/data_table { DataTable, column }
 import widgets/relative_time { RelativeTime }
@@ -45,28 +46,44 @@ view QueueScreen(edit tray: Tray = :open) at "/" in Shell {
   </tabs.Panel>
 }
 
+// The search reads a row's fields, and not what its cells draw, so it needs the labels too.
+data RequestRow { request: Summary, editor: Text, accessibility: Text, stage: Text }
+
+RequestRow is fields.Fields
+
+fn RequestRow.new(request: Summary) -> RequestRow {
+  Summary { editor, accessibility, stage, .. } = request
+  RequestRow {
+    request,
+    editor: editor.label,
+    accessibility: accessibility.label,
+    stage: stage.label,
+  }
+}
+
 view RequestTable(requests: List<Summary>, empty: Str, has_one_author: Bool) {
   live columns = [
-    column("title", "Passage", cell_class: "wrap", also_shows: ["page"]),
-    column("book", "Book", filter: true, cell_class: "wrap"),
-    column("author", "Converter", filter: not has_one_author, hidden: has_one_author),
-    column("editor", "Editor"),
-    column("accessibility", "Accessibility"),
-    column("stage", "Stage", cell_class: "card-top"),
-    column("revised_at", "Revised", cell_class: "wide-only"),
+    column("request.title", "Passage", cell_class: "wrap", also_shows: ["request.page"]),
+    column("request.book", "Book", filter: true, cell_class: "wrap"),
+    column("request.author", "Converter", filter: not has_one_author, hidden: has_one_author),
+    column("request.editor", "Editor", also_shows: ["editor"]),
+    column("request.accessibility", "Accessibility", also_shows: ["accessibility"]),
+    column("request.stage", "Stage", cell_class: "card-top", also_shows: ["stage"]),
+    column("request.revised_at", "Revised", cell_class: "wide-only"),
   ]
-  live table = data_table.table(requests, request => request.id, @columns)
+  live table = data_table.table(requests.map(it => RequestRow(it)), row => row.request.id, @columns)
 
   <DataTable table={@table} label="Requests" empty={empty}>
-    view cell(request, field) {
+    view cell(row, field) {
+      request = row.request
       match field {
-        "title" => <PassageCell request={request}/>
-        "book" => <cite>{request.book}</cite>
-        "editor" => <StandingCell standing={request.editor}/>
-        "accessibility" => <StandingCell standing={request.accessibility}/>
-        "stage" => <span class="badge {request.stage.tone}">{request.stage.label}</span>
-        "revised_at" => <RelativeTime class="muted" at={request.revised_at} is_past={true}/>
-        else => "{@table.cell_text(request, field)}"
+        "request.title" => <PassageCell request={request}/>
+        "request.book" => <cite>{request.book}</cite>
+        "request.editor" => <StandingCell standing={request.editor}/>
+        "request.accessibility" => <StandingCell standing={request.accessibility}/>
+        "request.stage" => <span class="badge {request.stage.tone}">{request.stage.label}</span>
+        "request.revised_at" => <RelativeTime class="muted" at={request.revised_at} is_past={true}/>
+        else => "{@table.cell_text(row, field)}"
       }
     }
   </DataTable>
