@@ -102,22 +102,27 @@ pub data TypedLine { text: Str, tokens: List<Token>, is_row: Bool }
 // A line can't be read alone, since the others decide what its bullets and tabs mean.
 pub fn read_lines(text: Str) -> List<TypedLine> {
   has_bullets = can_have_bullets(text)
-  text.lines().map(typed => {
+  var found = List<TypedLine>()
+  for typed in text.lines() {
     line = line_tokens(typed, has_bullets)
     is_row = if has_bullets { is_row_of_cells(line) } else { has_a_divider(line) }
-    TypedLine { text: typed, tokens: line, is_row }
-  })
+    found.push(TypedLine { text: typed, tokens: line, is_row })
+  }
+
+  found
 }
 
 // A row that opens with no bullet shows that this is a real table, where a • may be a tick, a
 // rating or a key. An empty row shows nothing, since it's layout.
 fn can_have_bullets(text: Str) -> Bool {
-  text.lines().all(typed => {
-    if not typed.has('|') and not typed.has('\t') { return true }
+  for typed in text.lines() {
+    if not typed.has('|') and not typed.has('\t') { continue }
     line = line_tokens(typed, true)
     is_filled_row = is_row_of_cells(line) and line.any(token => token.kind is :word)
-    not is_filled_row or line.any(token => token.kind is :bullet)
-  })
+    if is_filled_row and not line.any(token => token.kind is :bullet) { return false }
+  }
+
+  true
 }
 
 // Everything in the text but its spaces.

@@ -1,6 +1,6 @@
 // Who has to sign a request. The server chooses, and the form uses the same code to say what the
 // server will choose.
-import ./passage { Departure, Passage, columns, gaps, has_a_seam, ink, words }
+import ./passage { Departure, Gap, Passage, columns, gaps, has_a_seam, ink, words }
 
 pub table Desk  | label: Str {
   editor        | "Editor"
@@ -87,11 +87,12 @@ pub fn is_revised_for(desk: Desk, before: Departure, after: Departure) -> Bool {
 fn revises_words(before: Str, after: Str) -> Bool {
   if words(before) != words(after) { return true }
   now = columns(after)
-  not now.is_empty() and (now != columns(before) or row_breaks(after) != row_breaks(before))
+  not now.is_empty()
+    and (now != columns(before) or row_breaks(gaps(after)) != row_breaks(gaps(before)))
 }
 
 // Whether each gap breaks the line, if it touches a row. A gap that starts or stops touching one
 // counts as revised, or rows could be made plain, rewrapped, and made rows again.
-pub fn row_breaks(text: Str) -> List<Bool?> {
-  gaps(text).map(gap => if gap.touches_a_row { some(gap.breaks_the_line) } else { none })
+pub fn row_breaks(all: [Gap]) -> List<Bool?> {
+  all.map(gap => if gap.touches_a_row { some(gap.breaks_the_line) } else { none })
 }
