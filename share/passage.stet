@@ -292,8 +292,5 @@ proof fn ink_of_marks(stem: Str, marks: [Text]) {
   claim is_utf8(stem.bytes + marks.join(""))
   claim ink(stem.bytes + marks.join("")) == ink(stem) + marks.flat_map(mark => ink(mark))
 
-  if marks.last() is some(last) {
-    ink_of_marks(stem, marks[..marks.size - 1])
-    utf8_chars_join(stem.bytes + marks[..marks.size - 1].join(""), last)
-  }
+  if marks.last() is some(last) { ink_of_marks(stem, marks[..marks.size - 1]) }
 }
