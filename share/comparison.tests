@@ -379,6 +379,12 @@ test "one changed word in a long passage is the only one called out" {
   expect check_comparison(table_to(:paragraph, before, after)) == 1_999
 }
 
+test "the longest table has a callout for each join, and none for the rows between" {
+  (apart, joined) = ("a|\n".repeat(3_333), "a a|\na|\n".repeat(1_111))
+  (some(was), some(now)) = (PassageText.of(apart), PassageText.of(joined)) else panic("they fit")
+  expect called_out(was, now) == List.filled(2 * 1_111, "joined a")
+}
+
 // Past 500 changes, the diff library takes a quicker way that may call out more than it has to.
 test "no word is added or lost without a callout in a long passage that's mostly rewritten" {
   variety = each(7, 900, 2_003)

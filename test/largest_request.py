@@ -92,7 +92,10 @@ def run():
     most_words = [proposal(".," * 5_000, marks * 5_000) for marks in (",!", "?.")]
     # Only the first original's columns call for the editor here.
     most_columns = [proposal(cell * 5_000, "|𝔞" * 5_000) for cell in ("𝔞|", "|𝔞")]
-    for first, second in (most_bytes, most_words, most_columns):
+    # And here only its last two rows, which are joined.
+    apart, joined = ("𝔞|\n" * 3_331 + rows for rows in ("𝔞|\n𝔞|", "𝔞 𝔞|"))
+    most_rows = [proposal(original, joined) for original in (apart, joined)]
+    for first, second in (most_bytes, most_words, most_columns, most_rows):
         request_id = converter.call("requests/submit", book_id=book_id, proposal=first)
         converter.call("requests/revise", id=request_id, change={"was": first, "now": second})
         approve(editor, request_id)
