@@ -85,6 +85,7 @@ pub fn is_revised_for(desk: Desk, before: Departure, after: Departure) -> Bool {
 
 // Giving columns to words that had none counts, or a word could be moved by way of a list.
 fn revises_words(before: Str, after: Str) -> Bool {
+  if before == after { return false }
   if words(before) != words(after) { return true }
   now = columns(after)
   not now.is_empty()
