@@ -1,5 +1,8 @@
 # Notes
 
+## Open questions for the owner
+- **Should an empty row take a passage's bullets away?** A lone `|` is a row of cells that doesn't open with a bullet, but empty rows are layout. So it doesn't, and a stray `|` in a bulleted list changes none of its words.
+
 ## Rules that always hold
 1. The server chooses the route. Changed or moved words, and rows that are joined or split, go to the book's editor, a changed kind goes to an accessibility reviewer, and a production manager always signs last.
 2. Only the book's editor signs for the words, only an accessibility reviewer for the kind, and only a production manager releases. Each signs in their own name, and for the revision that they saw: any change to the proposal gets the next number, and a signature bears the current one.
@@ -11,7 +14,7 @@
 8. A request is made in its author's own name, and only they can revise or withdraw it. It stays with its book, and neither is ever deleted.
 9. Each step adds one line to the end of its request's history, which says who did what, when, and to which revision. The line belongs to the request's author, and is never changed or removed.
 10. Only a production manager adds a book or chooses its editor, invites people or gives out roles.
-11. Each figure shows all of its passage's words in order, and every word that's added or lost has a numbered callout. So has every moved word, in both figures, unless its column shifts whole while other words are lost or added, and so has each join or split of a row.
+11. Each figure shows all of its passage's words in order, and every word that's added or lost has a numbered callout. So has every moved word, in both figures, unless its column shifts whole while other words are lost or added. Both figures also call out each join or split of a row.
 12. A sending back lasts until the request is revised, or that desk signs again.
 13. No request is released with a word moved to another column unless the editor approved it in that column, however many revisions it took to move it.
 14. Editing the original never spares a replacement a reviewer that it needs against the original first submitted.
@@ -33,7 +36,7 @@
 
 ## Other rules
 - Spaces, line breaks, the tab or `|` between cells, and bullets are layout, and not words. A line with a tab or a `|` is a row of cells. Unless the passage has no bullets by the next rule, tabs that open a line, and one tab after an opening `•` bullet, don't make it one.
-- A passage has no bullets if it has a row of cells that doesn't open with one, so every `•` and `-` in it is a word, whatever its kind. Every line of it that has a tab is a row, even an indented title or footnote. An empty row doesn't take a passage's bullets away, since it's layout.
+- A passage has no bullets if it has a row of cells, other than an empty one, that doesn't open with one. So every `•` and `-` in it is a word, whatever its kind. Every line of it that has a tab is a row, even an indented title or footnote.
 - In any other passage, a bullet comes before a word other than `•`. On a line with no cells, it's a `•` that opens the line, a `•` after a space whose next word isn't `,`, `;` or `.`, or an opening `- ` with no numeral in the next word. In a row of cells, it's only an opening `• `. Any other `•` or `-` is a word, as in `Rye | •`, `Nuts: •;`, `•••`, `N•m` and `-*`.
 - Punctuation, capitals, footnote marks and order count as words. So a table that becomes a list and gains a colon goes to the editor. So does an added soft hyphen, or an accent that's encoded differently, though the two callouts then look alike.
 - A dash before a number is a word, so a list item typed as `- 2 eggs` goes to the editor, and shows its dash. `• 2 eggs` doesn't.

@@ -1,6 +1,6 @@
 # Print Departure Approvals
 
-When a printed table or sidebar won't survive on a small screen, an ebook converter asks here to rework it. The server compares her replacement with the original, and with the one that she first submitted if she has corrected it. Words that change, or move to another column, go to the book's editor, a changed kind goes to an accessibility reviewer, and a production manager signs last. Reviewers see the two versions as numbered figures, with a callout on every word added or lost, and on words that moved. For a table, the form can draft a list, and a list is checked against its table cell by cell. A notice points out the book's other requests about the same page. NOTES.md has the rules and the open questions.
+When a printed table or sidebar won't survive on a small screen, an ebook converter asks here to rework it. The server compares her replacement with the original, and with the one that she first submitted if she has corrected it. Words that change or move to another column, and rows that are joined or split, go to the book's editor, a changed kind goes to an accessibility reviewer, and a production manager signs last. Reviewers see the two versions as numbered figures, with a callout on every word added or lost, on words that moved, and on each join or split. For a table, the form can draft a list, and a list is checked against its table cell by cell. A notice points out the book's other requests about the same page. NOTES.md has the rules and the open questions.
 
     ADMIN_NAME="Mara Quill" ADMIN_EMAIL=mara@example.com ADMIN_PASSWORD='choose a long one' stet run
 
@@ -9,14 +9,14 @@ Open http://127.0.0.1:8080 and sign in as that first production manager. Then ei
 ## What's proved
 `stet prove` shows all that's in this section, for calls that don't panic or run out of memory. It takes Stet's word for the store and for who is signed in.
 
-The proofs take the app's reading of what was typed as given: which marks are words, which column or cell each is in, and which pages are meant. That reading is only tested, and so is all that the screens do. Where it's wrong, a change can get past these rules, as a tick can in a table with tabs (REVIEWS.md).
+The proofs take the app's reading of what was typed as given: which marks are words, which line, column or cell each is in, which lines are rows, and which pages are meant. That reading is only tested, and so is all that the screens do. Where it's wrong, a change can get past these rules, as a tick can if it's read as a bullet (see Limits).
 
 **Every change that the server can save** follows these rules, and is also checked against them as it runs (src/state.stet). They cover the samples, and any call that's added later. They don't go back over rows that an earlier version saved.
-- When it's submitted or revised, a request is routed to the editor exactly if its words changed or moved to another column, and to the accessibility reviewer exactly if its kind changed. The replacement is compared with both the current original and the one first submitted. A word counts as moved only if both passages have cells. Nothing else alters a route.
+- When it's submitted or revised, a request is routed to the editor exactly if its words changed or moved to another column, or a row was joined or split, and to the accessibility reviewer exactly if its kind changed. The replacement is compared with both the current original and the one first submitted. A move, a join or a split counts only if both passages have cells. Nothing else alters a route.
 - Only the book's editor signs for the words, only an accessibility reviewer for the kind, and only a manager releases, each in their own name.
 - Any change to a proposal gets the next revision number, and a new signature bears the current one.
 - No account approves, sends back or releases its own request.
-- Revising the words, or putting one in a new column, cancels the editor's approval. Revising the kind cancels the accessibility approval, and each leaves the other standing.
+- Revising the words, putting one in a new column, or joining or splitting a row, cancels the editor's approval. Revising the kind cancels the accessibility approval, and each leaves the other standing.
 - A sending back lasts until the request is revised, or that desk signs again.
 - A release has every approval that it needs. A released or withdrawn request never changes, and nor does its history.
 - Only its author makes, revises or withdraws a request. It stays with its book, and neither is ever removed.
@@ -38,7 +38,7 @@ The proofs take the app's reading of what was typed as given: which marks are wo
 
 **The notice that the server sends never lists or counts a request that doesn't belong** (src/promises.stet and src/same_page.stet). That means the request itself, a withdrawn one, another book's, or one that shares no page. It lists up to five and counts the rest, and a released or withdrawn request gets none. Two ranges match exactly if some page is in both (src/print_pages.stet). That the form asks about the right book, and what each entry says, are only tested.
 
-**Revising an approved request can't get unseen words, or an unseen kind, released** (src/request.stet). If the replacement's words or kind differ from either original's, they're the ones that were approved, and a moved word is in the column where the editor approved it. Its layout can still change unseen, and that includes taking away all its cells. This is proved for one round of approvals. Runs with several rounds, or with sendings back, are tested.
+**Revising an approved request can't get unseen words, or an unseen kind, released** (src/request.stet). If the replacement's words or kind differ from either original's, they're the ones that were approved, a moved word is in the column where the editor approved it, and a row is joined or split only as she approved it. Its layout can still change unseen, and that includes taking away all its cells. This is proved for one round of approvals. Runs with several rounds, or with sendings back, are tested.
 
 **Dividing text into words loses nothing** but spaces, `|`, `•`, hyphens and byte order marks, and keeps the rest in order (share/passage.stet). So no other character can be added, lost or moved past another without the editor. That doesn't cover a `•` that's a tick, or a hyphen that's a minus.
 
@@ -56,8 +56,10 @@ The proofs take the app's reading of what was typed as given: which marks are wo
 - A draft is read back before it's used, and refused unless it has every cell's words and no finding but an empty column's heading.
 
 ## What's only tested
-- Where one word ends and the next begins, which column each is in, and that a hyphen or a `•` is kept unless it's a bullet. Every rule about words rests on that, so it's compared with a plain version, and tried on signs and ticks in ten layouts. None of those has a tick that opens its line before a tab.
-- That each figure shows all of its passage, and calls out just the words that were added, lost or moved, apart from a column that shifts whole while others are lost or added. A table of up to 40 columns fits a printed sheet.
+- Where one word ends and the next begins, which line and column each is in, and that a hyphen or a `•` is kept unless it's a bullet. Every rule about words rests on that, so it's compared with a plain version, and tried on signs and ticks in ten layouts. Generated tables and list items also lose each of their ticks and dashes in turn.
+- That a table with tabs gets the same route, callouts, draft and findings as with `|`, if it has a row with no bullet.
+- Which changes are joins and splits, and that blank lines, empty rows and rewrapping aren't. Every layout of four words is tried, as a route and in every run of revisions.
+- That each figure shows all of its passage, and calls out just the words that were added, lost or moved, apart from a column that shifts whole while others are lost or added. That both call out each join and split, and that dropping whole rows calls out none. A table of up to 40 columns fits a printed sheet.
 - How a table is read into cells and a list into values. Whether a list has findings is compared with a plain version, on generated tables with slips in them.
 - Which lines are paired, what each finding says, its Footnote tag, and which findings the first original adds.
 - How a draft is worded, that tables of signs and ticks aren't refused, and that the editor's note fits and accounts for every finding.
@@ -67,7 +69,7 @@ The proofs take the app's reading of what was typed as given: which marks are wo
 - The rest of a freelancer's privacy: that another's lines of history change no reply, and that another's requests don't change the other counts, the order and details of their lists, or the replies to their own changes. Nothing checks how long a reply takes, and a list takes longer as the house has more requests, as a notice does when its book has.
 - That a list leaves out no request that belongs in it, that all of a history can be read, and that a note added to the history is saved as it was typed.
 - That each step is saved once through lost replies, races and crashes.
-- Accounts, the samples, and all that the screens show.
+- Accounts, the samples, the search, and all that the screens show.
 
 Run `stet test --scripts`, which needs Node 22.15 or later, Python 3.9 or later, and Chromium.
 
@@ -75,11 +77,16 @@ Run `stet test --scripts`, which needs Node 22.15 or later, Python 3.9 or later,
 - There's no quota, and nothing is ever deleted. Every account is invited, and a manager can disable one that saves too much.
 - Disable the sample accounts before real work. They're ordinary accounts, and whoever loaded them knows their password.
 - A `|` is never a word, even in `|x|`, so losing one goes to the editor only if that moves a word to another column.
-- A request that an earlier version saved keeps its route until it's revised, and keeps the approvals that it had. So one whose word had already moved, or whose original had already been rewritten, can still be released.
+- A request that an earlier version saved keeps its route until it's revised, and keeps the approvals that it had. So one whose word had already moved, whose tick was already lost, whose rows were already joined, or whose original had already been rewritten, can still be released.
 - A table can't be drafted or checked if it has no rows, repeats a heading, or has words with no heading after its first column. A list with no labels can't be checked either. The screen says which it is.
 - Headings take one row. A second row of headings is read as an ordinary row.
-- Tabs that open a line are only an indent, and a `•` and a tab that open it are a bullet. So put `|` between a row's cells if it has only its last one, or only a tick and then its last one. With tabs it isn't read as a row: a draft gives it no labels, the cell check can still say that all cells match, and its tick can be lost without the editor.
-- A draft is refused if it would be over 10,000 characters, if a cell would be read as holding a label, or if a `•` would open its line's first value with no label before it.
+- Every `•` and `-` is a word only in a passage that has a row of cells with words and no opening bullet, as most rows of headings are. If every row opens with `• `, or there's no row, a rating or a key that opens its line is still a bullet, and can be lost without the editor. Tabs that open a line are then only an indent, and a `•` and a tab are a bullet, so use `|` in a table that has only such lines.
+- In a passage with such a row, a real bullet is a word too, so dropping one goes to the editor. A title or a footnote that's indented by a tab is a row, and a title would be taken for the headings.
+- In a list or other passage that has bullets, a tick between a space and a word is safe only if that word is `,`, `;` or `.`. So `Nuts: •; Soy: no` keeps its tick, and `Nuts: • Soy: no` or `Heat: • mild` can lose it without the editor. Write `Heat:• mild`, as a draft does.
+- A join or a split counts only if both passages have cells, so rows can still run together unseen once all the cells are taken away. A revision that makes a row of a plain line, or the reverse, may cancel the editor's approval though it joins nothing.
+- A join or a split is found between words that both passages keep. If all the words on one side of it are reworded, only they are called out. Where rows repeat words and are also reworded or reordered, one may be called out that wasn't meant. The editor signs either way.
+- The search looks for each word anywhere in a row, and only in the tray that's showing. It doesn't read the kinds, or "Your turn".
+- A draft is refused if it would be over 10,000 characters, if a cell would be read as holding a label, or if a `•` or a dash that's a word would open a line, as in the key `• contains nuts`. Such a key, typed into a list by hand, is a bullet there and gets a finding.
 - The notice reads a page only as a number of up to five digits, or as a range such as `88-90` or `88–90` whose second number isn't smaller. Any other page, such as `xiv` or `118–19`, matches only the same text, ignoring capitals and spaces at its ends. So `118–19` doesn't match `118`, and should be written `118–119`.
 - A freelancer's notice has only her own requests, so it can't warn her of anyone else's. Her reviewers' notices have them all.
 - The app trusts a converter to copy the original faithfully, since it never sees the printed page.
