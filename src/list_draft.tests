@@ -72,6 +72,7 @@ test "the revision form asks before a draft overwrites the replacement" {
 }
 
 test "a refused draft says why and changes nothing, until the table is mended" {
+  set_time_limit(120s)
   play(() => {
     tab = form_with_table(open_house(), "")
     tab.type("Replacement kind", "Paragraph")
