@@ -86,7 +86,7 @@ Run `stet test --scripts`, which needs Node 22.15 or later, Python 3.9 or later,
 - A join or a split counts only if both passages have cells, so rows can still run together unseen once all the cells are taken away. A revision that makes a row of a plain line, or the reverse, may cancel the editor's approval though it joins nothing.
 - A join or a split is found between words that both passages keep. If all the words on one side of it are reworded, only they are called out. Where rows repeat words and are also reworded or reordered, one may be called out that wasn't meant. The editor signs either way.
 - The search looks for each word anywhere in a row, and only in the tray that's showing. It doesn't read the kinds, or "Your turn".
-- A draft is refused if it would be over 10,000 characters, if a cell would be read as holding a label, or if a `•` or a dash that's a word would open a line, as in the key `• contains nuts`. Such a key, typed into a list by hand, is a bullet there and gets a finding.
+- A draft is refused if it would be over 10,000 characters, if a cell would be read as holding a label, or if a `•` or a dash that's a word would open a line and so become a bullet, as in the key `• contains nuts`. Such a key, typed into a list by hand, is a bullet there and gets a finding.
 - The notice reads a page only as a number of up to five digits, or as a range such as `88-90` or `88–90` whose second number isn't smaller. Any other page, such as `xiv` or `118–19`, matches only the same text, ignoring capitals and spaces at its ends. So `118–19` doesn't match `118`, and should be written `118–119`.
 - A freelancer's notice has only her own requests, so it can't warn her of anyone else's. Her reviewers' notices have them all.
 - The app trusts a converter to copy the original faithfully, since it never sees the printed page.
