@@ -1,6 +1,6 @@
 # Print Departure Approvals
 
-When a printed table or sidebar won't survive on a small screen, an ebook converter asks here to rework it. The server compares her replacement with the original, and with the one that she first submitted if she has corrected it. Words that change or move to another column, and rows that are joined or split, go to the book's editor, a changed kind goes to an accessibility reviewer, and a production manager signs last. Reviewers see the two versions as numbered figures, with a callout on every word added or lost, on words that moved, and on each join or split. For a table, the form can draft a list, and a list is checked against its table cell by cell. A notice points out the book's other requests about the same page. NOTES.md has the rules and the open questions.
+When a printed table or sidebar won't survive on a small screen, an ebook converter asks here to rework it. The server compares her replacement with the original, and with the one that she first submitted if she has corrected it. Words that change or move to another column, and rows that are joined or split, go to the book's editor, a changed kind goes to an accessibility reviewer, and a production manager signs last. Reviewers see the two versions as numbered figures, with a callout on every word added or lost, on words that moved, and on each join or split. For a table, the form can draft a list, and a list is checked against its table cell by cell. A notice points out the book's other requests about the same page. NOTES.md has the rules.
 
     ADMIN_NAME="Mara Quill" ADMIN_EMAIL=mara@example.com ADMIN_PASSWORD='choose a long one' stet run
 
