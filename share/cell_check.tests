@@ -1,5 +1,4 @@
-import ./findings { bread_list }
-import ./grid { bread }
+import ./fixtures { bread, bread_list }
 import ./passage { Kind, PassageText }
 
 pub fn passage_of(kind: Kind, text: Str) -> Passage {

@@ -1,3 +1,4 @@
+import ./fixtures { adult, doses, joined_doses }
 import ./passage { PassageText, Place, TypedLine, places, read_lines, words }
 import ./route { route_for }
 
@@ -82,11 +83,12 @@ test "a column that shifts whole has no callouts, if words are also lost or adde
 }
 
 test "a column that splits, or joins another, hasn't shifted whole" {
-  doses: PassageText = "Drug | Adult | Child\nAspirin | 5 mg |"
-  expect called_out(doses, "Drug | Adult\nAspirin | | 5 mg") == ["-Child", "5 mg 2>3", "5 mg 2>3"]
-  expect called_out(doses, "Drug | Adults | Child\nAspirin | | 5 mg")
+  expect called_out(adult.text, "Drug | Adult\nAspirin | | 5 mg")
+    == ["-Child", "5 mg 2>3", "5 mg 2>3"]
+  expect called_out(adult.text, "Drug | Adults | Child\nAspirin | | 5 mg")
     == ["-Adult", "5 mg 2>3", "+Adults", "5 mg 2>3"]
-  expect called_out(doses, "Drug | Child\nAspirin | 5 mg") == ["-Adult", "Child 3>2", "Child 3>2"]
+  expect called_out(adult.text, "Drug | Child\nAspirin | 5 mg")
+    == ["-Adult", "Child 3>2", "Child 3>2"]
 }
 
 test "a lost value isn't taken for a move when the next cell has the same one" {
@@ -98,19 +100,16 @@ test "a lost value isn't taken for a move when the next cell has the same one" {
   ) == ["-Nuts", "-yes", "-no", "-yes", "+some"]
 }
 
-const drugs: PassageText = "Drug | Child\nAspirin |\nIbuprofen | 5 mg\nCodeine | 1 mg"
-
 test "a join or a split is called out where it is, whatever else has changed" {
-  joined: PassageText = "Drug | Child\nAspirin Ibuprofen | 5 mg\nCodeine | 1 mg"
-  expect called_out(drugs, joined) == ["joined Ibuprofen", "joined Ibuprofen"]
-  expect called_out(joined, drugs) == ["split Ibuprofen", "split Ibuprofen"]
-  expect called_out(drugs, joined.replace("Child", "Children"))
+  expect called_out(doses, joined_doses) == ["joined Ibuprofen", "joined Ibuprofen"]
+  expect called_out(joined_doses, doses) == ["split Ibuprofen", "split Ibuprofen"]
+  expect called_out(doses, joined_doses.replace("Child", "Children"))
     == ["-Child", "joined Ibuprofen", "+Children", "joined Ibuprofen"]
-  expect called_out(drugs, joined.replace("Ibuprofen", "or ibuprofen"))
+  expect called_out(doses, joined_doses.replace("Ibuprofen", "or ibuprofen"))
     == ["-Ibuprofen", "joined 5 mg", "+or ibuprofen", "joined 5 mg"]
   expect called_out("A | B\nRye | 5", "A | B | Rye\n| 5")
     == ["joined Rye 1>3", "split 5", "joined Rye 1>3", "split 5"]
-  expect called_out(drugs, drugs.replace("Ibuprofen | 5 mg\n", "")) == ["-Ibuprofen", "-5 mg"]
+  expect called_out(doses, doses.replace("Ibuprofen | 5 mg\n", "")) == ["-Ibuprofen", "-5 mg"]
 }
 
 table Cell | text: Str {

@@ -1,26 +1,7 @@
-import ./grid { bread, doses, frost, read_grid }
-import ./passage { PassageText }
-
-pub const bread_list: PassageText = """
-  • Flour: White; Water: 650 g; First rise: 4 h
-  • Flour: Wholemeal¹; Water: 750 g; First rise: 3 h
-  • Flour: Rye; Water: 850 g; First rise: 2 h*
-  * Longer in winter.
-  ¹ Stoneground.
-  """
-
-pub const bread_with_slips: PassageText = """
-  - Flour: White. Water: 650 g. First rise: 4 h.
-  - Flour: Wholemeal. Water: 750 g. First rise: 3 h.
-  - Flour: Rye. Water: 580 g. First rise: 2 h*.
-  * Longer in winter.
-  """
-
-pub const doses_list: PassageText =
-  "• Drug: Alpha; Dose: 5 mg\n• Drug: Beta; Dose: 40 mg; Child Dose: 20 mg"
-
-pub const frost_list: PassageText =
-  "• Frost; Low: - 5 °C; Advice: Cover it.\n• Thaw; Low: Wait. Advice: Uncover"
+import ./fixtures {
+  alpha_beta, alpha_beta_list, bread, bread_list, bread_with_slips, frost, frost_list,
+}
+import ./grid { read_grid }
 
 fn found(printed: Str, list: Str) -> List<Text> {
   findings_against(read_grid(printed), list)
@@ -28,12 +9,16 @@ fn found(printed: Str, list: Str) -> List<Text> {
 }
 
 test "a faithful list has no findings, whatever the order of its labels" {
-  expect found(bread, bread_list) == [] and found(doses, doses_list) == []
+  expect found(bread, bread_list) == [] and found(alpha_beta, alpha_beta_list) == []
   expect found(frost, frost_list) == []
-  expect found(doses, "• Drug: Alpha; Dose: 5 mg\n• Drug: Beta, Child Dose: 20 mg, Dose: 40 mg")
-    == []
-  expect found(doses, "Drug: Alpha; Dose: 5 mg; Child Dose:\nBeta Dose: 40 mg Child Dose: 20 mg")
-    == []
+  expect found(
+    alpha_beta,
+    "• Drug: Alpha; Dose: 5 mg\n• Drug: Beta, Child Dose: 20 mg, Dose: 40 mg",
+  ) == []
+  expect found(
+    alpha_beta,
+    "Drug: Alpha; Dose: 5 mg; Child Dose:\nBeta Dose: 40 mg Child Dose: 20 mg",
+  ) == []
 }
 
 test "each slip is one finding, in the table's order" {
@@ -47,7 +32,7 @@ test "each slip is one finding, in the table's order" {
 }
 
 test "a value under another heading or in another row is two findings" {
-  expect found(doses, doses_list.replace("Alpha; Dose", "Alpha; Child Dose")) == [
+  expect found(alpha_beta, alpha_beta_list.replace("Alpha; Dose", "Alpha; Child Dose")) == [
     "In row “Alpha”, under “Dose”, “5 mg” is missing.",
     "In row “Alpha”, under “Child Dose”, “5 mg” is given, but the cell was empty.",
   ]
@@ -60,14 +45,14 @@ test "a value under another heading or in another row is two findings" {
 test "a line that's lost, added or changed is one finding" {
   expect found(bread, bread_list.replace(bread_list.lines()[1], ""))
     == ["The row “Wholemeal¹ | 750 g | 3 h” is lost. Footnote"]
-  expect found(doses, "Doses†\n{doses_list}\nDrug: Gamma")
+  expect found(alpha_beta, "Doses†\n{alpha_beta_list}\nDrug: Gamma")
     == ["The line “Doses†” is added. Footnote", "The line “Drug: Gamma” is added."]
   expect found(bread, bread_list.replace("winter.", "winter.;"))
     == ["The line “* Longer in winter.” became “* Longer in winter.;”."]
 }
 
 test "a key that a list would draw as an item is a finding, though it's typed the same" {
-  expect found("{doses}\n• With food", "{doses_list}\n• With food") == [
+  expect found("{alpha_beta}\n• With food", "{alpha_beta_list}\n• With food") == [
     "The line “• With food” has a • or a dash that's a word in one passage, and a bullet in the other.",
   ]
 }
@@ -117,6 +102,9 @@ test "a superscript is a footnote mark only if that whole numeral opens a plain 
 }
 
 test "a list with no labels can't be checked" {
-  expect found(doses, "Drug Dose Child Dose\nAlpha 5 mg\nBeta 40 mg 20 mg") fails Doubt.no_labels
-  expect found("Dose: a guide\n{doses}", "Dose: a guide\nAlpha 5 mg") fails Doubt.no_labels
+  expect found(
+    alpha_beta,
+    "Drug Dose Child Dose\nAlpha 5 mg\nBeta 40 mg 20 mg",
+  ) fails Doubt.no_labels
+  expect found("Dose: a guide\n{alpha_beta}", "Dose: a guide\nAlpha 5 mg") fails Doubt.no_labels
 }

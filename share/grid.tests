@@ -1,16 +1,4 @@
-import ./passage { PassageText }
-
-pub const bread: PassageText = """
-  Flour | Water | First rise
-  White | 650 g | 4 h
-  Wholemeal¹ | 750 g | 3 h
-  Rye | 850 g | 2 h*
-  * Longer in winter.
-  ¹ Stoneground.
-  """
-
-pub const doses: PassageText = "Drug | Dose | Child Dose\nAlpha | 5 mg |\nBeta | 40 mg | 20 mg"
-pub const frost: PassageText = " | Low | Advice\nFrost | - 5 °C | Cover it.\nThaw | Wait. | Uncover"
+import ./fixtures { frost }
 
 // The headings and then each line, with a slash between cells.
 fn sketch(text: Str) -> List<Text> {

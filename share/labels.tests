@@ -1,4 +1,5 @@
-import ./grid { bread, doses, read_grid }
+import ./fixtures { alpha_beta, bread }
+import ./grid { read_grid }
 
 // Writes each value as its column and its text, with a question mark if it has no label.
 fn values(printed: Str, line: Str) -> List<Text> {
@@ -19,13 +20,14 @@ test "words before the first label are the first column's" {
 }
 
 test "a label takes the longest heading that fits" {
-  expect values(doses, "Child Dose: 20 mg Dose: 40 mg") == ["2=20 mg", "1=40 mg"]
+  expect values(alpha_beta, "Child Dose: 20 mg Dose: 40 mg") == ["2=20 mg", "1=40 mg"]
   expect values("Time | Time: h\n1 | 2", "Time: h: 2 Time: h") == ["1=2", "0=h"]
 }
 
 test "a • in a value is a tick, unless it only parts the value from the next label" {
-  expect values(doses, "•\tDrug: Alpha • Dose: • Child Dose: •; x") == ["0=Alpha", "1=•", "2=•; x"]
-  expect values(doses, "Drug: a|b | Dose: 5") == ["0=a b", "1=5"]
+  expect values(alpha_beta, "•\tDrug: Alpha • Dose: • Child Dose: •; x")
+    == ["0=Alpha", "1=•", "2=•; x"]
+  expect values(alpha_beta, "Drug: a|b | Dose: 5") == ["0=a b", "1=5"]
 }
 
 test "blank lines are left out, and a copy of a plain line is known by its words" {

@@ -1,9 +1,11 @@
-import ./findings { bread_list, doses_list, findings_against, frost_list }
-import ./grid { bread, doses, frost }
+import ./findings { findings_against }
+import ./fixtures {
+  alpha_beta, alpha_beta_list, bread, bread_list, frost, frost_list, ones_and_twos,
+}
 
 test draft_list {
   bread                             => bread_list
-  doses                             => doses_list
+  alpha_beta                        => alpha_beta_list
   frost                             => frost_list
   "Loaves\n\n• A\tB\n|\n- Dark\n• 1\t5\u{a0}g\n\tEnd" => "Loaves\n- Dark\n• A: 1; B: 5\u{a0}g\n\tEnd"
   "| A | B |\n| - | x; |\n| | -* |" => "• A: -; B: x;\n• B: -*"
@@ -66,8 +68,6 @@ test "a draft that wouldn't read back as its table is refused" {
   expect draft_list(" | B\n• | 2") fails Refusal.loses_a_word
   expect draft_list("Size | Min") fails Refusal.doubtful(:no_rows)
 }
-
-pub fn ones_and_twos(row_count: Int) -> Text { "A | B{"\n1 | 2".repeat(row_count)}" }
 
 test "a draft is refused just when it would be over 10,000 characters" {
   expect draft_list(ones_and_twos(1_000)) fails Refusal.too_long

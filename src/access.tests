@@ -3,13 +3,15 @@ import server/access_test { Customer }
 import server/request_search
 import server/scenarios { Reply, anonymous }
 import server/two_worlds
+import ../share/fixtures { fewer_words, other_words }
 import ./account { joined, signed_in }
 import ./books { BookDetails }
 import ./history
 import ./house { House, open_house }
 import ./main { play }
 import ./people { id_of, invited }
-import ./request { Proposal, fewer_words, other_words, proposing }
+import ./proposals { proposing }
+import ./request { Proposal }
 import ./requests
 import ./same_page
 import ./samples

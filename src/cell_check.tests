@@ -2,9 +2,7 @@
 import test_tabs { BrowserTab, css }
 import server/scenarios { TestClient, wait }
 import ../share/cell_check { passage_of }
-import ../share/findings { bread_list, bread_with_slips }
-import ../share/grid { bread, doses }
-import ../share/list_draft { ones_and_twos }
+import ../share/fixtures { alpha_beta, bread, bread_list, bread_with_slips, ones_and_twos }
 import ./house { House, open_house }
 import ./main { play }
 
@@ -79,7 +77,7 @@ test "the check says why it can't help" {
       expect check_on(tab) == ["The cells can't be checked. {reason}"]
     }
 
-    id = submit_list(house, doses, "Drug Dose Child Dose\nAlpha 5 mg\nBeta 40 mg 20 mg")
+    id = submit_list(house, alpha_beta, "Drug Dose Child Dose\nAlpha 5 mg\nBeta 40 mg 20 mg")
     tab.visit("/requests/{id}")
     expect tab.has_text(css(".cell-check"), "The list has no labels to check.")
     expect house.standings(id) == [:not_needed, :waiting, :not_yet]

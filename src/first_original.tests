@@ -1,11 +1,11 @@
 // Scenes in which a converter changes the original after submitting it.
 import test_tabs { css }
 import server/scenarios
+import ../share/fixtures { adult, child, flat }
 import ../share/passage { Passage }
 import ./house { House, open_house }
 import ./main { play }
 import ./queue
-import ./request { adult, child, flat }
 import ./signing
 
 with scenarios

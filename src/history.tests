@@ -1,9 +1,10 @@
 import test_tabs { css }
 import server/scenarios { becomes_true }
+import ../share/fixtures { fewer_words, other_words, same_words }
 import ./house { open_house }
 import ./main { play }
 import ./people { invited }
-import ./request { fewer_words, other_words, proposing, same_words }
+import ./proposals { proposing }
 import ./signing
 
 with scenarios

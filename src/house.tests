@@ -2,13 +2,14 @@
 // reviews accessibility, and the manager is the first account, whose name is Admin.
 import calls { Edit, Seen }
 import server/scenarios { TestClient }
+import ../share/fixtures { fewer_words }
 import ../share/passage { Kind, Passage, PassageText }
 import ../share/route { Desk }
 import ../share/status { Standing }
 import ./account { signed_in }
 import ./books { BookDetails }
 import ./people { invited }
-import ./request { fewer_words, proposing, replacing }
+import ./proposals { proposing, replacing }
 import ./requests
 import ./sheets { Sheet, Slip }
 import ./signing

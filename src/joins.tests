@@ -2,13 +2,11 @@
 import test_tabs { css }
 import server/scenarios
 import ../share/cell_check { passage_of }
+import ../share/fixtures { doses, joined_doses }
 import ./house { House, open_house }
 import ./main { play }
 
 with scenarios, test_tabs
-
-const doses = "Drug | Child\nAspirin |\nIbuprofen | 5 mg\nCodeine | 1 mg"
-const joined = "Drug | Child\nAspirin Ibuprofen | 5 mg\nCodeine | 1 mg"
 
 fn submit_tables(house: House, printed: Str, reworked: Str) -> Text {
   house.submit_both(passage_of(:table, printed), passage_of(:table, reworked))
@@ -18,8 +16,8 @@ test "rows that are joined or split aren't released until the editor approves" {
   play(() => {
     house = open_house()
     for (printed, reworked) in [
-      (doses, joined),
-      (joined, doses),
+      (doses, joined_doses),
+      (joined_doses, doses),
       ("Drug | Dose\nAspirin |\n| 5 mg", "Drug | Dose\nAspirin | 5 mg"),
     ] {
       id = submit_tables(house, printed, reworked)
@@ -33,7 +31,7 @@ test "rows that are joined or split aren't released until the editor approves" {
 test "each figure calls out the join, and no word as lost or added" {
   play(() => {
     (house, join, split) = (open_house(), "joined to the line before", "split onto a new line")
-    tab = house.ed.open_tab("/requests/{submit_tables(house, doses, joined)}")
+    tab = house.ed.open_tab("/requests/{submit_tables(house, doses, joined_doses)}")
     expect tab.texts(css("td:has(.balloon)")) == ["1 Ibuprofen", "Aspirin 2 Ibuprofen"]
     expect tab.texts(css(".key li > *")) == ["1", "Ibuprofen", join, "2", "Ibuprofen", join]
     expect tab.texts(css(".key h3")) == ["No words lost, 1 join", "No words added, 1 join"]
@@ -67,8 +65,8 @@ test "a join cancels the editor's approval, and blank lines, empty rows and rewr
 test "joining the original's rows too doesn't spare the editor, and the screen tells of it" {
   play(() => {
     house = open_house()
-    id = submit_tables(house, doses, joined)
-    house.revise_both(id, passage_of(:table, joined), passage_of(:table, joined))
+    id = submit_tables(house, doses, joined_doses)
+    house.revise_both(id, passage_of(:table, joined_doses), passage_of(:table, joined_doses))
     expect house.standings(id) == [:waiting, :not_needed, :not_yet]
     expect house.ed.open_tab("/requests/{id}").count(css(".changed-original")) == 1
   })

@@ -2,9 +2,7 @@
 import test_tabs { BrowserTab, css }
 import server/scenarios
 import ../share/cell_check { passage_of }
-import ../share/findings { bread_list, doses_list }
-import ../share/grid { bread, doses }
-import ../share/list_draft { ones_and_twos }
+import ../share/fixtures { alpha_beta, alpha_beta_list, bread, bread_list, ones_and_twos }
 import ./cell_check as scenes { check_on }
 import ./house { House, open_house }
 import ./main { play }
@@ -57,7 +55,7 @@ test "a draft is offered only for a table" {
 test "the revision form asks before a draft overwrites the replacement" {
   play(() => {
     house = open_house()
-    id = house.submit_both(passage_of(:table, doses), passage_of(:paragraph, "Alpha"))
+    id = house.submit_both(passage_of(:table, alpha_beta), passage_of(:paragraph, "Alpha"))
     tab = house.fay.open_tab("/requests/{id}/revise")
     tab.click("Draft a list")
     tab.click(css("dialog button", text: "Cancel"))
@@ -65,9 +63,9 @@ test "the revision form asks before a draft overwrites the replacement" {
 
     tab.click("Draft a list")
     tab.click("Overwrite")
-    expect replacement(tab) == ("list", "{doses_list}") and house.sheet(id).revision == 1
+    expect replacement(tab) == ("list", "{alpha_beta_list}") and house.sheet(id).revision == 1
     tab.click("Save revision")
-    expect house.sheet(id).proposal.departure.replacement == passage_of(:list, doses_list)
+    expect house.sheet(id).proposal.departure.replacement == passage_of(:list, alpha_beta_list)
   })
 }
 

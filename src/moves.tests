@@ -1,11 +1,11 @@
 // Scenes in which a word moves to another column.
 import test_tabs { css }
 import server/scenarios
+import ../share/fixtures { adult, adult_with_food, child, flat }
 import ../share/passage { Kind, Passage }
 import ../share/status { Standing }
 import ./house { open_house }
 import ./main { play }
-import ./request { adult, adult_with_food, child, flat }
 
 with scenarios
 

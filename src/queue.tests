@@ -1,11 +1,11 @@
 import calls
 import test_tabs { BrowserTab, css }
 import server/scenarios { TestClient, becomes_true, wait }
+import ../share/fixtures { other_words, same_words }
 import ./account { signed_in }
 import ./house { House, open_house }
 import ./main { play }
 import ./people { invited }
-import ./request { other_words, same_words }
 import ./requests
 import ./samples { as_sample }
 import ./sheets

@@ -1,27 +1,6 @@
-import ../share/passage { Kind, Passage, PassageText }
-
-pub const rye_table = Passage { kind: :table, text: "Rye | 300 g*\nSalt | 9 g" }
-
-// Proposes a replacement for that table, whose words are "Rye 300 g* Salt 9 g".
-pub fn proposing(kind: Kind, text: PassageText) -> Proposal {
-  replacing(rye_table, Passage { kind, text })
-}
-
-pub fn replacing(original: Passage, replacement: Passage) -> Proposal {
-  departure = Departure { original, replacement }
-  Proposal { title: "Rye table", page: "42", reason: "Too wide.", departure }
-}
-
-pub const same_words: PassageText = "Rye 300 g*\nSalt 9 g"
-pub const fewer_words: PassageText = "Rye 300 g\nSalt 9 g"
-pub const other_words: PassageText = "Rye 350 g\nSalt 9 g"
-
-// These three have the same words.
-pub const adult = Passage { kind: :table, text: "Drug | Adult | Child\nAspirin | 5 mg |" }
-pub const child = Passage { kind: :table, text: "Drug | Adult | Child\nAspirin | | 5 mg" }
-pub const flat = Passage { kind: :list, text: "Drug Adult Child\nAspirin 5 mg" }
-
-pub const adult_with_food = Passage { kind: :table, text: "{adult.text}\nTake with food" }
+import ../share/fixtures { fewer_words, other_words, rye_table, same_words }
+import ../share/passage { PassageText }
+import ./proposals { proposing, replacing }
 
 const now = Moment.epoch()
 

@@ -1,11 +1,12 @@
 import tasks
 import test_tabs { BrowserTab, css }
 import server/scenarios { anonymous, kill, start, wait }
+import ../share/fixtures { fewer_words, other_words, same_words }
 import ./house { open_house }
 import ./main { play }
 import ./people { invited }
+import ./proposals { proposing }
 import ./queue
-import ./request { fewer_words, other_words, proposing, same_words }
 import ./sheets
 import ./signing
 

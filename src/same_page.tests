@@ -2,12 +2,14 @@ import calls { Edit, Seen }
 import tasks
 import test_tabs { BrowserTab, becomes_true, css }
 import server/scenarios { TestClient, kill, start, wait }
+import ../share/fixtures { fewer_words }
 import ./books { BookDetails }
 import ./history
 import ./house { House, open_house }
 import ./main { play }
 import ./people { invited }
-import ./request { Proposal, Title, fewer_words, proposing }
+import ./proposals { proposing }
+import ./request { Proposal, Title }
 import ./requests
 
 with scenarios

@@ -1,12 +1,14 @@
 // Scenes on a request's screen.
 import test_tabs { BrowserTab, css }
 import server/scenarios { becomes_true, wait }
+import ../share/fixtures { other_words, same_words }
 import ../share/passage { Departure, Kind, Passage, PassageText }
 import ./history
 import ./house { House, open_house }
 import ./main { play }
 import ./people { invited }
-import ./request { Proposal, other_words, proposing, same_words }
+import ./proposals { proposing }
+import ./request { Proposal }
 import ./requests
 
 with scenarios, test_tabs

@@ -1,12 +1,13 @@
 import tasks
 import server/scenarios { TestClient }
+import ../share/fixtures { fewer_words, same_words }
 import ../share/route { Desk }
 import ./books { BookDetails }
 import ./history
 import ./house { open_house }
 import ./main { play }
 import ./people { invited }
-import ./request { fewer_words, proposing, same_words }
+import ./proposals { proposing }
 
 with scenarios
 

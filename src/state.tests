@@ -1,9 +1,11 @@
 // These tests break each rule in `State.rules` on purpose. The mutations never do, so nothing else
 // would notice if a rule were weakened or removed. Each names the rule that has to refuse it, since
 // otherwise a later rule could refuse it too, and hide that.
+import ../share/fixtures { fewer_words, other_words, rye_table }
 import ../share/route { Desk, Route }
 import ./history_rules { with_verdict }
-import ./request { Signature, Verdict, fewer_words, other_words, proposing, replacing, rye_table }
+import ./proposals { proposing, replacing }
+import ./request { Signature, Verdict }
 
 const now = Moment.epoch()
 
