@@ -1,9 +1,5 @@
-import ./fixtures { bread, bread_list }
-import ./passage { Kind, PassageText }
-
-pub fn passage_of(kind: Kind, text: Str) -> Passage {
-  Passage { kind, text: PassageText.of(text) else panic("that isn't a passage") }
-}
+import ./fixtures { bread, bread_list, departure_of, passage_of }
+import ./passage { Kind }
 
 fn checked(first: Passage, original: Passage, list: Str) -> CellCheck {
   departure = Departure { original, replacement: passage_of(:list, list) }
@@ -18,9 +14,8 @@ const slip = "In row “Rye”, under “Water”, “850 g” became “580 g�
 test "there's a check just when a table becomes a list or a numbered list" {
   for was in Kind.all {
     for now in Kind.all {
-      original = passage_of(was, bread)
-      check =
-        check_cells(original, Departure { original, replacement: passage_of(now, bread_list) })
+      departure = departure_of(bread, bread_list, from: was, to: now)
+      check = check_cells(departure.original, departure)
       is_due = was is :table and now is :list | :numbered_list
       expect check?.all_match() == if is_due { some(true) } else { none }
     }

@@ -1,13 +1,6 @@
-import ./fixtures { adult, doses, joined_doses }
+import ./fixtures { adult, departure_of, doses, joined_doses }
 import ./passage { PassageText, Place, TypedLine, places, read_lines, words }
 import ./route { route_for }
-
-fn table_to(kind: Kind, printed: PassageText, reworked: PassageText) -> Departure {
-  Departure {
-    original: Passage { kind: :table, text: printed },
-    replacement: Passage { kind, text: reworked },
-  }
-}
 
 // Writes each line with " / " between its cells, and each callout as [number words].
 fn sketch(figure: Figure) -> List<Text> {
@@ -26,7 +19,11 @@ fn sketch_cell(spans: [Span]) -> Text {
 
 test "a dropped footnote gets a callout on its mark and on its text" {
   shown = compare(
-    table_to(:list, "Rye | 300 g\nSalt* | 9 g\n\n* Fine, not flaked.", "- Rye 350 g\n- Salt 9 g")
+    departure_of(
+      "Rye | 300 g\nSalt* | 9 g\n\n* Fine, not flaked.",
+      "- Rye 350 g\n- Salt 9 g",
+      to: :list,
+    )
   )
   expect sketch(shown.original) == ["Rye / [1 300] g", "Salt[2 *] / 9 g", "[3 * Fine, not flaked.]"]
   expect sketch(shown.replacement) == ["Rye [4 350] g", "Salt 9 g"]
@@ -36,13 +33,14 @@ test "a dropped footnote gets a callout on its mark and on its text" {
 }
 
 test "a word gets a callout even if the other passage has it somewhere else" {
-  shown = compare(table_to(:list, "Oven\nRye | 220\nSpelt | 200", "Oven Rye 220\nOven Spelt 220"))
+  shown =
+    compare(departure_of("Oven\nRye | 220\nSpelt | 200", "Oven Rye 220\nOven Spelt 220", to: :list))
   expect sketch(shown.original) == ["Oven", "Rye / 220", "Spelt / [1 200]"]
   expect sketch(shown.replacement) == ["Oven Rye 220", "[2 Oven] Spelt [3 220]"]
 }
 
 test "a table keeps its empty cells, and layout that a kind has no use for is shown as typed" {
-  shown = compare(table_to(:paragraph, "\tHot\nRye | | 5", "- Hot\n• Rye | 5"))
+  shown = compare(departure_of("\tHot\nRye | | 5", "- Hot\n• Rye | 5", to: :paragraph))
   expect sketch(shown.original) == [" / [1 Hot]", "Rye /  / [2 5]"]
   expect sketch(shown.replacement) == ["- [3 Hot]", "• Rye | [4 5]"]
   expect shown.callouts().map(it => it.change)
@@ -50,7 +48,7 @@ test "a table keeps its empty cells, and layout that a kind has no use for is sh
 }
 
 test "words that move have a callout in each figure, and aren't counted as lost or added" {
-  shown = compare(table_to(:table, "Rye | 300 g | Salt | 9 g", "Rye | 300 g\nSalt 9 g"))
+  shown = compare(departure_of("Rye | 300 g | Salt | 9 g", "Rye | 300 g\nSalt 9 g"))
   expect sketch(shown.original) == ["Rye / 300 g / [1 Salt] / [2 9 g]"]
   expect sketch(shown.replacement) == ["Rye / 300 g", "[3 Salt] [4 9 g]"]
   for figure in [shown.original, shown.replacement] {
@@ -59,8 +57,8 @@ test "words that move have a callout in each figure, and aren't counted as lost 
   }
 }
 
-fn called_out(printed: PassageText, reworked: PassageText) -> List<Text> {
-  compare(table_to(:table, printed, reworked)).callouts().map(it => {
+fn called_out(printed: Str, reworked: Str) -> List<Text> {
+  compare(departure_of(printed, reworked)).callouts().map(it => {
     text = if it.seam is some(seam) { "{seam.name} {it.text}" } else { "{it.text}" }
     match it.change {
       some(:lost) => "-{text}"
@@ -72,8 +70,8 @@ fn called_out(printed: PassageText, reworked: PassageText) -> List<Text> {
 }
 
 test "a column that shifts whole has no callouts, if words are also lost or added" {
-  wide: PassageText = "Loaf | Salt | Oven\nRye | 20 | 220\nSpelt | 18 | 230"
-  narrow: PassageText = "Loaf | Oven\nRye | 220\nSpelt | 230"
+  wide = "Loaf | Salt | Oven\nRye | 20 | 220\nSpelt | 18 | 230"
+  narrow = "Loaf | Oven\nRye | 220\nSpelt | 230"
   expect called_out(wide, narrow) == ["-Salt", "-20", "-18"]
   expect called_out(narrow, wide) == ["+Salt", "+20", "+18"]
   expect called_out(wide, "Loaf | Oven\nRye | 220\nSpelt | 200")
@@ -173,9 +171,7 @@ test "nor is a named row taken for a join if it's dropped while other cells are 
   }
 
   for (printed, reworked) in [(long, short), (short, long)] {
-    (some(was), some(now)) =
-      (PassageText.of(printed), PassageText.of(reworked)) else panic("they fit")
-    expect called_out(was, now).filter(it => it[0] is not '-' | '+') == []
+    expect called_out(printed, reworked).filter(it => it[0] is not '-' | '+') == []
   }
 }
 
@@ -359,34 +355,28 @@ test "the figures show both passages whole, and call out just what's added, lost
 ) {
   before = PassageText.of(printed.map(scrap => scrap.text).join("")) else return
   after = PassageText.of(reworked.map(scrap => scrap.text).join("")) else return
-  departure = Departure {
-    original: Passage { kind: printed_kind, text: before },
-    replacement: Passage { kind: reworked_kind, text: after },
-  }
-
+  departure = departure_of(before, after, from: printed_kind, to: reworked_kind)
   expect check_comparison(departure) == most_in_common(words(before), words(after))
 }
 
-fn numbers(count: Int, number_at: fn(Int) -> Int) -> PassageText {
-  text = List.filled_by(count, at => "{number_at(at)}").join(" ")
-  PassageText.of(text) else panic("that's too long for a passage")
+fn numbers(count: Int, number_at: fn(Int) -> Int) -> Text {
+  List.filled_by(count, at => "{number_at(at)}").join(" ")
 }
 
 test "one changed word in a long passage is the only one called out" {
   (before, after) =
     (numbers(2_000, at => at % 900), numbers(2_000, at => if at == 1_234 { 7 } else { at % 900 }))
-  expect check_comparison(table_to(:paragraph, before, after)) == 1_999
+  expect check_comparison(departure_of(before, after, to: :paragraph)) == 1_999
 }
 
 test "the longest table has a callout for each join, and none for the rows between" {
   (apart, joined) = ("a|\n".repeat(3_333), "a a|\na|\n".repeat(1_111))
-  (some(was), some(now)) = (PassageText.of(apart), PassageText.of(joined)) else panic("they fit")
-  expect called_out(was, now) == List.filled(2 * 1_111, "joined a")
+  expect called_out(apart, joined) == List.filled(2 * 1_111, "joined a")
 }
 
 // Past 500 changes, the diff library takes a quicker way that may call out more than it has to.
 test "no word is added or lost without a callout in a long passage that's mostly rewritten" {
   variety = each(7, 900, 2_003)
   (before, after) = (numbers(2_000, at => at % variety), numbers(1_900, at => at * at % variety))
-  _ = check_comparison(table_to(:paragraph, before, after))
+  _ = check_comparison(departure_of(before, after, to: :paragraph))
 }

@@ -1,5 +1,18 @@
-// The passages that several files of tests use.
-import ./passage { Passage, PassageText }
+// The passages that several files of tests use, and the ways to make others.
+import ./passage { Departure, Kind, Passage, PassageText }
+
+pub fn passage_of(kind: Kind, text: Str) -> Passage {
+  Passage { kind, text: PassageText.of(text) else panic("that isn't a passage") }
+}
+
+pub fn departure_of(
+  printed: Str,
+  reworked: Str,
+  from: Kind = :table,
+  to: Kind = :table,
+) -> Departure {
+  Departure { original: passage_of(from, printed), replacement: passage_of(to, reworked) }
+}
 
 // ## A small table, and texts to replace it with
 

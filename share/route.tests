@@ -1,14 +1,10 @@
-import ./passage { Kind, Passage, PassageText }
+import ./fixtures { departure_of }
+import ./passage { Kind }
 
-fn from_table(kind: Kind, text: PassageText) -> Departure {
-  Departure {
-    original: Passage { kind: :table, text: "Rye | 300 g*" },
-    replacement: Passage { kind, text },
-  }
-}
+const rye = "Rye | 300 g*"
 
-fn desks(kind: Kind, text: PassageText) -> List<Desk> {
-  Desk.all.filter(desk => route_for(from_table(kind, text)).needs(desk))
+fn desks(kind: Kind, text: Str) -> List<Desk> {
+  Desk.all.filter(desk => route_for(departure_of(rye, text, to: kind)).needs(desk))
 }
 
 test "the route follows what changed" {
@@ -19,7 +15,7 @@ test "the route follows what changed" {
 }
 
 test "a revision of either passage concerns just the desk whose part it alters" {
-  before = from_table(:list, "Rye 300 g")
+  before = departure_of(rye, "Rye 300 g", to: :list)
   var new_words = copy before, new_kind = copy before
   if each(true, false) {
     new_words.original.text = "Rye | 350 g*"
@@ -31,25 +27,18 @@ test "a revision of either passage concerns just the desk whose part it alters" 
 
   expect Desk.all.filter(desk => is_revised_for(desk, before, new_words)) == [:editor]
   expect Desk.all.filter(desk => is_revised_for(desk, before, new_kind)) == [:accessibility]
-  expect not Desk.all.any(desk => is_revised_for(desk, before, from_table(:list, "Rye\n300 g")))
+  rewrapped = departure_of(rye, "Rye\n300 g", to: :list)
+  expect not Desk.all.any(desk => is_revised_for(desk, before, rewrapped))
 }
 
 // ## Signs that look like bullets
 
-fn between_tables(printed: Str, reworked: Str) -> Departure {
-  Departure { original: table_of(printed), replacement: table_of(reworked) }
-}
-
-fn table_of(text: Str) -> Passage {
-  Passage { kind: :table, text: PassageText.of(text) else panic("that isn't a passage") }
-}
-
 test "a lost minus sign goes to the editor" {
-  expect route_for(between_tables("- 18 °C or colder", "18 °C or colder")).needs(:editor)
+  expect route_for(departure_of("- 18 °C or colder", "18 °C or colder")).needs(:editor)
 }
 
 test "a table's lost tick goes to the editor" {
-  expect route_for(between_tables("Loaf | Nuts\nRye | •", "Loaf | Nuts\nRye |")).needs(:editor)
+  expect route_for(departure_of("Loaf | Nuts\nRye | •", "Loaf | Nuts\nRye |")).needs(:editor)
 }
 
 // A reader would take each of these for a different value.
@@ -73,9 +62,9 @@ test "in any two layouts, a value concerns the editor exactly if it has changed 
     printed = printed_layout.replace("_", printed_value)
     var skips_the_editor = List<Text>(), keeps_the_approval = List<Text>()
     for value in values {
-      departure = between_tables(printed, layout.replace("_", value))
+      departure = departure_of(printed, layout.replace("_", value))
       if not route_for(departure).needs(:editor) { skips_the_editor.push(value) }
-      if not is_revised_for(:editor, between_tables(printed, printed), departure) {
+      if not is_revised_for(:editor, departure_of(printed, printed), departure) {
         keeps_the_approval.push(value)
       }
     }

@@ -1,6 +1,6 @@
 // Sets four words under a row of headings in every way, as rows and as plain lines. They all stay
 // in the first column, so only their lines tell one layout from another.
-import ./cell_check { passage_of }
+import ./fixtures { passage_of }
 import ./passage { Departure }
 import ./route { is_revised_for, route_for }
 

@@ -1,10 +1,11 @@
 // Tables that are drawn as a reader would see them, and then typed. These tests know nothing of how
 // bullets or rows are found.
-import ./cell_check { check_cells, passage_of }
+import ./cell_check { check_cells }
 import ./comparison { compare }
+import ./fixtures { departure_of }
 import ./grid { read_grid }
 import ./list_draft { draft_list }
-import ./passage { Departure, Kind, words }
+import ./passage { Kind, words }
 import ./route { is_revised_for, route_for }
 
 table Cell | text: Str {
@@ -37,10 +38,6 @@ fn Drawn.text(self) -> Text {
 
 fn split(text: Str) -> List<Text> { text.words().list().map(word => "{word}") }
 
-fn between(kind: Kind, printed: Str, reworked: Str) -> Departure {
-  Departure { original: passage_of(kind, printed), replacement: passage_of(kind, reworked) }
-}
-
 test "all that's in a table's cells and notes is words" (drawn: Drawn) {
   expect words(drawn.text()) == split(drawn.cells().flatten().join(" "))
 }
@@ -48,9 +45,9 @@ test "all that's in a table's cells and notes is words" (drawn: Drawn) {
 test "no • or dash leaves a table without the editor and a callout" (drawn: Drawn, kind: Kind) {
   printed = drawn.text()
   for (sign, shorter) in without_one_sign(printed) {
-    departure = between(kind, printed, shorter)
+    departure = departure_of(printed, shorter, from: kind, to: kind)
     expect route_for(departure).needs(:editor)
-    expect is_revised_for(:editor, between(kind, printed, printed), departure)
+    expect is_revised_for(:editor, departure_of(printed, printed, from: kind, to: kind), departure)
     expect compare(departure).callouts().any(it => it.change is some(:lost) and it.text == sign)
   }
 }
@@ -118,11 +115,7 @@ fn outcome(
   printed: Str,
   list: Str,
 ) -> (route.Route, List<comparison.Callout>, cell_check.CellCheck?) {
-  departure = Departure {
-    original: passage_of(:table, printed),
-    replacement: passage_of(:list, list),
-  }
-
+  departure = departure_of(printed, list, to: :list)
   (route_for(departure), compare(departure).callouts(), check_cells(departure.original, departure))
 }
 
@@ -158,8 +151,9 @@ test "all of a value that a mark closes is words, so deleting any cancels the ed
   expected = values.map(((value, closer)) => "Nuts : {value.text} {closer.text}").join(" ")
   expect words("{bullet.text}{body}") == split(expected)
 
-  approved = between(:list, "Nuts", "{bullet.text}{body}")
+  approved = departure_of("Nuts", "{bullet.text}{body}", from: :list, to: :list)
   for (_, shorter) in without_one_sign(body) {
-    expect is_revised_for(:editor, approved, between(:list, "Nuts", "{bullet.text}{shorter}"))
+    revised = departure_of("Nuts", "{bullet.text}{shorter}", from: :list, to: :list)
+    expect is_revised_for(:editor, approved, revised)
   }
 }

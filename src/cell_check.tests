@@ -1,16 +1,11 @@
 // Scenes in which a list is checked against its table.
 import test_tabs { BrowserTab, css }
 import server/scenarios { TestClient, wait }
-import ../share/cell_check { passage_of }
 import ../share/fixtures { alpha_beta, bread, bread_list, bread_with_slips, ones_and_twos }
-import ./house { House, open_house }
+import ./house { open_house }
 import ./main { play }
 
 with scenarios, test_tabs
-
-fn submit_list(house: House, printed: Str, list: Str) -> Text {
-  house.submit_both(passage_of(:table, printed), passage_of(:list, list))
-}
 
 // The verdict, and then each title, finding and tag.
 pub fn check_on(tab: BrowserTab) -> List<Text> { tab.texts(css(".cell-check :is(p, h3, li > *)")) }
@@ -18,7 +13,7 @@ pub fn check_on(tab: BrowserTab) -> List<Text> { tab.texts(css(".cell-check :is(
 test "a faithful list is said to match, and still needs both reviewers" {
   play(() => {
     house = open_house()
-    id = submit_list(house, bread, bread_list)
+    id = house.submit_table(bread, bread_list, to: :list)
     tab = house.ed.open_tab("/requests/{id}")
     expect check_on(tab) == ["All cells match."] and tab.count(css(".cell-check ~ .plate")) == 1
     expect tab.count(css(".added .drawing li")) == 3
@@ -29,7 +24,7 @@ test "a faithful list is said to match, and still needs both reviewers" {
 test "the findings are listed above the figures, and the editor can still approve" {
   play(() => {
     house = open_house()
-    id = submit_list(house, bread, bread_with_slips)
+    id = house.submit_table(bread, bread_with_slips, to: :list)
     tab = house.ed.open_tab("/requests/{id}")
     expect check_on(tab) == [
       "3 findings:",
@@ -47,7 +42,7 @@ test "the findings are listed above the figures, and the editor can still approv
 test "a slip that's copied into the original is shown against the first, in the form too" {
   play(() => {
     house = open_house()
-    id = submit_list(house, bread, bread_list.replace("850", "580"))
+    id = house.submit_table(bread, bread_list.replace("850", "580"), to: :list)
     slip = "In row “Rye”, under “Water”, “850 g” became “580 g”."
     tab = house.fay.open_tab("/requests/{id}/revise")
     expect check_on(tab) == ["1 finding:", slip]
@@ -73,17 +68,21 @@ test "the check says why it can't help" {
       ("Size | Min |\nS | 1 | 2", "The table has words with no heading, in column 3."),
       ("Size | Min", "The table has no rows of cells under its headings."),
     ] {
-      tab.visit("/requests/{submit_list(house, printed, "Size: S; Min: 1")}")
+      tab.visit("/requests/{house.submit_table(printed, "Size: S; Min: 1", to: :list)}")
       expect check_on(tab) == ["The cells can't be checked. {reason}"]
     }
 
-    id = submit_list(house, alpha_beta, "Drug Dose Child Dose\nAlpha 5 mg\nBeta 40 mg 20 mg")
+    id = house.submit_table(
+      alpha_beta,
+      "Drug Dose Child Dose\nAlpha 5 mg\nBeta 40 mg 20 mg",
+      to: :list,
+    )
     tab.visit("/requests/{id}")
     expect tab.has_text(css(".cell-check"), "The list has no labels to check.")
     expect house.standings(id) == [:not_needed, :waiting, :not_yet]
 
-    corrected = submit_list(house, "Flour | Water", bread_list)
-    house.revise_both(corrected, passage_of(:table, bread), passage_of(:list, bread_list))
+    corrected = house.submit_table("Flour | Water", bread_list, to: :list)
+    house.revise_table(corrected, bread, bread_list, to: :list)
     tab.visit("/requests/{corrected}")
     expect check_on(tab) == [
       "All cells match.",
@@ -108,7 +107,11 @@ test "a new request's preview has the check while a table becomes a list" {
 test "the check is printed, and a long finding stays on the sheet" {
   play(() => {
     house = open_house()
-    id = submit_list(house, "A | B\n{"W".repeat(500)} | 1*", "A: {"M".repeat(500)}; B: 1")
+    id = house.submit_table(
+      "A | B\n{"W".repeat(500)} | 1*",
+      "A: {"M".repeat(500)}; B: 1",
+      to: :list,
+    )
     tab = house.ed.open_tab("/requests/{id}")
     tab.resize(718, 1_047)
     tab.set_printing(true)
@@ -130,10 +133,11 @@ fn sending_back(signer: TestClient, id: Str) -> BrowserTab {
 test "the editor's note starts with the findings, for her to edit, and no other desk's does" {
   play(() => {
     house = open_house()
-    id = submit_list(house, bread, bread_with_slips)
+    id = house.submit_table(bread, bread_with_slips, to: :list)
     expect sending_back(house.ada, id).value(note_field) == ""
     expect sending_back(house.manager, id).value(note_field) == ""
-    expect sending_back(house.ed, submit_list(house, bread, bread_list)).value(note_field) == ""
+    faithful = house.submit_table(bread, bread_list, to: :list)
+    expect sending_back(house.ed, faithful).value(note_field) == ""
 
     tab = sending_back(house.ed, id)
     expect tab.value(note_field).lines() == [
@@ -150,10 +154,10 @@ test "the editor's note starts with the findings, for her to edit, and no other 
 test "a revision while the editor writes doesn't replace what she has typed" {
   play(() => {
     house = open_house()
-    id = submit_list(house, bread, bread_with_slips)
+    id = house.submit_table(bread, bread_with_slips, to: :list)
     tab = sending_back(house.ed, id)
     tab.type(note_field, "It's 850 g.")
-    house.revise_both(id, passage_of(:table, bread), passage_of(:list, bread_list))
+    house.revise_table(id, bread, bread_list, to: :list)
     wait(2s)
     expect check_on(tab) == ["All cells match."] and tab.value(note_field) == "It's 850 g."
   })
@@ -162,7 +166,7 @@ test "a revision while the editor writes doesn't replace what she has typed" {
 test "a note of 500 findings counts those that it leaves out, and can be sent as it stands" {
   play(() => {
     house = open_house()
-    id = submit_list(house, ones_and_twos(500), "• A: 1; B: 3\n".repeat(500))
+    id = house.submit_table(ones_and_twos(500), "• A: 1; B: 3\n".repeat(500), to: :list)
     tab = sending_back(house.ed, id)
     expect tab.count(css(".cell-check li")) == 500
 

@@ -2,7 +2,7 @@
 // reviews accessibility, and the manager is the first account, whose name is Admin.
 import calls { Edit, Seen }
 import server/scenarios { TestClient }
-import ../share/fixtures { fewer_words }
+import ../share/fixtures { fewer_words, passage_of }
 import ../share/passage { Kind, Passage, PassageText }
 import ../share/route { Desk }
 import ../share/status { Standing }
@@ -45,6 +45,10 @@ pub fn House.submit_both(self, original: Passage, replacement: Passage) -> Text 
   @fay.send(Server.requests.submit(@book_id, replacing(original, replacement)))
 }
 
+pub fn House.submit_table(self, printed: Str, reworked: Str, to: Kind = :table) -> Text {
+  @submit_both(passage_of(:table, printed), passage_of(to, reworked))
+}
+
 pub fn House.sheet(self, id: Str) -> Sheet { @manager.send(Server.sheets.get(id)) }
 
 pub fn House.standings(self, id: Str) -> List<Standing> {
@@ -76,4 +80,8 @@ pub fn House.revise(self, id: Str, kind: Kind, text: PassageText) {
 pub fn House.revise_both(self, id: Str, original: Passage, replacement: Passage) {
   change = Edit.of(@sheet(id).proposal, replacing(original, replacement))
   _ = @fay.send(Server.requests.revise(id, change))
+}
+
+pub fn House.revise_table(self, id: Str, printed: Str, reworked: Str, to: Kind = :table) {
+  @revise_both(id, passage_of(:table, printed), passage_of(to, reworked))
 }

@@ -1,8 +1,9 @@
 // Scenes in which a converter has a list drafted from her table.
 import test_tabs { BrowserTab, css }
 import server/scenarios
-import ../share/cell_check { passage_of }
-import ../share/fixtures { alpha_beta, alpha_beta_list, bread, bread_list, ones_and_twos }
+import ../share/fixtures {
+  alpha_beta, alpha_beta_list, bread, bread_list, ones_and_twos, passage_of,
+}
 import ./cell_check as scenes { check_on }
 import ./house { House, open_house }
 import ./main { play }
@@ -55,7 +56,7 @@ test "a draft is offered only for a table" {
 test "the revision form asks before a draft overwrites the replacement" {
   play(() => {
     house = open_house()
-    id = house.submit_both(passage_of(:table, alpha_beta), passage_of(:paragraph, "Alpha"))
+    id = house.submit_table(alpha_beta, "Alpha", to: :paragraph)
     tab = house.fay.open_tab("/requests/{id}/revise")
     tab.click("Draft a list")
     tab.click(css("dialog button", text: "Cancel"))

@@ -1,5 +1,4 @@
-import ../share/fixtures { fewer_words, other_words, rye_table, same_words }
-import ../share/passage { PassageText }
+import ../share/fixtures { fewer_words, other_words, passage_of, rye_table, same_words }
 import ./proposals { proposing, replacing }
 
 const now = Moment.epoch()
@@ -85,10 +84,7 @@ data Sketch { layout: Layout, is_table: Bool, is_doubled: Bool }
 
 fn Sketch.passage(self) -> Passage {
   text = @layout.pattern.replace("_", if @is_doubled { "10 mg" } else { "5 mg" })
-  Passage {
-    kind: if @is_table { :table } else { :list },
-    text: PassageText.of(text) else panic("that isn't a passage"),
-  }
+  passage_of(if @is_table { :table } else { :list }, text)
 }
 
 type Alteration = layout(Layout) | kind | dose

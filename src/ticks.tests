@@ -1,7 +1,7 @@
 // Scenes in which a • that means something is lost.
 import test_tabs { css }
 import server/scenarios
-import ../share/cell_check { passage_of }
+import ../share/fixtures { passage_of }
 import ./cell_check as scenes { check_on }
 import ./house { open_house }
 import ./main { play }
@@ -22,7 +22,7 @@ test "a lost tick, rating or key has a callout, and isn't released until the edi
       ("Dish | Nuts\nSatay | •\n_ contains nuts", "1 • contains nuts"),
     ] {
       (printed, reworked) = (pattern.replace("_", "•"), pattern.replace("_", ""))
-      id = house.submit_both(passage_of(:table, printed), passage_of(:table, reworked))
+      id = house.submit_table(printed, reworked)
       expect house.standings(id) == [:waiting, :not_needed, :not_yet]
       expect house.approve(id, [:production]) fails e and e.message.contains("until every approval")
       tab.visit("/requests/{id}")
@@ -36,9 +36,9 @@ test "a lost tick, rating or key has a callout, and isn't released until the edi
 test "a tick that goes to another row is called out in each figure" {
   play(() => {
     house = open_house()
-    id = house.submit_both(
-      passage_of(:table, "Nuts\tDish\n•\tWalnut loaf\n\tRye loaf"),
-      passage_of(:table, "Nuts\tDish\n\tWalnut loaf\n•\tRye loaf"),
+    id = house.submit_table(
+      "Nuts\tDish\n•\tWalnut loaf\n\tRye loaf",
+      "Nuts\tDish\n\tWalnut loaf\n•\tRye loaf",
     )
     expect house.standings(id) == [:waiting, :not_needed, :not_yet]
     tab = house.ed.open_tab("/requests/{id}")
@@ -49,8 +49,8 @@ test "a tick that goes to another row is called out in each figure" {
 test "a list that leaves out a tick isn't said to match" {
   play(() => {
     house = open_house()
-    list = passage_of(:list, "• Nuts:•; Soy:•; Dish: Satay\nMiso soup")
-    tab = house.ed.open_tab("/requests/{house.submit_both(passage_of(:table, allergens), list)}")
+    id = house.submit_table(allergens, "• Nuts:•; Soy:•; Dish: Satay\nMiso soup", to: :list)
+    tab = house.ed.open_tab("/requests/{id}")
     expect check_on(tab)[0].contains("finding")
   })
 }
@@ -64,20 +64,20 @@ test "a list's bullets are still layout" {
     )
     expect house.standings(id) == [:not_needed, :not_needed, :waiting]
 
-    printed = passage_of(:table, "Flour | Water\nRye | 850 g")
-    listed = house.submit_both(printed, passage_of(:list, "• Flour: Rye | Water: 850 g"))
+    printed = "Flour | Water\nRye | 850 g"
+    listed = house.submit_table(printed, "• Flour: Rye | Water: 850 g", to: :list)
     expect check_on(house.ed.open_tab("/requests/{listed}")) == ["All cells match."]
   })
 }
 
 test "deleting a list's tick cancels the editor's approval, and no other" {
   play(() => {
-    (house, printed) = (open_house(), passage_of(:table, "Dish | Nuts | Soy\nSatay | • | no"))
-    id = house.submit_both(printed, passage_of(:list, "Dish: Satay; Nuts: •; Soy: no"))
+    (house, printed) = (open_house(), "Dish | Nuts | Soy\nSatay | • | no")
+    id = house.submit_table(printed, "Dish: Satay; Nuts: •; Soy: no", to: :list)
     expect check_on(house.ed.open_tab("/requests/{id}")) == ["All cells match."]
     house.approve(id, [:editor, :accessibility])
 
-    house.revise_both(id, printed, passage_of(:list, "Dish: Satay; Nuts: ; Soy: no"))
+    house.revise_table(id, printed, "Dish: Satay; Nuts: ; Soy: no", to: :list)
     expect house.standings(id) == [:cancelled, :approved, :not_yet]
     expect house.approve(id, [:production]) fails e and e.message.contains("until every approval")
   })
