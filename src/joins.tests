@@ -66,3 +66,61 @@ test "joining the original's rows too doesn't spare the editor, and the screen t
     expect house.ed.open_tab("/requests/{id}").count(css(".changed-original")) == 1
   })
 }
+
+test "a row that becomes a plain line needs no editor, but as a revision it cancels her approval" {
+  play(() => {
+    house = open_house()
+    (row, plain) = ("Drug | Dose\nAspirin tablets |", "Drug | Dose\nAspirin tablets")
+    expect house.standings(house.submit_table(row, plain)) == [:not_needed, :not_needed, :waiting]
+
+    corrected = house.submit_table(row, row)
+    house.revise_table(corrected, plain, row)
+    expect house.standings(corrected) == [:not_needed, :not_needed, :waiting]
+    tab = house.ed.open_tab("/requests/{corrected}")
+    expect tab.has_text(css("hgroup"), "Revision 2") and tab.count(css(".changed-original")) == 0
+
+    pills = "Drug | Dose\nAspirin pills |"
+    approved = house.submit_table(pills, row)
+    house.approve(approved, [:editor])
+    house.revise_table(approved, pills, plain)
+    expect house.standings(approved) == [:cancelled, :not_needed, :not_yet]
+  })
+}
+
+test "a row that takes the dose of a lost one has a callout for the loss, and two for the join" {
+  play(() => {
+    (house, join) = (open_house(), "joined to the line before")
+    id = house.submit_table(
+      "Drug | Dose\nAspirin |\nIbuprofen | 5 mg",
+      "Drug | Dose\nAspirin | 5 mg",
+    )
+    tab = house.ed.open_tab("/requests/{id}")
+    expect tab.texts(css(".key h3")) == ["1 word or mark lost, 1 join", "No words added, 1 join"]
+    expect tab.texts(css(".key li > *")) == ["1", "Ibuprofen", "2", "5 mg", join, "3", "5 mg", join]
+  })
+}
+
+test "comparing with an earlier revision calls out just the join that was made since" {
+  play(() => {
+    (house, join) = (open_house(), "joined to the line before")
+    id = house.submit_table(doses, doses.replace("1 mg", "2 mg"))
+    house.revise_table(id, doses, joined_doses.replace("1 mg", "2 mg"))
+    tab = house.ed.open_tab("/requests/{id}")
+    tab.type("Compare with", "Revision 1")
+    expect tab.texts(css(".key li > *")) == ["1", "Ibuprofen", join, "2", "Ibuprofen", join]
+  })
+}
+
+test "joining only the original's rows cancels the editor's approval, and no other" {
+  play(() => {
+    house = open_house()
+    id = house.submit_table(doses, "Aspirin: none", to: :list)
+    house.approve(id, [:editor, :accessibility])
+    house.revise_table(id, joined_doses, "Aspirin: none", to: :list)
+    expect house.standings(id) == [:cancelled, :approved, :not_yet]
+    tab = house.ed.open_tab("/requests/{id}")
+    expect tab.texts(css(".history p")).last()
+      == "Fay made revision 2, which cancelled the editor's approval"
+    expect tab.is_visible("The original was changed after this request was first submitted.")
+  })
+}

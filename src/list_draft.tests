@@ -95,3 +95,18 @@ test "a refused draft says why and changes nothing, until the table is mended" {
     expect check_on(tab) == ["All cells match."] and tab.count(css(".alert")) == 0
   })
 }
+
+test "a key that opens with a dash isn't drafted, until it has a word before it" {
+  play(() => {
+    tab = form_with_table(open_house(), "Drug | Child\nAspirin | -\n- not tested")
+    tab.click("Draft a list")
+    expect tab.texts(css(".alert")) == [
+      "A list can't be drafted. It would lose a word, as when a • or a dash opens a line and is read as a bullet.",
+    ]
+
+    paste_over(tab, "Original text", "Drug | Child\nAspirin | -\nKey: - not tested")
+    tab.click("Draft a list")
+    expect replacement(tab) == ("list", "• Drug: Aspirin; Child: -\nKey: - not tested")
+    expect check_on(tab) == ["All cells match."]
+  })
+}

@@ -111,6 +111,18 @@ test "a search finds what's ready to release, and whose approval was cancelled" 
   })
 }
 
+test "a freelancer's search finds only her own requests" with test_tabs {
+  play(() => {
+    manager = signed_in("admin")
+    manager.send(Server.samples.load("a-password"))
+    expect becomes_true(20s, () => manager.send(Server.queue.list(:open)).rows.size == 5)
+    tab = as_sample(:noor).open_tab("/")
+    expect found_by(tab, "Ready to release") == []
+    expect found_by(tab, "In review").sorted()
+      == ["Before you gather cockles", "Table 4, Baking times"]
+  })
+}
+
 test "a row is found by whatever its Editor, Accessibility and Stage columns show" with test_tabs {
   play(() => {
     house = open_house()

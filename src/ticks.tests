@@ -70,6 +70,33 @@ test "a list's bullets are still layout" {
   })
 }
 
+test "an empty row takes no bullets away" {
+  play(() => {
+    house = open_house()
+    id = house.submit_both(
+      passage_of(:list, "• Flour\n|\n• Water"),
+      passage_of(:list, "Flour\nWater"),
+    )
+    expect house.standings(id) == [:not_needed, :not_needed, :waiting]
+    expect house.ed.open_tab("/requests/{id}").texts(css(".key h3"))
+      == ["No words lost", "No words added"]
+  })
+}
+
+test "a table's • is lost if a list has it as a bullet, though the line is typed the same" {
+  play(() => {
+    (house, note) = (open_house(), "• Sift it first")
+    id = house.submit_table(
+      "Flour | Water\nRye | 850 g\n{note}",
+      "Flour Water\nRye 850 g\n{note}",
+      to: :list,
+    )
+    expect house.standings(id) == [:waiting, :waiting, :not_yet]
+    tab = house.ed.open_tab("/requests/{id}")
+    expect tab.texts(css(".key li > *")) == ["1", "•"] and tab.texts(css(".lost del")) == ["1 •"]
+  })
+}
+
 test "deleting a list's tick cancels the editor's approval, and no other" {
   play(() => {
     (house, printed) = (open_house(), "Dish | Nuts | Soy\nSatay | • | no")
