@@ -40,7 +40,7 @@ The proofs take the app's reading of what was typed as given: which marks are wo
 
 **Revising an approved request can't get unseen words, or an unseen kind, released** (src/request.stet). If the replacement's words or kind differ from either original's, they're the ones that were approved, a moved word is in the column where the editor approved it, and a row is joined or split only as she approved it. Its layout can still change unseen, and that includes taking away all its cells. This is proved for one round of approvals. Runs with several rounds, or with sendings back, are tested.
 
-**Dividing text into words loses nothing** but spaces, `|`, `•`, hyphens and byte order marks, and keeps the rest in order (share/passage.stet). So no other character can be added, lost or moved past another without the editor. That doesn't cover a `•` that's a tick, or a hyphen that's a minus.
+**Dividing text into words loses nothing** but spaces, `|`, `•`, hyphens and byte order marks, and keeps the rest in order (share/lines.stet). So no other character can be added, lost or moved past another without the editor. That doesn't cover a `•` that's a tick, or a hyphen that's a minus.
 
 **The cell check says that all cells match only if the list keeps every cell that it read** (share/cell_check.stet and share/findings.stet). That goes for the first original too, if it's a table that can be checked. It's only tested that a faithful list gets no findings.
 - The list has a line for each of the table's, in order, and no other.

@@ -2,8 +2,8 @@
 // has a space on each side, so the plain version shares no code with the real one.
 import ./findings { findings_against }
 import ./grid { read_grid }
+import ./lines { words }
 import ./list_draft { draft_list }
-import ./passage { words }
 
 // The headings are N or nothing, D, and C D.
 table Word | text: Str {

@@ -1,6 +1,7 @@
 // Which words of two passages are called out.
 import diff
-import ./passage { Gap, Place, Seam, places, seam_between, words }
+import ./lines { words }
+import ./places { Gap, Place, Seam, places, seam_between }
 
 pub type Change = lost | added | moved(from: Int, to: Int)
 

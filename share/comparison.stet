@@ -2,7 +2,10 @@
 // from the first, added to the second, or moved to another column, and on the words after each join
 // or split of a row.
 import ./changes { Change, Marks, changes_between }
-import ./passage { Departure, Kind, Passage, Seam, Token, is_footnote_mark, tokens }
+import ./lines { tokens }
+import ./passage { Departure, Kind, Passage }
+import ./places { Seam }
+import ./token { Token, is_footnote_mark }
 
 // It has a change to its words, or a seam just before them, or both.
 pub data Callout { key number: Int, change: Change?, seam: Seam?, text: Text, word_count: Int }

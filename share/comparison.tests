@@ -1,5 +1,7 @@
 import ./fixtures { adult, departure_of, doses, joined_doses }
-import ./passage { PassageText, Place, TypedLine, places, read_lines, words }
+import ./lines { TypedLine, read_lines, words }
+import ./passage { PassageText }
+import ./places { Place, places }
 import ./route { route_for }
 
 // Writes each line with " / " between its cells, and each callout as [number words].

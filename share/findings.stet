@@ -3,7 +3,7 @@ import unicode
 import ./grid { Doubt, Grid, GridLine, Phrase }
 import ./labels { Item, Value, is_separator, read_items }
 import ./pairing { pair_lines }
-import ./passage { is_footnote_mark }
+import ./token { is_footnote_mark }
 
 pub data Finding {
   text: Text,  // A sentence, for the screen and for the editor's note.

@@ -1,6 +1,7 @@
 // A table's text read as headings, rows and plain lines, for drafting a list and for checking one.
 import unicode
-import ./passage { Token, read_lines }
+import ./lines { read_lines }
+import ./token { Token }
 
 // Some words, and the text that they were read from.
 pub data Phrase { words: List<Text> = [], text: Text = "" }

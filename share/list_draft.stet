@@ -2,7 +2,8 @@
 import ./findings { Finding, all_findings, keeps_every_line }
 import ./grid { Doubt, Grid, GridLine, Phrase, read_grid }
 import ./labels { read_items }
-import ./passage { PassageText, words }
+import ./lines { words }
+import ./passage { PassageText }
 
 const most_bytes_in_a_passage = 4 * 10_000
 

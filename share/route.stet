@@ -1,6 +1,9 @@
 // Who has to sign a request. The server chooses, and the form uses the same code to say what the
 // server will choose.
-import ./passage { Departure, Gap, Passage, columns, gaps, has_a_seam, ink, words }
+import ./ink { ink }
+import ./lines { words }
+import ./passage { Departure, Passage }
+import ./places { Gap, columns, gaps, has_a_seam }
 
 pub table Desk  | label: Str {
   editor        | "Editor"

@@ -4,8 +4,9 @@ import ./cell_check { check_cells }
 import ./comparison { compare }
 import ./fixtures { departure_of }
 import ./grid { read_grid }
+import ./lines { words }
 import ./list_draft { draft_list }
-import ./passage { Kind, words }
+import ./passage { Kind }
 import ./route { is_revised_for, route_for }
 
 table Cell | text: Str {

@@ -1,6 +1,8 @@
 // One request, and each thing that can happen to it. These are plain functions on values. They
 // don't ask who is calling, which is up to access.stet.
-import ../share/passage { Departure, Gap, Passage, columns, gaps, has_a_seam, words }
+import ../share/lines { words }
+import ../share/passage { Departure, Passage }
+import ../share/places { Gap, columns, gaps, has_a_seam }
 import ../share/route { Desk, Route, is_revised_for, route_for, route_since, row_breaks }
 
 // A form shows the message that follows each `where`.

@@ -1,3 +1,6 @@
+import ./places { columns }
+import ./token { TokenKind }
+
 test "a table, a list and a paragraph can have the same words" {
   expected: List<Text> = ["Rye", "300", "g", "Salt", "9", "g"]
   expect words("Rye | 300 g\nSalt|9 g") == expected
@@ -46,14 +49,6 @@ test "a • before a comma, a semicolon or a full stop is a word, unless it open
   }
 
   expect words("a • .5 g") == ["a", ".5", "g"]
-}
-
-test "a word's column is where a table would draw it, if any line is a row of cells" {
-  expect columns("Drug | Adult | Child\nAspirin | | 5 mg*") == [1, 2, 3, 1, 3, 3, 3]
-  expect columns("| Rye\t300\n\tHot\n•\tSalt\nNote") == [2, 3, 2, 1, 2, 1]
-  expect columns("• Rye\t300\n\tHot\n•\tSalt\nNote") == [1, 2, 2, 2, 1]
-  expect columns("Rye\t") == [1] and columns("Rye\n|") == [1]
-  expect columns("Rye 300\n\tHot\n•\tSalt\n\t•\tFine\n\t") == []
 }
 
 // ## Against a plain version

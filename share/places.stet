@@ -1,0 +1,59 @@
+// Which line and column each of a passage's words is in, and what lies between neighbors.
+import ./lines { read_lines }
+import ./token { has_a_divider }
+
+// Where a table's figure would draw a word. Columns count from 1. A line with no tab or |, such as
+// a title or a footnote, spans the table.
+pub data Place { row: Int, column: Int, spans_the_table: Bool, is_in_cells: Bool }
+
+// Each word's place. This is empty if the text has no row of cells, since its words then have none.
+pub fn places(text: Str) -> List<Place> {
+  lines = read_lines(text)
+  if not lines.any(line => line.is_row) { return [] }
+  var found = List<Place>()
+  for row, line in lines {
+    spans_the_table = not has_a_divider(line.tokens)
+    var column = 1
+    for token in line.tokens {
+      if token.kind is :bar | :tab { column += 1 }
+      if token.kind is :word {
+        found.push(Place { row, column, spans_the_table, is_in_cells: line.is_row })
+      }
+    }
+  }
+
+  found
+}
+
+pub fn columns(text: Str) -> List<Int> { places(text).map(place => place.column) }
+
+// What lies between two words. It touches a row if either word is in a row of cells.
+pub data Gap { breaks_the_line: Bool, touches_a_row: Bool }
+
+pub fn Gap.new(first: Place, next: Place) -> Gap {
+  Gap {
+    breaks_the_line: first.row != next.row,
+    touches_a_row: first.is_in_cells or next.is_in_cells,
+  }
+}
+
+// The gap after each word but the last. This is empty if the text has no row of cells.
+pub fn gaps(text: Str) -> List<Gap> {
+  all = places(text)
+  List.filled_by(max(all.size - 1, 0), at => Gap(all[at], all[at + 1]))
+}
+
+// Where a row was joined to another line, or split.
+pub type Seam = joined | split
+
+// Rewrapping a title or a footnote leaves none.
+pub fn seam_between(was: Gap, now: Gap) -> Seam? {
+  if was.breaks_the_line == now.breaks_the_line { return none }
+  if not was.touches_a_row and not now.touches_a_row { return none }
+  if was.breaks_the_line { :joined } else { :split }
+}
+
+// This is for two texts that have the same words.
+pub fn has_a_seam(was: [Gap], now: [Gap]) -> Bool {
+  any at in 0..min(was.size, now.size) { seam_between(was[at], now[at]) is not none }
+}
