@@ -1,7 +1,7 @@
 // A table's text read as headings, rows and plain lines, for drafting a list and for checking one.
 import unicode
 import ./lines { read_lines }
-import ./token { Token }
+import ./token { Token, words_of }
 
 // Some words, and the text that they were read from.
 pub data Phrase { words: List<Text> = [], text: Text = "" }
@@ -34,7 +34,7 @@ pub fn read_grid(text: Str) -> Grid fails Doubt {
   var grid = Grid { headings: [], lines: [] }
   for line in read_lines(text) {
     if not line.tokens.any(token => token.kind is :word) { continue }
-    if not line.is_row {
+    if line.shape is not :row {
       grid.lines.push(:plain(Phrase { words: words_of(line.tokens), text: line.text }))
     } else if grid.headings.is_empty() {
       grid.headings = cells_of(line.text, line.tokens)
@@ -45,10 +45,6 @@ pub fn read_grid(text: Str) -> Grid fails Doubt {
 
   grid.check_shape()
   grid
-}
-
-pub fn words_of(line: [Token]) -> List<Text> {
-  line.filter(token => token.kind is :word).map(token => token.text)
 }
 
 // A cell's text is cut from the line, so that a draft keeps a no-break space in it.

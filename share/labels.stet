@@ -1,7 +1,7 @@
 // A list's lines read as values, each under one of a table's headings.
-import ./grid { Grid, Phrase, words_of }
+import ./grid { Grid, Phrase }
 import ./lines { read_lines }
-import ./token { Token }
+import ./token { Token, words_of }
 
 // Words before a line's first label are the first column's, and aren't labelled.
 pub data Value { column: Int, is_labelled: Bool, phrase: Phrase }

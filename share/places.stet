@@ -1,6 +1,5 @@
 // Which line and column each of a passage's words is in, and what lies between neighbors.
 import ./lines { read_lines }
-import ./token { has_a_divider }
 
 // Where a table's figure would draw a word. Columns count from 1. A line with no tab or |, such as
 // a title or a footnote, spans the table.
@@ -9,15 +8,15 @@ pub data Place { row: Int, column: Int, spans_the_table: Bool, is_in_cells: Bool
 // Each word's place. This is empty if the text has no row of cells, since its words then have none.
 pub fn places(text: Str) -> List<Place> {
   lines = read_lines(text)
-  if not lines.any(line => line.is_row) { return [] }
+  if not lines.any(line => line.shape is :row) { return [] }
   var found = List<Place>()
   for row, line in lines {
-    spans_the_table = not has_a_divider(line.tokens)
+    spans_the_table = line.shape is :full_width
     var column = 1
     for token in line.tokens {
       if token.kind is :bar | :tab { column += 1 }
       if token.kind is :word {
-        found.push(Place { row, column, spans_the_table, is_in_cells: line.is_row })
+        found.push(Place { row, column, spans_the_table, is_in_cells: line.shape is :row })
       }
     }
   }

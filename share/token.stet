@@ -1,11 +1,11 @@
 // Cuts one line into words, and the bars and tabs between its cells.
-import ./bullets { mark_bullets }
 import ./ink { ink, ink_in_words, ink_of_marks }
 
 pub type TokenKind = word | bar | tab | bullet | line_break
 pub data Token { kind: TokenKind, text: Text, follows_space: Bool }
 
-pub fn line_tokens(line: Str, has_bullets: Bool) -> List<Token> {
+// Every • and - comes out as a word, since it takes the whole passage to tell which are bullets.
+pub fn line_tokens(line: Str) -> List<Token> {
   claim ink_in_words(result) == ink(line)
 
   var found = List<Token>(), word = "", follows_space = false
@@ -36,7 +36,7 @@ pub fn line_tokens(line: Str, has_bullets: Bool) -> List<Token> {
   }
 
   found.append(word_tokens(word, follows_space))
-  if has_bullets { mark_bullets(found) } else { found }
+  found
 }
 
 // Each mark at a word's end is a word of its own, so that a lost dagger gets its own callout.
@@ -70,3 +70,7 @@ fn word_tokens(word: Str, follows_space: Bool) -> List<Token> {
 pub fn is_footnote_mark(c: Char) -> Bool { c is '*' | '†' | '‡' }
 
 pub fn has_a_divider(line: [Token]) -> Bool { line.any(token => token.kind is :bar | :tab) }
+
+pub fn words_of(all: [Token]) -> List<Text> {
+  all.filter(token => token.kind is :word).map(token => token.text)
+}
