@@ -14,14 +14,14 @@ data Wording { words: List<Text>, places: List<Place> }
 
 fn Wording.new(text: Str) -> Wording { Wording { words: words(text), places: places(text) } }
 
-// Each word in a column, with its row.
+// Each word in a column, with its line.
 type Column = List<(Int, Text)>
 
 fn Wording.by_column(self) -> List<Column> {
   var columns = List<Column>()
   for at, place in @places {
     while columns.size < place.column { columns.push([]) }
-    columns[place.column - 1].push((place.row, @words[at]))
+    columns[place.column - 1].push((place.line, @words[at]))
   }
 
   columns
@@ -33,7 +33,7 @@ fn first_words(columns: [Column]) -> List<Text> {
 
 // The words on each line that has any, each with its column.
 fn Wording.by_line(self) -> List<List<(Int, Text)>> {
-  all = List.filled_by(@words.size, at => (@places[at].row, (@places[at].column, copy @words[at])))
+  all = List.filled_by(@words.size, at => (@places[at].line, (@places[at].column, copy @words[at])))
   all.chunks_by(it => it.0).map(line => line.map(it => it.1))
 }
 
@@ -124,12 +124,12 @@ fn within_lines(before: [List<(Int, Text)>], after: [List<(Int, Text)>]) -> Pair
 // before.
 fn gathered(from: Wording, to: Wording, pairs: Pairs) -> Pairs {
   var found = Pairs()
-  for line in reverse pairs.chunks_by(pair => to.places[pair.1].row) {
+  for line in reverse pairs.chunks_by(pair => to.places[pair.1].line) {
     end = found.last()?.0 else from.words.size
     var from_one = Pairs()
     for at in line[0].0..end {
       if from_one.size == line.size { break }
-      if at > 0 and from.places[at].row != from.places[at - 1].row { from_one.clear() }
+      if at > 0 and from.places[at].line != from.places[at - 1].line { from_one.clear() }
       (was, now) = line[from_one.size]
       is_in_its_column =
         [from.places[was].column, to.places[now].column].has(from.places[at].column)
@@ -180,7 +180,7 @@ fn whole_columns(kept: [Kept]) -> Set<Int> {
   var targets = Map<Int, Set<Int>>(), sources = Map<Int, Set<Int>>()
   for word in kept {
     _ = targets.get_or_insert(word.was.column, Set()).add(word.now.column)
-    if word.was.spans_the_table and word.now.spans_the_table { continue }
+    if word.was.shape is :full_width and word.now.shape is :full_width { continue }
     _ = sources.get_or_insert(word.now.column, Set()).add(word.was.column)
   }
 

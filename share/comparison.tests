@@ -287,7 +287,7 @@ fn shifts_whole(printed: [ShownWord], reworked: [ShownWord], from: Int, to: Int)
   for at, word in printed {
     (some(was), some(now)) = (word.place, reworked[at].place) else panic("every word has a place")
     if was.column == from and now.column != to { return false }
-    is_aside = was.spans_the_table and now.spans_the_table
+    is_aside = was.shape is :full_width and now.shape is :full_width
     if was.column != from and now.column == to and not is_aside { return false }
   }
 
@@ -299,8 +299,8 @@ fn plain_seam(printed: [ShownWord], reworked: [ShownWord], at: Int) -> Seam? {
   if at == 0 { return none }
   (a, b) = (try printed[at - 1].place, try printed[at].place)
   (c, d) = (try reworked[at - 1].place, try reworked[at].place)
-  if not [a, b, c, d].any(place => place.is_in_cells) { return none }
-  match (a.row == b.row, c.row == d.row) {
+  if not [a, b, c, d].any(place => place.shape is :row) { return none }
+  match (a.line == b.line, c.line == d.line) {
     (false, true) => :joined
     (true, false) => :split
     else => none

@@ -1,22 +1,21 @@
 // Which line and column each of a passage's words is in, and what lies between neighbors.
-import ./lines { read_lines }
+import ./lines { Shape, read_lines }
 
-// Where a table's figure would draw a word. Columns count from 1. A line with no tab or |, such as
-// a title or a footnote, spans the table.
-pub data Place { row: Int, column: Int, spans_the_table: Bool, is_in_cells: Bool }
+// Where a table's figure would draw a word. `line` numbers every line, whether or not it's a row,
+// and `shape` is that line's. Columns count from 1.
+pub data Place { line: Int, shape: Shape, column: Int }
 
 // Each word's place. This is empty if the text has no row of cells, since its words then have none.
 pub fn places(text: Str) -> List<Place> {
   lines = read_lines(text)
   if not lines.any(line => line.shape is :row) { return [] }
   var found = List<Place>()
-  for row, line in lines {
-    spans_the_table = line.shape is :full_width
+  for number, line in lines {
     var column = 1
     for token in line.tokens {
       if token.kind is :bar | :tab { column += 1 }
       if token.kind is :word {
-        found.push(Place { row, column, spans_the_table, is_in_cells: line.shape is :row })
+        found.push(Place { line: number, shape: line.shape, column })
       }
     }
   }
@@ -31,8 +30,8 @@ pub data Gap { breaks_the_line: Bool, touches_a_row: Bool }
 
 pub fn Gap.new(first: Place, next: Place) -> Gap {
   Gap {
-    breaks_the_line: first.row != next.row,
-    touches_a_row: first.is_in_cells or next.is_in_cells,
+    breaks_the_line: first.line != next.line,
+    touches_a_row: first.shape is :row or next.shape is :row,
   }
 }
 
