@@ -42,8 +42,22 @@ pub fn words(text: Str) -> List<Text> {
   // The words have every letter, digit and mark of the text, in order.
   claim result.flat_map(word => ink(word)) == ink(text)
 
-  proof ink_of_words(tokens(text))
-  words_of(tokens(text))
+  words_in(read_lines(text))
+}
+
+pub fn words_in(lines: [TypedLine]) -> List<Text> {
+  claim result.flat_map(word => ink(word)) == lines.flat_map(line => ink_in_words(line.tokens))
+
+  var found = List<Text>()
+  for at, line in lines {
+    invariant found.flat_map(word => ink(word))
+      == lines[..at].flat_map(it => ink_in_words(it.tokens))
+
+    proof ink_of_words(line.tokens)
+    found.append(words_of(line.tokens))
+  }
+
+  found
 }
 
 // Everything in the text but its spaces.

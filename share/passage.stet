@@ -1,7 +1,5 @@
 // A passage, and a departure from one. Only its text is divided into words and columns, so changing
 // only the kind can't change them.
-import ./lines { words }
-import ./places { columns, gaps, has_a_seam }
 
 pub table Kind  | label: Str {
   table         | "Table"
@@ -21,11 +19,3 @@ pub data Passage { kind: Kind, text: PassageText }
 
 // What was printed, and what the ebook would have in its place.
 pub data Departure { original: Passage, replacement: Passage }
-
-// Whether two passages differ in more than their layout.
-pub fn Passage.differs_from(self, other: Passage) -> Bool {
-  @kind != other.kind
-    or words(@text) != words(other.text)
-    or columns(@text) != columns(other.text)
-    or has_a_seam(gaps(@text), gaps(other.text))
-}

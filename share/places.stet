@@ -1,13 +1,12 @@
 // Which line and column each of a passage's words is in, and what lies between neighbors.
-import ./lines { Shape, read_lines }
+import ./lines { Shape, TypedLine, read_lines }
 
 // Where a table's figure would draw a word. `line` numbers every line, whether or not it's a row,
 // and `shape` is that line's. Columns count from 1.
 pub data Place { line: Int, shape: Shape, column: Int }
 
-// Each word's place. This is empty if the text has no row of cells, since its words then have none.
-pub fn places(text: Str) -> List<Place> {
-  lines = read_lines(text)
+// Each word's place. This is empty if no line is a row of cells, since the words then have none.
+pub fn places_in(lines: [TypedLine]) -> List<Place> {
   if not lines.any(line => line.shape is :row) { return [] }
   var found = List<Place>()
   for number, line in lines {
@@ -23,7 +22,7 @@ pub fn places(text: Str) -> List<Place> {
   found
 }
 
-pub fn columns(text: Str) -> List<Int> { places(text).map(place => place.column) }
+pub fn columns_of(all: [Place]) -> List<Int> { all.map(place => place.column) }
 
 // What lies between two words. It touches a row if either word is in a row of cells.
 pub data Gap { breaks_the_line: Bool, touches_a_row: Bool }
@@ -35,9 +34,8 @@ pub fn Gap.new(first: Place, next: Place) -> Gap {
   }
 }
 
-// The gap after each word but the last. This is empty if the text has no row of cells.
-pub fn gaps(text: Str) -> List<Gap> {
-  all = places(text)
+// The gap after each word but the last.
+pub fn gaps_of(all: [Place]) -> List<Gap> {
   List.filled_by(max(all.size - 1, 0), at => Gap(all[at], all[at + 1]))
 }
 
@@ -55,3 +53,17 @@ pub fn seam_between(was: Gap, now: Gap) -> Seam? {
 pub fn has_a_seam(was: [Gap], now: [Gap]) -> Bool {
   any at in 0..min(was.size, now.size) { seam_between(was[at], now[at]) is not none }
 }
+
+// Whether each gap breaks the line, if it touches a row. These differ at every seam, and also where
+// a gap starts or stops touching a row.
+pub fn row_breaks(all: [Gap]) -> List<Bool?> {
+  all.map(gap => if gap.touches_a_row { some(gap.breaks_the_line) } else { none })
+}
+
+// ## For the claims and the tests
+
+pub fn places(text: Str) -> List<Place> { places_in(read_lines(text)) }
+
+pub fn columns(text: Str) -> List<Int> { columns_of(places(text)) }
+
+pub fn gaps(text: Str) -> List<Gap> { gaps_of(places(text)) }

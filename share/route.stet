@@ -1,9 +1,10 @@
 // Who has to sign a request. The server chooses, and the form uses the same code to say what the
 // server will choose.
+import ./difference { difference_between }
 import ./ink { ink }
 import ./lines { words }
 import ./passage { Departure, Passage }
-import ./places { Gap, columns, gaps, has_a_seam }
+import ./places { columns, gaps, has_a_seam }
 
 pub table Desk  | label: Str {
   editor        | "Editor"
@@ -28,9 +29,7 @@ pub fn route_for(departure: Departure) -> Route {
 
   Departure { original, replacement } = departure
   Route {
-    has_changed_words: words(original.text) != words(replacement.text)
-      or moves_a_word(original.text, replacement.text)
-      or has_a_seam(gaps(original.text), gaps(replacement.text)),
+    has_changed_words: difference_between(original.text, replacement.text).needs_the_editor,
     has_changed_kind: original.kind != replacement.kind,
   }
 }
@@ -51,12 +50,6 @@ pub fn route_since(first_original: Passage, departure: Departure) -> Route {
     has_changed_words: current.has_changed_words or first.has_changed_words,
     has_changed_kind: current.has_changed_kind or first.has_changed_kind,
   }
-}
-
-// This is for two texts that have the same words.
-fn moves_a_word(before: Str, after: Str) -> Bool {
-  (was, now) = (columns(before), columns(after))
-  not was.is_empty() and not now.is_empty() and was != now
 }
 
 pub fn Route.needs(self, desk: Desk) -> Bool {
@@ -86,17 +79,6 @@ pub fn is_revised_for(desk: Desk, before: Departure, after: Departure) -> Bool {
   }
 }
 
-// Giving columns to words that had none counts, or a word could be moved by way of a list.
 fn revises_words(before: Str, after: Str) -> Bool {
-  if before == after { return false }
-  if words(before) != words(after) { return true }
-  now = columns(after)
-  not now.is_empty()
-    and (now != columns(before) or row_breaks(gaps(after)) != row_breaks(gaps(before)))
-}
-
-// Whether each gap breaks the line, if it touches a row. A gap that starts or stops touching one
-// counts as revised, or rows could be made plain, rewrapped, and made rows again.
-pub fn row_breaks(all: [Gap]) -> List<Bool?> {
-  all.map(gap => if gap.touches_a_row { some(gap.breaks_the_line) } else { none })
+  difference_between(before, after).cancels_her_approval
 }

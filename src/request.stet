@@ -2,8 +2,8 @@
 // don't ask who is calling, which is up to access.stet.
 import ../share/lines { words }
 import ../share/passage { Departure, Passage }
-import ../share/places { Gap, columns, gaps, has_a_seam }
-import ../share/route { Desk, Route, is_revised_for, route_for, route_since, row_breaks }
+import ../share/places { Gap, columns, gaps, has_a_seam, row_breaks }
+import ../share/route { Desk, Route, is_revised_for, route_for, route_since }
 
 // A form shows the message that follows each `where`.
 pub type Title = Text

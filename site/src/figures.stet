@@ -1,6 +1,7 @@
 // Two passages as numbered figures in a workshop manual. Each change has a balloon on a leader
 // line, and an entry in the key under its figure.
 import ../../share/comparison { Callout, Figure, Line, Span, compare, without_callouts }
+import ../../share/difference { is_changed_original }
 import ../../share/passage { Departure, Passage }
 
 pub view Plate(
@@ -32,7 +33,7 @@ pub view Plate(
 pub view ChangedOriginal(first: Passage, current: Passage) {
   var is_shown = false
 
-  if not current.differs_from(first) { return }
+  if not is_changed_original(first, current) { return }
   <div class="changed-original stack">
     <div class="alert warning row">
       <strong>"The original was changed after this request was first submitted."</strong>
