@@ -1,7 +1,7 @@
 // Lays out the two passages as figures, with a numbered callout on each run of words that was lost
 // from the first, added to the second, or moved to another column, and on the words after each join
 // or split of a row.
-import ./changes { Change, Marks, changes_between }
+import ./changes { Change, PassageChanges, changes_between }
 import ./lines { tokens }
 import ./passage { Departure, Kind, Passage }
 import ./places { Seam }
@@ -27,7 +27,7 @@ pub fn compare(departure: Departure) -> Comparison {
   Comparison { original, replacement }
 }
 
-pub fn without_callouts(passage: Passage) -> Figure { draw(passage, Marks {}, 1) }
+pub fn without_callouts(passage: Passage) -> Figure { draw(passage, PassageChanges {}, 1) }
 
 pub fn Comparison.callouts(self) -> List<Callout> { @original.callouts + @replacement.callouts }
 
@@ -46,10 +46,10 @@ pub fn Callout.has_footnote_mark(self) -> Bool { @text.chars.any(c => is_footnot
 // Neighboring tokens that all have the same change, or none. Only the first can follow a seam.
 data Run { tokens: List<Token>, change: Change?, seam: Seam? }
 
-fn draw(passage: Passage, marks: Marks, first_number: Int) -> Figure {
+fn draw(passage: Passage, changes: PassageChanges, first_number: Int) -> Figure {
   var figure = Figure { kind: passage.kind, lines: [], callouts: [] }
   var line = Line {}, spans = List<Span>()
-  for run in runs(passage.text, marks) {
+  for run in runs(passage.text, changes) {
     match (run.tokens[0].kind, passage.kind) {
       (:line_break, _) => figure.add_line(replace(edit line, Line {}), replace(edit spans, []))
       (:bar | :tab, :table) => line.cells.push(replace(edit spans, []))
@@ -64,12 +64,12 @@ fn draw(passage: Passage, marks: Marks, first_number: Int) -> Figure {
 }
 
 // Each token of layout gets a run to itself, so no callout crosses a cell's edge.
-fn runs(text: Str, marks: Marks) -> List<Run> {
+fn runs(text: Str, changes: PassageChanges) -> List<Run> {
   var found = List<Run>(), position = 0
   for token in tokens(text) {
     is_word = token.kind is :word
-    change: Change? = if is_word { marks.words.get(position) } else { none }
-    seam: Seam? = if is_word { marks.seams.get(position) } else { none }
+    change: Change? = if is_word { changes.words.get(position) } else { none }
+    seam: Seam? = if is_word { changes.seams.get(position) } else { none }
     if is_word { position += 1 }
     continues = is_word
       and seam is none
