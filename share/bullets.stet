@@ -16,19 +16,20 @@ pub fn rules_out_bullets(line: [Token]) -> Bool {
 
 // A hyphen or a • stays a word wherever it may mean something. An asterisk always does, since it
 // may open a footnote.
-pub fn mark_bullets(line: [Token]) -> List<Token> {
+pub fn mark_bullets(take line: List<Token>) -> List<Token> {
   claim ink_in_words(result) == ink_in_words(line)
 
   opening = Opening(line)
-  var marked = copy line
-  for at in 0..line.size {
-    invariant marked.size == line.size
-    invariant every i in 0..line.size { ink_if_word(marked[i]) == ink_if_word(line[i]) }
+  spec unmarked = line
+  var marked = line
+  for at in 0..marked.size {
+    invariant marked.size == unmarked.size
+    invariant every i in 0..marked.size { ink_if_word(marked[i]) == ink_if_word(unmarked[i]) }
 
-    if is_bullet(line, at, opening) { marked[at].kind = :bullet }
+    if is_bullet(marked, at, opening) { marked[at].kind = :bullet }
   }
 
-  proof flat_map_same(marked, ink_if_word, line, ink_if_word)
+  proof flat_map_same(marked, ink_if_word, unmarked, ink_if_word)
   marked
 }
 

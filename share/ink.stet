@@ -14,13 +14,6 @@ pub spec fn ink_if_word(token: Token) -> List<Int> {
   if token.kind is :word { ink(token.text) } else { [] }
 }
 
-pub proof fn ink_of_words(found: [Token]) {
-  spec texts = found.filter(token => token.kind is :word).map(token => token.text)
-  claim texts.flat_map(word => ink(word)) == ink_in_words(found)
-
-  if found.size > 0 { ink_of_words(found[..found.size - 1]) }
-}
-
 pub proof fn ink_of_marks(stem: Str, marks: [Text]) {
   claim is_utf8(stem.bytes + marks.join(""))
   claim ink(stem.bytes + marks.join("")) == ink(stem) + marks.flat_map(mark => ink(mark))

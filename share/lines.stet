@@ -1,7 +1,7 @@
 // Reads a passage's text as lines of words and layout.
 import ./bullets { has_cells_past_its_indent, mark_bullets, rules_out_bullets }
-import ./ink { ink, ink_in_words, ink_of_words, is_ink }
-import ./token { Token, has_a_divider, line_tokens, words_of }
+import ./ink { ink, ink_in_words, is_ink }
+import ./token { Token, has_a_divider, line_tokens }
 
 // What a line's tabs and bars make of it. Any line but a row is called plain.
 pub type Shape =
@@ -53,8 +53,12 @@ pub fn words_in(lines: [TypedLine]) -> List<Text> {
     invariant found.flat_map(word => ink(word))
       == lines[..at].flat_map(it => ink_in_words(it.tokens))
 
-    proof ink_of_words(line.tokens)
-    found.append(words_of(line.tokens))
+    spec earlier = found.flat_map(word => ink(word))
+    for index, token in line.tokens {
+      invariant found.flat_map(word => ink(word)) == earlier + ink_in_words(line.tokens[..index])
+
+      if token.kind is :word { found.push(token.text) }
+    }
   }
 
   found
