@@ -38,7 +38,7 @@ The proofs take the app's reading of what was typed as given: which marks are wo
 
 **The notice that the server sends never lists or counts a request that doesn't belong** (src/promises.stet and src/same_page.stet). That means the request itself, a withdrawn one, another book's, or one that shares no page. It lists up to five and counts the rest, and a released or withdrawn request gets none. Two ranges match exactly if some page is in both (src/print_pages.stet). That the form asks about the right book, and what each entry says, are only tested.
 
-**Revising an approved request can't get unseen words, or an unseen kind, released** (src/request.stet). If the replacement's words or kind differ from either original's, they're the ones that were approved, a moved word is in the column where the editor approved it, and a row is joined or split only as she approved it. Its layout can still change unseen, and that includes taking away all its cells. This is proved for one round of approvals. Runs with several rounds, or with sendings back, are tested.
+**Revising an approved request can't get unseen words, or an unseen kind, released** (src/nothing_unseen.stet). If the replacement's words or kind differ from either original's, they're the ones that were approved, a moved word is in the column where the editor approved it, and a row is joined or split only as she approved it. Its layout can still change unseen, and that includes taking away all its cells. This is proved for one round of approvals. Runs with several rounds, or with sendings back, are tested.
 
 **Dividing text into words loses nothing** but spaces, `|`, `•`, hyphens and byte order marks, and keeps the rest in order (share/lines.stet). So no other character can be added, lost or moved past another without the editor. That doesn't cover a `•` that's a tick, or a hyphen that's a minus.
 
@@ -94,7 +94,7 @@ Run `stet test --scripts`, which needs Node 22.15 or later, Python 3.9 or later,
 
 ## Finding your way
 - share/ divides passages into words and columns, chooses the route and lays out the figures, for both the server and the page. For the cell check, read grid.stet, labels.stet, pairing.stet, findings.stet and cell_check.stet in that order. list_draft.stet drafts a list.
-- src/ is the server. Start at request.stet, and go on to access.stet, state.stet, request_rules.stet and history_rules.stet. print_pages.stet and same_page.stet find the other requests about a page. promises.stet and privacy.stet have only proofs.
+- src/ is the server. Start at request.stet, and go on to access.stet, state.stet, request_rules.stet and history_rules.stet. print_pages.stet and same_page.stet find the other requests about a page. promises.stet, privacy.stet and nothing_unseen.stet have only proofs.
 - site/src/ is the page, with a file for each screen.
 
 The page uses Stet's look, data tables, dialogs, menus, tabs, toasts, combobox and icons. It leaves out these parts:

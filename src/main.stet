@@ -13,6 +13,7 @@ import server/http
 import server/private_rows
 import server/saved_state
 import ./access
+import ./nothing_unseen  // so that its claims are proved
 import ./people
 import ./privacy   // so that its claims are proved
 import ./promises  // so that its claims are proved

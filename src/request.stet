@@ -2,7 +2,7 @@
 // don't ask who is calling, which is up to access.stet.
 import ../share/lines { words }
 import ../share/passage { Departure, Passage }
-import ../share/places { Gap, columns, gaps, has_a_seam, row_breaks }
+import ../share/places { columns, gaps, row_breaks }
 import ../share/route { Desk, Route, is_revised_for, route_for, route_since }
 
 // A form shows the message that follows each `where`.
@@ -117,8 +117,14 @@ fn Request.decide(edit self, desk: Desk, take verdict: Verdict) {
 
 pub fn Request.revise(edit self, proposal: Proposal, first_original: Passage, now: Moment) {
   spec keeps_words = both_words(proposal.departure) == both_words(old @proposal.departure)
-    and has_no_new_cells(old @proposal.departure.original, proposal.departure.original)
-    and has_no_new_cells(old @proposal.departure.replacement, proposal.departure.replacement)
+    and has_no_new_columns_or_row_breaks(
+      old @proposal.departure.original,
+      proposal.departure.original,
+    )
+    and has_no_new_columns_or_row_breaks(
+      old @proposal.departure.replacement,
+      proposal.departure.replacement,
+    )
   spec keeps_kinds = both_kinds(proposal.departure) == both_kinds(old @proposal.departure)
   claim succeeds == old @is_open()
   claim if succeeds {
@@ -155,7 +161,8 @@ spec fn both_words(departure: Departure) -> (List<Text>, List<Text>) {
   (words(departure.original.text), words(departure.replacement.text))
 }
 
-spec fn has_no_new_cells(before: Passage, after: Passage) -> Bool {
+// A passage whose cells were all taken away has neither.
+spec fn has_no_new_columns_or_row_breaks(before: Passage, after: Passage) -> Bool {
   columns(after.text).is_empty()
     or (columns(after.text) == columns(before.text)
       and row_breaks(gaps(after.text)) == row_breaks(gaps(before.text)))
@@ -177,82 +184,4 @@ fn Verdict.after_revision(self, alters_what_was_signed: Bool) -> Verdict {
 pub fn Request.withdraw(edit self) {
   @check_open()
   @is_withdrawn = true
-}
-
-// The harm that all this is meant to prevent: an ebook goes out with words, columns, rows or a kind
-// that weren't printed, and that no reviewer was shown. Here both reviewers approve, and the
-// converter then revises any number of times before the manager releases. Either original may be
-// what was printed. Nothing calls this, since it's only there to be proved.
-pub fn releases_nothing_unseen(shown: Proposal, revisions: [Proposal], now: Moment) -> Bool {
-  claim result
-
-  (first, seen) = (shown.departure.original, Reading(shown.departure.replacement))
-  var request = Request("book", shown, now), latest = seen
-  request.approve(:editor, "editor", now) catch _ {}  // Either desk may be off the route.
-  request.approve(:accessibility, "reviewer", now) catch _ {}
-  for proposal in revisions {
-    invariant request.route == route_since(first, request.proposal.departure)
-    invariant latest.kind == request.proposal.departure.replacement.kind
-    invariant latest.words == words(request.proposal.departure.replacement.text)
-    invariant latest.columns == columns(request.proposal.departure.replacement.text)
-    invariant latest.gaps == gaps(request.proposal.departure.replacement.text)
-    invariant if request.editor is :approved(_) { latest.has_nothing_new_since(seen) }
-    invariant if request.accessibility is :approved(_) { latest.kind == seen.kind }
-
-    request.revise(proposal, first, now) catch _ { return true }
-    latest = Reading(request.proposal.departure.replacement)
-  }
-
-  departure = copy request.proposal.departure
-  (printed, current) = (Reading(first), Reading(departure.original))
-  first_route = route_for(Departure { ..departure, original: first })
-  current_route = route_for(departure)
-  prove request.route.needs(:editor) == (first_route.needs(:editor) or current_route.needs(:editor))
-  prove request.route.needs(:accessibility) or not first_route.needs(:accessibility)
-  prove request.route.has_changed_kind or latest.kind == printed.kind
-  prove request.route.has_changed_kind or latest.kind == current.kind
-  prove first_route.needs(:editor) or not has_a_seam(printed.gaps, latest.gaps)
-  prove current_route.needs(:editor) or not has_a_seam(current.gaps, latest.gaps)
-  prove first_route.needs(:editor) or latest.is_worded_as(printed)
-  prove current_route.needs(:editor) or latest.is_worded_as(current)
-  request.approve(:production, "manager", now) catch _ { return true }
-  latest.is_printed_or_seen(printed, seen) and latest.is_printed_or_seen(current, seen)
-}
-
-// What a reader takes from a passage.
-data Reading { kind: passage.Kind, words: List<Text>, columns: List<Int>, gaps: List<Gap> }
-
-fn Reading.new(of: Passage) -> Reading {
-  claim if result.columns.is_empty() { result.gaps.is_empty() }
-
-  Reading { kind: of.kind, words: words(of.text), columns: columns(of.text), gaps: gaps(of.text) }
-}
-
-fn Reading.is_printed_or_seen(self, printed: Reading, seen: Reading) -> Bool {
-  (@is_worded_as(printed) or (@has_nothing_new_since(seen) and @has_the_rows_of(seen)))
-    and (@kind == printed.kind or @kind == seen.kind)
-}
-
-fn Reading.is_worded_as(self, printed: Reading) -> Bool {
-  @words == printed.words
-    and (@columns.is_empty() or printed.columns.is_empty() or @columns == printed.columns)
-    and @has_the_rows_of(printed)
-}
-
-fn Reading.has_nothing_new_since(self, seen: Reading) -> Bool {
-  @words == seen.words
-    and (@columns.is_empty()
-      or (@columns == seen.columns and row_breaks(@gaps) == row_breaks(seen.gaps)))
-}
-
-// Two neighboring words that have to do with a row in either passage share a line in both, or in
-// neither.
-fn Reading.has_the_rows_of(self, other: Reading) -> Bool {
-  claim result != has_a_seam(other.gaps, @gaps)
-  claim if row_breaks(@gaps) == row_breaks(other.gaps) { result }
-
-  every at in 0..min(@gaps.size, other.gaps.size) {
-    @gaps[at].breaks_the_line == other.gaps[at].breaks_the_line
-      or not (@gaps[at].touches_a_row or other.gaps[at].touches_a_row)
-  }
 }
