@@ -49,10 +49,7 @@ pub fn words_in(lines: [TypedLine]) -> List<Text> {
   claim result.flat_map(word => ink(word)) == lines.flat_map(line => ink_in_words(line.tokens))
 
   var found = List<Text>()
-  for at, line in lines {
-    invariant found.flat_map(word => ink(word))
-      == lines[..at].flat_map(it => ink_in_words(it.tokens))
-
+  for line in lines {
     spec earlier = found.flat_map(word => ink(word))
     for index, token in line.tokens {
       invariant found.flat_map(word => ink(word)) == earlier + ink_in_words(line.tokens[..index])
