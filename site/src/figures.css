@@ -14,7 +14,8 @@
 .column { display: grid; grid-row: span 2; grid-template-rows: subgrid; grid-template-columns: minmax(0, 1fr) }
 .lost { --mark: var(--destructive); --wash: var(--destructive-soft) }
 .added { --mark: var(--success); --wash: var(--success-soft) }
-.moved { --mark: var(--primary-text); --wash: color-mix(in srgb, var(--primary-text) 12%, transparent) }
+/* Words that moved to another column, or that follow a join or a split. */
+.rearranged { --mark: var(--primary-text); --wash: color-mix(in srgb, var(--primary-text) 12%, transparent) }
 
 figure { display: flex; flex-direction: column; gap: 0.6rem; margin: 0 }
 figcaption { color: var(--foreground); font: italic 1rem var(--font-book) }
@@ -72,7 +73,7 @@ mark { padding: 0; border-bottom: 2px dashed; border-radius: 0 }
 .key ol { margin: 0; padding: 0; list-style: none }
 .key li { display: flex; align-items: baseline; gap: 0.6rem; margin: 0; padding-block: 0.35rem; border-bottom: 1px solid var(--border) }
 .key q { flex: 1; min-width: 0; font: 1rem var(--font-book); overflow-wrap: anywhere }
-.key .move { max-width: 40%; color: var(--mark) }
+.key .rearrangement { max-width: 40%; color: var(--mark) }
 .key q::before, .key q::after { color: var(--muted-foreground) }
 
 /* Paper can't scroll, so a wide table gets smaller type, and then its words are broken. */

@@ -73,7 +73,7 @@ view FigureWithKey(figure: Figure, change: Literal, number: Int, caption: Str) {
       <ol>
         for callout in figure.callouts {
           <li
-            class.moved={callout.change is not some(:lost | :added)}
+            class.rearranged={callout.change is not some(:lost | :added)}
             on.pointerenter={@pointed_at = callout.number}
             on.pointerleave={@pointed_at = none}
           >
@@ -99,10 +99,12 @@ fn count_line(figure: Figure, change: Str) -> Text {
 view KeyEntry(callout: Callout) {
   <span class="balloon">"{callout.number}"</span>
   <q>{callout.text}</q>
-  if callout.seam is some(:joined) { <small class="move">"joined to the line before"</small> }
-  if callout.seam is some(:split) { <small class="move">"split onto a new line"</small> }
+  if callout.seam is some(:joined) {
+    <small class="rearrangement">"joined to the line before"</small>
+  }
+  if callout.seam is some(:split) { <small class="rearrangement">"split onto a new line"</small> }
   if callout.change is some(:moved(from, to)) {
-    <small class="move">"moved from column {from} to column {to}"</small>
+    <small class="rearrangement">"moved from column {from} to column {to}"</small>
   }
   if callout.has_footnote_mark() { <small class="badge warning">"Footnote"</small> }
 }
@@ -165,7 +167,7 @@ view Words(spans: [Span], lit: Int?) {
       match callout.change {
         some(:lost) => <del class.lit={is_lit}><CalledOut callout={callout}/></del>
         some(:added) => <ins class.lit={is_lit}><CalledOut callout={callout}/></ins>
-        else => <mark class="moved" class.lit={is_lit}><CalledOut callout={callout}/></mark>
+        else => <mark class="rearranged" class.lit={is_lit}><CalledOut callout={callout}/></mark>
       }
     } else {
       {span.text}
