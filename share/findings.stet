@@ -151,6 +151,8 @@ fn place(cells: [Phrase], heading: Phrase) -> Text {
   "In row {quoted(first.text)}, {column}"
 }
 
+// The same text can have different words, since whether a • or a dash is a bullet depends on the
+// rest of its passage. A table's key "• With food" has three words, and in a list it has two.
 fn line_change(was: Phrase, now: Phrase) -> Text {
   (printed, typed) = (quoted(was.text), quoted(now.text))
   if printed != typed { return "The line {printed} became {typed}." }

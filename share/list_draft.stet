@@ -57,6 +57,9 @@ fn line_text(headings: [Phrase], line: GridLine) -> Text fails Refusal {
   }
 
   body = pieces(headings, cells).map(piece => piece.text).join(" ")
+
+  // A first cell with no label may open with a tick. No bullet can come before a •, so the item's
+  // own would be read as a word. In "• • mild" the tick is then read as the bullet.
   if body.starts_with("•") { fail Refusal.loses_a_word }
   keeping_ticks("• ", body, line_words(headings, line))
 }
