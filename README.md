@@ -1,10 +1,39 @@
 # Print Departure Approvals
 
-When a printed table or sidebar won't survive on a small screen, an ebook converter asks here to rework it. The server compares her replacement with the original, and with the one that she first submitted if she has corrected it. Words that change or move to another column, and rows that are joined or split, go to the book's editor, a changed kind goes to an accessibility reviewer, and a production manager signs last. Reviewers see the two versions as numbered figures, with a callout on every word added or lost, on words that moved, and on each join or split. For a table, the form can draft a list, and a list is checked against its table cell by cell. A notice points out the book's other requests about the same page. NOTES.md has the rules.
+Some printed tables and sidebars can't be read on a small screen, so whoever converts a book to an ebook has to rework them. This web app is where a converter asks for permission to do that.
+
+She submits the printed passage and her replacement. The server compares them, and chooses who has to approve.
+- The book's editor approves if a word was changed or moved to another column, or if a row was joined or split.
+- An accessibility reviewer approves if the kind of passage changed, as from a table to a list.
+- A production manager always signs last, which releases the request and freezes it. If neither the words nor the kind changed, it goes straight to the manager.
+
+Reviewers see the two passages as numbered figures, with callouts on what changed. For a table, the app can draft a list, and it checks a list against its table cell by cell. It also points out the book's other requests about the same page. SPEC.md is the owner's brief, and NOTES.md has the detailed rules.
+
+## Try a request
+Start the server from this folder. It creates the first production manager, and keeps what it saves in data/.
 
     ADMIN_NAME="Mara Quill" ADMIN_EMAIL=mara@example.com ADMIN_PASSWORD='choose a long one' stet run
 
-Open http://127.0.0.1:8080 and sign in as that first production manager. Then either invite people and add a book, or press **Try it with samples** for six accounts, three books and five requests. `stet run` prints its mail, so that's where an invitation's link will be.
+Open http://127.0.0.1:8080. In the steps below, press **Sign out** before you sign in as the next person.
+
+1. Sign in as `mara@example.com`, with the password `choose a long one`. Press **Try it with samples**, enter `samples for a day` as their password, and press **Load the samples**. That adds six accounts, three books and five requests.
+2. Sign in as the converter, `noor@press.example`, with the samples' password, and press **New request**. Choose the book `The Patient Loaf`, and enter the title `Water for each flour` and the page `12`. Choose Table as the original kind, and enter this as the original text:
+
+       Flour | Water
+       Rye | 850 g
+       Spelt | 700 g
+
+3. Press **Draft a list**. The replacement becomes this list, and the preview says "All cells match."
+
+       • Flour: Rye; Water: 850 g
+       • Flour: Spelt; Water: 700 g
+
+4. Press **Send for approval**. The request needs both reviewers, since its labels are added words and the table has become a list.
+5. Sign in as the book's editor, `edith@press.example`. Open **Water for each flour**, look at the callouts, and press **Approve the words**.
+6. Sign in as the accessibility reviewer, `amara@press.example`. Open the request, and press **Approve the kind**.
+7. Sign in as Mara again. Open the request, press **Release**, and then press **Release and freeze**. It now says Released, and nobody can change it.
+
+For real work, skip the samples. Invite people on the **People** screen, and add a book on the **Books** screen. `stet run` prints its mail, so that's where an invitation's link will be.
 
 ## What's proved
 `stet prove` shows all that's in this section, for calls that don't panic or run out of memory. It takes Stet's word for the store and for who is signed in.
