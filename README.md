@@ -85,45 +85,82 @@ The proofs take the app's reading of what was typed as given: which marks are wo
 - A draft is read back before it's used, and refused unless it has every cell's words and no finding but an empty column's heading.
 
 ## What's only tested
-- Where one word ends and the next begins, which line and column each is in, and that a hyphen or a `•` is kept unless it's a bullet. Every rule about words rests on that, so it's compared with a plain version, and tried on signs and ticks in ten layouts. Generated tables and list items also lose each of their ticks and dashes in turn.
-- That a table with tabs gets the same route, callouts, draft and findings as with `|`, if it has a row with no bullet.
-- Which changes are joins and splits, and that blank lines, empty rows and rewrapping aren't. Every layout of four words is tried, as a route and in every run of revisions.
-- That each figure shows all of its passage, and calls out just the words that were added, lost or moved, apart from a column that shifts whole while others are lost or added. That both call out each join and split, and that dropping whole rows calls out none. A table of up to 40 columns fits a printed sheet.
-- How a table is read into cells and a list into values. Whether a list has findings is compared with a plain version, on generated tables with slips in them.
-- Which lines are paired, what each finding says, its Footnote tag, and which findings the first original adds.
-- How a draft is worded, that tables of signs and ticks aren't refused, and that the editor's note fits and accounts for every finding.
-- That the form forecasts the route and the cancelled approvals, and that a request's screen tells of a changed original and shows the first.
-- That the notice misses none of the book's requests, puts the latest first, follows the book and page in a form, and isn't printed.
-- That the page sends back the revision that its signer was looking at.
-- The rest of a freelancer's privacy: that another's lines of history change no reply, and that another's requests don't change the other counts, the order and details of their lists, or the replies to their own changes. Nothing checks how long a reply takes, and a list takes longer as the house has more requests, as a notice does when its book has.
-- That a list leaves out no request that belongs in it, that all of a history can be read, and that a note added to the history is saved as it was typed.
-- That each step is saved once through lost replies, races and crashes.
-- Accounts, the samples, the search, and all that the screens show.
+Run the tests with `stet test --scripts`, which needs Node 22.15 or later, Python 3.9 or later, and Chromium. Nothing in this section is proved.
 
-Run `stet test --scripts`, which needs Node 22.15 or later, Python 3.9 or later, and Chromium.
+**Reading a passage**
+- Every rule about words rests on where one word ends and the next begins, on which line and column each is in, and on a hyphen or a `•` being kept unless it's a bullet. So that reading is compared with a plain version, and tried on signs and ticks in ten layouts. Generated tables and list items also lose each of their ticks and dashes in turn.
+- A table with tabs gets the same route, callouts, draft and findings as with `|`, if it has a row with no bullet.
+- Joins and splits are told apart from blank lines, empty rows and rewrapping. Every layout of four words is tried, as a route and in every run of revisions.
+
+**The figures**
+- Each figure shows all of its passage, and calls out just the words that were added, lost or moved, apart from a column that shifts whole while others are lost or added.
+- Both figures call out each join and split, and dropping whole rows calls out none.
+- A table of up to 40 columns fits a printed sheet.
+
+**Drafts and the cell check**
+- Tests cover how a table is read into cells, and a list into values. Whether a list has findings is compared with a plain version, on generated tables with slips in them.
+- They also cover which lines are paired, what each finding says, its Footnote tag, which findings the first original adds, and how a draft is worded.
+- Tables of signs and ticks are drafted, and the editor's note fits its limit and accounts for every finding.
+
+**The screens**
+- The form forecasts the route and the cancelled approvals. A request's screen tells of a changed original, and shows the first.
+- The notice misses none of the book's requests, puts the latest first, follows the book and page in a form, and isn't printed.
+- The page sends back the revision that its signer was looking at.
+- Tests also cover accounts, the samples, the search, the example above, and the rest of what the screens show.
+
+**The server**
+- Another's lines of history change no reply to a freelancer. Nor do another's requests change the other counts, the order and details of their lists, or the replies to their own changes. Nothing checks how long a reply takes, and a list takes longer as the house has more requests, as a notice does when its book has.
+- A list leaves out no request that belongs in it, all of a history can be read, and a note added to the history is saved as it was typed.
+- Each step is saved once, through lost replies, races and crashes.
 
 ## Limits
-- There's no quota, and nothing is ever deleted. Every account is invited, and a manager can disable one that saves too much.
-- Disable the sample accounts before real work. They're ordinary accounts, and whoever loaded them knows their password.
+**Ticks, signs and bullets**
 - A `|` is never a word, even in `|x|`, so losing one goes to the editor only if that moves a word to another column.
-- A request that an earlier version saved keeps its route until it's revised, and keeps the approvals that it had. So one whose word had already moved, whose tick was already lost, whose rows were already joined, or whose original had already been rewritten, can still be released.
-- A table can't be drafted or checked if it has no rows, repeats a heading, or has words with no heading after its first column. A list with no labels can't be checked either. The screen says which it is.
-- Headings take one row. A second row of headings is read as an ordinary row.
-- Every `•` and `-` is a word only in a passage that has a row of cells with words and no opening bullet, as most rows of headings are. If every row opens with `• `, or there's no row, a rating or a key that opens its line is still a bullet, and can be lost without the editor. Tabs that open a line are then only an indent, and a `•` and a tab are a bullet, so use `|` in a table that has only such lines.
-- In a passage with such a row, a real bullet is a word too, so dropping one goes to the editor. A title or a footnote that's indented by a tab is a row, and a title would be taken for the headings.
+- The minus in a line such as `- £ 5`, and the dot in `5 N • m`, are read as bullets, so they can be lost without the editor. Write `- £5` and `5 N•m`.
+- Every `•` and `-` is a word only in a passage that has a row of cells with words and no opening bullet, as most rows of headings are. In such a passage a real bullet is a word too, so dropping one goes to the editor.
+- If every row opens with `• `, or there's no row, a rating or a key that opens its line is still a bullet, and can be lost without the editor. Tabs that open a line are then only an indent, and a `•` and a tab are a bullet, so use `|` in a table that has only such lines.
 - In a list or other passage that has bullets, a tick between a space and a word is safe only if that word is `,`, `;` or `.`. So `Nuts: •; Soy: no` keeps its tick, and `Nuts: • Soy: no` or `Heat: • mild` can lose it without the editor. Write `Heat:• mild`, as a draft does.
-- A join or a split counts only if both passages have cells, so rows can still run together unseen once all the cells are taken away. A revision that makes a row of a plain line, or the reverse, may cancel the editor's approval though it joins nothing.
+
+**Rows and columns**
+- In a passage with no bullets, a title or a footnote that's indented by a tab is a row, and such a title would be taken for the headings.
+- A join or a split counts only if both passages have cells, so rows can still run together unseen once all the cells are taken away.
+- A revision that makes a row of a plain line, or the reverse, may cancel the editor's approval though it joins nothing.
+
+**Figures and callouts**
+- A value that moves to another column may have no callout if both columns' headings are reworded too. The request still goes to the editor, but only the headings are called out.
 - A join or a split is found between words that both passages keep. If all the words on one side of it are reworded, only they are called out. Where rows repeat words and are also reworded or reordered, one may be called out that wasn't meant. The editor signs either way.
-- The search looks for each word anywhere in a row, and only in the tray that's showing. It doesn't read the kinds, or "Your turn".
+- **Show the first original** marks nothing. So a footnote that's deleted from both passages is called out only by **Compare with** Revision 1, though it still goes to the editor.
+- A callout can break up a symbol that's made of several characters, so that a figure draws the flag 🇬🇧 as two letters. The key under it is right.
+- Thousands of callouts make a screen slow. A table with 1,600 changed cells took 5 seconds to open, and contrived passages took up to 42.
+- A very wide table runs off a printed sheet. On A4, 60 columns fitted and 80 didn't.
+
+**Drafts and the cell check**
+- A table can't be drafted or checked if it has no rows, repeats a heading, or has words with no heading after its first column. A list with no labels can't be checked either. The screen says which it is.
+- Headings take one row, and any later row of headings is read as an ordinary row. So a table in two parts is drafted under the first part's headings, and all its cells are said to match.
+- A draft turns the heading `Name:` into the label `Name::`, and takes `|---|---|` for a row.
 - A draft is refused if it would be over 10,000 characters, if a cell would be read as holding a label, or if a `•` or a dash that's a word would open a line and so become a bullet, as in the key `• contains nuts`. Such a key, typed into a list by hand, is a bullet there and gets a finding.
+
+**The notice and the search**
 - The notice reads a page only as a number of up to five digits, or as a range such as `88-90` or `88–90` whose second number isn't smaller. Any other page, such as `xiv` or `118–19`, matches only the same text, ignoring capitals and spaces at its ends. So `118–19` doesn't match `118`, and should be written `118–119`.
 - A freelancer's notice has only her own requests, so it can't warn her of anyone else's. Her reviewers' notices have them all.
+- If a book is renamed while it's chosen in a new request's form, that form's notice vanishes, or follows another book that takes the old title. The request still goes to the right book, and its own screen has the right notice.
+- The search looks for each word anywhere in a row, and only in the tray that's showing. It doesn't read the kinds, or "Your turn".
+
+**People and saved requests**
 - The app trusts a converter to copy the original faithfully, since it never sees the printed page.
 - It also trusts managers, who give out roles and can demote or disable each other. One could invite a second account of their own, and sign with that.
+- Only its author can withdraw a request. So if a converter has left, nobody can close one of hers that shouldn't be released, and it stays in its page's notice.
+- There's no quota, and nothing is ever deleted, not even the samples. Every account is invited, and a manager can disable one that saves too much.
+- Disable the sample accounts before real work. They're ordinary accounts that can sign real requests, and whoever loaded them knows their password.
+- A request that an earlier version saved keeps its route until it's revised, and keeps the approvals that it had until they're sent back or cancelled. So one whose word had already moved, whose tick was already lost, whose rows were already joined, or whose original had already been rewritten, can have callouts and still be released without the editor's seeing them.
 
 ## Finding your way
-- share/ divides passages into words and columns, chooses the route and lays out the figures, for both the server and the page. For the cell check, read grid.stet, labels.stet, pairing.stet, findings.stet and cell_check.stet in that order. list_draft.stet drafts a list.
 - src/ is the server. Start at request.stet, and go on to access.stet, state.stet, request_rules.stet and history_rules.stet. print_pages.stet and same_page.stet find the other requests about a page. promises.stet, privacy.stet and nothing_unseen.stet have only proofs.
+- share/ has what both the server and the page use. Read each of these groups in order.
+  - token.stet, bullets.stet, lines.stet and places.stet divide a passage into words and columns. ink.stet is only for their proofs.
+  - difference.stet says what counts as a change, and route.stet says who then signs.
+  - matching.stet, changes.stet and comparison.stet lay out the figures.
+  - grid.stet, labels.stet, pairing.stet, findings.stet and cell_check.stet check a list against its table, and list_draft.stet drafts one.
 - site/src/ is the page, with a file for each screen.
 
 The page uses Stet's look, data tables, dialogs, menus, tabs, toasts, combobox and icons. It leaves out these parts:
@@ -133,9 +170,9 @@ The page uses Stet's look, data tables, dialogs, menus, tabs, toasts, combobox a
 - Tooltips would hide what each figure's key shows outright, and shortcuts would make it too easy to sign without looking.
 
 ## Putting it online
-Stet's pages are experimental, and `stet doc KNOWN.pages` lists their known bugs.
+Stet's pages are experimental.
 
-For a hosting service, run `stet release --verify --target x86_64-linux-gnu` and then `stet deploy docker`, which adds a Dockerfile and out/backup. Ship everything in out/, and give it these settings. `stet doc DEPLOY BACKUPS` has the rest.
+For a hosting service, run `stet release --verify --target x86_64-linux-gnu` and then `stet deploy docker`, which adds a Dockerfile and out/backup. Ship everything in out/, and give it these settings. `stet help deploy` lists the other ways to run it.
 - HOST=0.0.0.0 serves other machines, and PORT is 8080 by default. HOSTS lists the names that people call it by, separated by commas, such as notes.example.com or a router's nas.lan or nas.fritz.box. The server refuses any other, apart from an address or a local name such as localhost.
 - STET_BEHIND_PROXY=https says that a proxy in front of it handles TLS. With no proxy, as on a local network, set it to `none`. Passwords and cookies then travel unencrypted.
 - DATA is the folder that it saves in, which has to be on a disk that lasts. After the first start, set DATA_THERE=1, so that it won't start empty if that disk is missing. Back it up with `out/backup --from FOLDER --to NEW_FOLDER`, and never with cp.
