@@ -6,7 +6,7 @@
 3. Nobody approves, sends back or releases their own request.
 4. Revising the kind of either passage cancels the accessibility approval, revising the words of either cancels the editor's, and each leaves the other standing. A cancelled approval stays cancelled, even if the old words or kind are put back.
    - The words are revised if one is changed, if one is put in a column where it wasn't in the revision before (even one that had no column), or if a row is joined or split.
-   - So they are if a row becomes a plain line, or the reverse, and that line has several words or is next to a plain line. Otherwise rows could be made plain, rewrapped and made rows again, against rule 6.
+   - They're also revised if a row becomes a plain line, or the reverse, and that line has several words or is next to a plain line. Otherwise rows could be made plain, rewrapped and made rows again, against rule 6.
    - Taking all the cells away cancels nothing. Nor does revising any other layout, the title, the page or the reason.
 5. The manager can release a request exactly when every approval that it needs is current.
 6. No request is released with a word moved to another column, a `•` that's a word lost, or a row joined or split, unless the editor approved it so, however many revisions it took.
@@ -22,6 +22,8 @@
 16. The **Also on this page** notice never lists or counts the request itself, a withdrawn one, another book's, one that shares no page, or one that its reader may not open.
 17. The cell check and that notice only inform. They refuse no request, and alter no route, approval, callout or history, so even a perfect draft goes to the editor.
 18. A table with a row that doesn't open with a bullet gets the same route, callouts, draft and findings with tabs as with `|` for each tab.
+
+A request that an earlier version saved is excepted from rules 1 and 6, as README.md's Limits say.
 
 ## Other rules
 

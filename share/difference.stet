@@ -5,9 +5,9 @@ import ./passage { Passage }
 import ./places { Place, columns_of, gaps_of, has_a_seam, places_in, row_breaks }
 
 // How one text differs from another, which is the first of these that fits.
-// - `needs_the_editor` goes from an original to its replacement.
-// - `cancels_her_approval` goes from either passage to its next revision.
-// - `is_pointed_out` goes from the first original to the current one.
+// - `needs_the_editor` compares an original with its replacement, for the route.
+// - `cancels_her_approval` compares either passage with its next revision.
+// - `is_pointed_out` compares the first original with the current one, for the request's screen.
 pub table Difference  | needs_the_editor: Bool | cancels_her_approval: Bool | is_pointed_out: Bool {
   words               | true                   | true                       | true
 

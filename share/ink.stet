@@ -1,4 +1,4 @@
-// What the claims about dividing text into words say is never lost. None of this runs.
+// A text's ink is what dividing it into words must never lose. Only claims and proofs use this.
 import ./token { Token }
 
 // A text's characters, apart from those that can be layout, and a byte order mark.

@@ -26,7 +26,8 @@ fn matches_in(items: [diff.ItemChange]) -> List<Match> {
   })
 }
 
-// The rest of this file is for two passages that both have cells.
+// The rest of this file is for two passages that both have cells. Its records are for the diff to
+// compare, so a word is kept only where all of their fields agree.
 
 // These match the columns first, by all of their words or by their headings, or the lines first.
 pub fn other_matchings(before: Wording, after: Wording) -> List<List<Match>> {
